@@ -1,0 +1,81 @@
+// What the planners know about their office. src/office_file reads it and checks that its parts
+// agree with each other.
+import json { Json }
+import time { Date }
+
+// Numbers in the file fit in 32 bits, so that their products and totals fit in an Int.
+pub type Count = Int where 0 <= it <= 4_294_967_295
+pub type Positive = Int where 1 <= it <= 4_294_967_295
+pub type Amount = F64 where 0.0 <= it <= 4_294_967_295.0, "must be 0 to 4294967295"
+pub type Percent = F64 where 0.0 <= it <= 100.0, "must be 0 to 100"
+pub type MinutesOfDay = Int where 0 <= it <= 1440
+
+pub type Name = Text where is_name(it), "can't be blank or hold control characters"
+
+fn is_name(text: Str) -> Bool {
+  not text.is_blank() and not text.char_list().any(char => char.is_unsafe_to_print())
+}
+
+pub data Office {
+  start: Date,
+  weeks: Positive,
+  holidays: List<Date> = [],
+  technicians: Technicians,
+  staff_minutes_lost: Losses = Losses {},
+  applications: List<Application>,
+  departments: List<Department>,
+}
+
+pub Office is Json
+
+// One team moves desktops, answers tickets and works on fixes.
+pub data Technicians {
+  hours_per_day: Positive,
+  move_minutes: Positive = 30,
+  ticket_minutes: Positive = 45,
+  rollback_minutes: Positive = 90,
+}
+
+// What one desktop's user loses in a day.
+pub data Losses {
+  moving: MinutesOfDay = 60,
+  slowed: MinutesOfDay = 45,
+  blocked: MinutesOfDay = 450,
+}
+
+// The planners' guesses about an application on the new system.
+pub data Application {
+  name: Name,
+  expected_faults: Amount,
+  blocking_percent: Percent,
+  daily_hit_percent: Percent,  // The chance that one desktop meets one fault on one day.
+  fix_hours: Count = 8,
+  fix_days: Count = 5,
+}
+
+pub data Department {
+  name: Name,
+  desktops: Positive,
+  counters: Count = 0,  // How many desktops have to be usable for its counters to stay open.
+  applications: List<Name>,
+  blackouts: List<Blackout> = [],
+} where counters < desktops, "needs more desktops than counters, or none could ever be moved"
+
+pub data Blackout { from: Date, to: Date } where from <= to, "ends before it starts"
+
+pub fn Department.is_blacked_out(self, date: Date) -> Bool {
+  @blackouts.any(blackout => blackout.from <= date and date <= blackout.to)
+}
+
+pub fn Technicians.minutes_per_day(self) -> Int { @hours_per_day * 60 }
+
+pub fn Office.desktops(self) -> Int { @departments.sum(department => Int(department.desktops)) }
+
+// Returns none if the weeks run past the end of the calendar.
+pub fn Office.last_date(self) -> Date? { @start.plus_days(@weeks * 7 - 1) }
+
+// Mondays to Fridays, apart from holidays. Nothing happens on any other day.
+pub fn Office.working_days(self) -> List<Date> {
+  last = @last_date() else panic("office_file checked the weeks")
+  @start.through(last).filter(date => date.weekday() <= 5 and not @holidays.has(date))
+}

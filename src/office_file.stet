@@ -1,0 +1,61 @@
+// Reads the planners' file, and refuses one whose parts don't agree.
+import json
+import ./office { Office }
+
+pub data Invalid { message: Text }
+
+pub fn parse(text: Str) -> Office {
+  office = json.decode_strict<Office>(text) catch e { fail Invalid { message: "{e}" } }
+  check_calendar(office)
+  check_technicians(office)
+  check_departments(office)
+  office
+}
+
+fn check_calendar(office: Office) {
+  if office.last_date() is none { fail Invalid { message: "the weeks run past the year 9999" } }
+  if office.working_days().is_empty() { fail Invalid { message: "the weeks have no working day" } }
+}
+
+fn check_technicians(office: Office) {
+  if office.technicians.move_minutes > office.technicians.minutes_per_day() {
+    fail Invalid { message: "one move takes longer than the technicians have in a day" }
+  }
+}
+
+fn check_departments(office: Office) {
+  if office.departments.is_empty() { fail Invalid { message: "there are no departments" } }
+  applications = distinct_names(office.applications.map(each => each.name), "application")
+  _ = distinct_names(office.departments.map(each => each.name), "department")
+  for department in office.departments {
+    check_list(
+      "department \"{department.name}\"",
+      department.applications,
+      "application",
+      applications,
+    )
+  }
+}
+
+fn distinct_names(names: [Text], kind: Str) -> Set<Text> {
+  var seen = Set<Text>()
+  for name in names {
+    if seen.has(name) {
+      fail Invalid { message: "the {kind} \"{name}\" is listed twice" }
+    }
+
+    seen.add(name)
+  }
+
+  seen
+}
+
+// Checks that `owner` names only things that exist, and each of them once.
+fn check_list(owner: Str, names: [Text], kind: Str, existing: Set<Text>) {
+  _ = distinct_names(names, kind) catch e { fail Invalid { message: "{owner}: {e.message}" } }
+  for name in names {
+    if not existing.has(name) {
+      fail Invalid { message: "{owner}: there's no {kind} \"{name}\"" }
+    }
+  }
+}

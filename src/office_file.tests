@@ -1,0 +1,56 @@
+import ./samples { town_json }
+
+// Returns the complaint about the sample file, once `from` is replaced with `to`.
+fn complaint(from: Str, to: Str) -> Text {
+  _ = parse(town_json.replace(from, to)) catch e { return e.message }
+  "accepted"
+}
+
+test "a file is read, with defaults for what it leaves out" {
+  office = parse(town_json)
+  expect office.desktops() == 30
+  expect office.technicians.move_minutes == 30 and office.departments[1].counters == 0
+}
+
+test "a bad value is refused, with its place" {
+  expect complaint(`"desktops": 20`, `"desktops": 0`)
+    == `"departments[1].desktops": must be 1 to 4294967295`
+  expect complaint(`"blocking_percent": 50`, `"blocking_percent": 101`)
+    == `"applications[1].blocking_percent": must be 0 to 100`
+  expect complaint(`"counters": 4`, `"counters": 10`)
+    == `"departments[0]": needs more desktops than counters, or none could ever be moved`
+  expect complaint(`"to": "2027-03-04"`, `"to": "2027-03-02"`)
+    == `"departments[0].blackouts[0]": ends before it starts`
+  expect complaint(`"Parks"`, `"\u001b[2J"`)
+    == `"departments[1].name": can't be blank or hold control characters`
+}
+
+test "a misspelled field is refused, so that a blackout can't be dropped unnoticed" {
+  expect complaint("blackouts", "blackout")
+    == `"departments[0]": line 11: blackout isn't allowed here. Did you mean blackouts?`
+}
+
+test "names have to be distinct, and to exist" {
+  expect complaint(`"Parks"`, `"Tax"`) == `the department "Tax" is listed twice`
+  expect complaint(`"name": "Till"`, `"name": "Mail"`) == `the application "Mail" is listed twice`
+  expect complaint(`["Mail"]`, `["Mial"]`) == `department "Parks": there's no application "Mial"`
+  expect complaint(`["Mail"]`, `["Mail", "Mail"]`)
+    == `department "Parks": the application "Mail" is listed twice`
+}
+
+test "an office in which nothing could happen is refused" {
+  expect complaint(`"weeks": 8`, `"weeks": 4294967295`) == "the weeks run past the year 9999"
+  expect complaint(`"hours_per_day": 8`, `"hours_per_day": 1, "move_minutes": 61`)
+    == "one move takes longer than the technicians have in a day"
+
+  week_off = `["2027-03-01", "2027-03-02", "2027-03-03", "2027-03-04", "2027-03-05"]`
+  expect complaint(`"weeks": 8`, `"weeks": 1, "holidays": ` + week_off)
+    == "the weeks have no working day"
+}
+
+test "a damaged file never causes a panic" (position: u16, new_byte: u8?) {
+  var input = copy town_json.bytes
+  index = Int(position) % input.size
+  if new_byte is some(byte) { input[index] = byte } else { input.truncate(index) }
+  _ = parse(input.utf8_lossy()) catch _ { return }
+}

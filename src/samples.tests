@@ -1,0 +1,28 @@
+// Small offices for the other tests.
+import time { Date }
+import ./office { Office }
+import ./office_file
+
+// 2027-03-01 is a Monday.
+pub const town_json = `
+  {
+    "start": "2027-03-01",
+    "weeks": 8,
+    "technicians": {"hours_per_day": 8},
+    "applications": [
+      {"name": "Mail", "expected_faults": 0, "blocking_percent": 0, "daily_hit_percent": 5},
+      {"name": "Till", "expected_faults": 0, "blocking_percent": 50, "daily_hit_percent": 10}
+    ],
+    "departments": [
+      {"name": "Tax", "desktops": 10, "counters": 4, "applications": ["Mail", "Till"],
+       "blackouts": [{"from": "2027-03-03", "to": "2027-03-04"}]},
+      {"name": "Parks", "desktops": 20, "applications": ["Mail"]}
+    ]
+  }
+  `
+
+pub fn town() -> Office {
+  office_file.parse(town_json) catch e { panic("{e.message}") }
+}
+
+pub fn march(day: Int) -> Date { Date.of(2027, 3, day) else panic("that's a day in March") }
