@@ -1,5 +1,6 @@
 // Small offices for the other tests.
 import time { Date }
+import ./help_desk { Fault }
 import ./office { Office }
 import ./office_file
 
@@ -26,3 +27,11 @@ pub fn town() -> Office {
 }
 
 pub fn march(day: Int) -> Date { Date.of(2027, 3, day) else panic("that's a day in March") }
+
+pub fn crash() -> Fault {
+  Fault { id: 0, application: "Till", is_blocking: true, fix_minutes: 60, fix_days: 2 }
+}
+
+pub fn glitch() -> Fault {
+  Fault { id: 1, application: "Mail", is_blocking: false, fix_minutes: 60, fix_days: 0 }
+}

@@ -1,0 +1,121 @@
+// The help desk: its queue of work, and all that anyone in the office knows about the faults.
+import ./office { Department, Name, Technicians }
+
+pub data Fault { id: Int, application: Name, is_blocking: Bool, fix_minutes: Size, fix_days: Size }
+
+// A desktop's place: its department's position in the office, and its own in the department.
+pub data Seat { department: Size, desktop: Size }
+
+type Task = ticket(Seat) | fix(days_to_release: Size)
+type Job { fault_id: Int, task: Task, minutes_left: Size }
+
+// A fix that the technicians have finished with, and that's waiting to reach the desktops.
+type Release { fault_id: Int, days_left: Size }
+
+pub type HelpDesk {
+  pub readonly open_faults: List<Fault> = [],  // Those that are reported and not yet fixed.
+  urgent: Deque<Job> = Deque(),                // Work on blocking faults.
+  routine: Deque<Job> = Deque(),
+  releases: List<Release> = [],
+}
+
+// What a night's fixes did.
+pub data Fixes { faults: List<Fault>, closed_tickets: List<Seat> }
+
+pub fn HelpDesk.new() -> HelpDesk { HelpDesk {} }
+
+// The number of tickets that are waiting for an answer.
+pub fn HelpDesk.backlog(self) -> Int {
+  @urgent.count(job => job.task is :ticket(_)) + @routine.count(job => job.task is :ticket(_))
+}
+
+// Whether a known blocking fault is in an application that this department needs.
+pub fn HelpDesk.blocks(self, department: Department) -> Bool {
+  @open_faults.any(fault => fault.is_blocking and department.applications.has(fault.application))
+}
+
+// Opens a ticket. If the fault is news, work on its fix joins the queue behind that ticket.
+pub fn HelpDesk.report(edit self, fault: Fault, seat: Seat, technicians: Technicians) {
+  // A fault is known from its first ticket, and a report never makes the desk forget another.
+  claim @open_faults
+    == if (old @open_faults).has(fault) { old @open_faults } else { old @open_faults + [fault] }
+
+  minutes = if fault.is_blocking {
+    technicians.rollback_minutes
+  } else {
+    technicians.ticket_minutes
+  }
+
+  edit queue = if fault.is_blocking { @urgent } else { @routine }
+  queue.push_back(Job { fault_id: fault.id, task: :ticket(seat), minutes_left: minutes })
+  if @open_faults.has(fault) { return }
+
+  queue.push_back(Job {
+    fault_id: fault.id,
+    task: :fix(fault.fix_days),
+    minutes_left: fault.fix_minutes,
+  })
+
+  @open_faults.push(fault)
+}
+
+// Drops the routine tickets of desktops that have since been blocked, and have an urgent one.
+pub fn HelpDesk.drop_superseded(edit self, is_blocked: fn(Seat) -> Bool) {
+  claim @open_faults == old @open_faults
+
+  @routine.retain(job => not (job.task is :ticket(seat) and is_blocked(seat)))
+}
+
+// Spends the minutes on urgent jobs and then routine ones, oldest first, and returns the tickets
+// that were answered. A job that's left half done keeps its progress.
+pub fn HelpDesk.work(edit self, minutes: Size) -> List<Seat> {
+  // Answering tickets doesn't make a fault go away.
+  claim @open_faults == old @open_faults
+
+  var answered = List<Seat>(), minutes_left = minutes
+  loop {
+    edit queue = if @urgent.is_empty() { @routine } else { @urgent }
+    var job = queue.pop_front() else return answered
+    if job.minutes_left > minutes_left {
+      job.minutes_left -= minutes_left
+      queue.push_front(job)
+      return answered
+    }
+
+    minutes_left -= job.minutes_left
+    match job.task {
+      :ticket(seat) => answered.push(seat)
+      :fix(days_left) => @releases.push(Release { fault_id: job.fault_id, days_left })
+    }
+  }
+}
+
+// Whether this fault's fix reaches the desktops tonight.
+pub fn HelpDesk.is_fix_due(self, fault_id: Int) -> Bool {
+  @releases.any(release => release.fault_id == fault_id and release.days_left == 0)
+}
+
+// Ends a working day. The fixes that are due go out to everyone, and close their faults' tickets.
+pub fn HelpDesk.release_fixes(edit self) -> Fixes {
+  // A fault stays open until the night when its fix is due, and no longer.
+  claim every fault in old @open_faults {
+    @open_faults.has(fault) == not (old self).is_fix_due(fault.id)
+  }
+
+  faults = @open_faults.filter(fault => @is_fix_due(fault.id))
+  @open_faults = @open_faults.filter(fault => not @is_fix_due(fault.id))
+  @releases.retain(release => release.days_left > 0)
+  for edit release in @releases { release.days_left -= 1 }
+
+  var closed_tickets = List<Seat>()
+  for fault in faults {
+    edit queue = if fault.is_blocking { @urgent } else { @routine }
+    for job in queue {
+      if job.fault_id == fault.id and job.task is :ticket(seat) { closed_tickets.push(seat) }
+    }
+
+    queue.retain(job => job.fault_id != fault.id)
+  }
+
+  Fixes { faults, closed_tickets }
+}
