@@ -35,3 +35,10 @@ pub fn crash() -> Fault {
 pub fn glitch() -> Fault {
   Fault { id: 1, application: "Mail", is_blocking: false, fix_minutes: 60, fix_days: 0 }
 }
+
+// The town, with about three faults in each application.
+pub fn faulty_town() -> Office {
+  var office = town()
+  for edit application in office.applications { application.expected_faults = 3.0 }
+  office
+}

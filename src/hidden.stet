@@ -1,0 +1,121 @@
+// The faults that really exist in one run. Nobody in the office sees this module's state: a fault
+// comes to light only when someone meets it.
+//
+// No draw depends on the plan. Each fault picks the desktops that would meet it each day, moved or
+// not, so every plan faces the same faults and the same luck.
+import random { Rng }
+import ./help_desk { Fault, Seat }
+import ./office { Application, Office }
+
+type HiddenFault {
+  fault: Fault,
+  departments: List<Size>,  // Those that use its application.
+  daily_chance: F64,
+  is_fixed: Bool = false,
+  rng: Rng,
+  misses_left: F64,  // The desktop-days that will pass before the next hit.
+}
+
+// A fault's id is its position in the list.
+pub type World { faults: List<HiddenFault> }
+
+pub data Hit { fault_id: Int, seat: Seat }
+
+pub fn World.new(office: Office, seed: Int, run: Int) -> World {
+  var faults = List<HiddenFault>(), run_rng = random.stream(seed, run)
+  for application in office.applications {
+    // With its own generator, changing one application's guesses leaves the others' faults alone.
+    var rng = random.new(run_rng.next())
+    departments = users_of(application, office)
+    if departments.is_empty() or application.daily_hit_percent == 0.0 { continue }
+    for _ in 0..poisson(edit rng, application.expected_faults) {
+      faults.push(draw_fault(faults.size, application, departments, random.new(rng.next())))
+    }
+  }
+
+  World { faults }
+}
+
+fn users_of(application: Application, office: Office) -> List<Size> {
+  var users = List<Size>()
+  for index, department in office.departments {
+    if department.applications.has(application.name) { users.push(index) }
+  }
+
+  users
+}
+
+// The planners' numbers are guesses. A fault is met from a quarter to four times as often as they
+// say, and its fix takes from half to twice as long.
+fn draw_fault(
+  id: Int,
+  application: Application,
+  departments: [Size],
+  take rng: Rng,
+) -> HiddenFault {
+  is_blocking = rng.chance(application.blocking_percent / 100.0)
+  daily_chance = min(application.daily_hit_percent / 100.0 * spread(edit rng, 4.0), 1.0)
+  difficulty = spread(edit rng, 2.0)
+  fault = Fault {
+    id,
+    application: application.name,
+    is_blocking,
+    fix_minutes: scale(application.fix_hours * 60, difficulty),
+    fix_days: scale(application.fix_days, difficulty),
+  }
+
+  misses_left = geometric(edit rng, daily_chance)
+  HiddenFault { fault, departments: copy departments, daily_chance, rng, misses_left }
+}
+
+pub fn World.fault(self, id: Int) -> read Fault { @faults[id].fault }
+
+pub fn World.fix(edit self, id: Int) { @faults[id].is_fixed = true }
+
+pub fn World.unfixed_faults(self) -> Int { @faults.count(hidden => not hidden.is_fixed) }
+
+// Returns who meets which fault in the next working day, if their desktop is on the new system.
+// It skips from hit to hit, so quiet desktops cost nothing.
+pub fn World.next_hits(edit self, office: Office) -> List<Hit> {
+  var hits = List<Hit>()
+  for edit hidden in @faults {
+    if hidden.is_fixed { continue }
+    for department in hidden.departments {
+      desktops = F64(office.departments[department].desktops)
+      while hidden.misses_left < desktops {
+        desktop = hidden.misses_left.to_int() else panic("it's below the number of desktops")
+        hits.push(Hit { fault_id: hidden.fault.id, seat: Seat { department, desktop } })
+        hidden.misses_left += 1.0 + geometric(edit hidden.rng, hidden.daily_chance)
+      }
+
+      hidden.misses_left -= desktops
+    }
+  }
+
+  hits
+}
+
+// A factor from 1 / `most` to `most`, as likely to be below 1 as above it.
+fn spread(edit rng: Rng, most: F64) -> F64 { most.pow(2.0 * rng.float() - 1.0) }
+
+fn scale(amount: Int, factor: F64) -> Size {
+  (F64(amount) * factor).round().to_int() else panic("the file's numbers fit in 32 bits")
+}
+
+fn exponential(edit rng: Rng) -> F64 { -(-rng.float()).log1p() }
+
+// The number of misses before a hit, if each try hits with this chance.
+fn geometric(edit rng: Rng, chance: F64) -> F64 {
+  (exponential(edit rng) / -(-chance).log1p()).floor()
+}
+
+// A count of independent events, which averages `mean`.
+fn poisson(edit rng: Rng, mean: F64) -> Int {
+  var count = 0, elapsed = exponential(edit rng)
+  while elapsed < mean {
+    count += 1
+    elapsed += exponential(edit rng)
+  }
+
+  count
+}

@@ -1,0 +1,50 @@
+import ./samples { faulty_town, town }
+
+fn is_near(actual: F64, expected: F64) -> Bool { (actual - expected).abs() <= expected * 0.05 }
+
+test "faults follow the planners' guesses" {
+  office = faulty_town()
+  faults = List.filled_by(2000, run => World(office, 1, run)).flat_map(world => copy world.faults)
+  till = faults.filter(hidden => hidden.fault.application == "Till")
+  expect is_near(F64(till.size), 2000.0 * 3.0)
+  expect is_near(F64(till.count(hidden => hidden.fault.is_blocking)), 2000.0 * 1.5)
+  expect is_near(F64(till.count(hidden => hidden.daily_chance < 0.1)), 2000.0 * 1.5)
+  expect till.all(hidden => 0.025 <= hidden.daily_chance <= 0.4)
+  expect till.all(hidden => 3 <= hidden.fault.fix_days <= 10)
+  expect not faults.any(hidden => hidden.fault.application == "Mail" and hidden.fault.is_blocking)
+  expect World(town(), 1, 1).unfixed_faults() == 0
+}
+
+test "each desktop that uses the application meets a fault at its rate, and no other does" {
+  office = faulty_town()
+  var world = World(office, 1, 1), hits = Map<(Int, Int, Int), Int>()
+  expect world.faults.any(hidden => hidden.fault.application == "Till")
+  for edit hidden in world.faults { hidden.daily_chance = 0.5 }
+  for _ in 0..10_000 {
+    for hit in world.next_hits(office) {
+      hits.increment((hit.fault_id, Int(hit.seat.department), Int(hit.seat.desktop)))
+    }
+  }
+
+  expect hits.size
+    == world.faults.sum(hidden => if hidden.fault.application == "Till" { 10 } else { 30 })
+  expect hits.all((_, count) => is_near(F64(count), 5000.0))
+}
+
+test "a certain fault hits every time, and a vanishingly rare one doesn't" {
+  var rng = random.new(1)
+  for _ in 0..100 {
+    expect geometric(edit rng, 1.0) == 0.0
+    expect geometric(edit rng, 1e-300) > 1e100
+  }
+}
+
+test "a fix stops its own fault, and leaves the others' luck alone" (run: u16) {
+  office = faulty_town()
+  var plain = World(office, 1, run), fixed = World(office, 1, run)
+  if fixed.unfixed_faults() == 0 { return }
+  fixed.fix(0)
+  for _ in 0..20 {
+    expect fixed.next_hits(office) == plain.next_hits(office).filter(hit => hit.fault_id != 0)
+  }
+}
