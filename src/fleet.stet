@@ -1,0 +1,169 @@
+// One department's desktops, and the rules about when they may move.
+import time { Date }
+import ./help_desk { HelpDesk }
+import ./office { Department }
+
+pub table State | is_on_new_system: Bool | is_usable: Bool {
+  waiting       | false                  | true   // It has never been moved.
+  moving        | true                   | false  // It's being moved today.
+  migrated      | true                   | true
+  slowed        | true                   | true   // It has a ticket open for a minor fault.
+  blocked       | true                   | false  // It has a ticket open for a blocking fault.
+  rolled_back   | false                  | true   // It has to be moved again.
+}
+
+// How many desktops are in each state.
+pub data Census {
+  waiting: Int,
+  moving: Int,
+  migrated: Int,
+  slowed: Int,
+  blocked: Int,
+  rolled_back: Int,
+}
+
+pub type Fleet { pub readonly department: Department, pub readonly states: List<State> }
+  // Each of the department's desktops has exactly one state.
+  claim @states.size == @department.desktops
+  claim every method { @department == old @department }
+  // There's only one way onto the new system.
+  claim every method except [start_moves] { nothing_migrated(old @states, @states) }
+
+pub spec fn nothing_migrated(before: [State], after: [State]) -> Bool {
+  before.size == after.size
+    and every i in 0..before.size { before[i].is_on_new_system or not after[i].is_on_new_system }
+}
+
+pub fn Fleet.new(department: Department) -> Fleet {
+  claim result.department == department
+  claim every state in result.states { state == :waiting }
+
+  Fleet { department, states: List.filled(department.desktops, State.waiting) }
+}
+
+pub fn Fleet.count(self, state: State) -> Int { @states.count(each => each == state) }
+
+pub fn Fleet.usable(self) -> Int { @states.count(state => state.is_usable) }
+
+pub fn Fleet.census(self) -> Census {
+  // No desktop is left out or counted twice.
+  claim result.waiting
+      + result.moving
+      + result.migrated
+      + result.slowed
+      + result.blocked
+      + result.rolled_back
+    == @department.desktops
+
+  Census {
+    waiting: @count(:waiting),
+    moving: @count(:moving),
+    migrated: @count(:migrated),
+    slowed: @count(:slowed),
+    blocked: @count(:blocked),
+    rolled_back: @count(:rolled_back),
+  }
+}
+
+// Starts as many of the wanted moves as the rules allow, and returns how many that was.
+pub fn Fleet.start_moves(edit self, wanted: Size, date: Date, desk: HelpDesk) -> Size {
+  // Nothing changes on any day of a blackout.
+  claim every blackout in @department.blackouts {
+    if blackout.from <= date and date <= blackout.to { @states == old @states }
+  }
+
+  // Nothing changes while an application that the department needs has a known blocking fault.
+  claim every fault in desk.open_faults {
+    if fault.is_blocking and @department.applications.has(fault.application) {
+      @states == old @states
+    }
+  }
+
+  // Moves leave the counters the desktops that they need.
+  claim @states == old @states or @usable() >= @department.counters
+
+  // Nothing else holds a move back, and the result is the number that started.
+  claim @count(:moving) == (old self).count(:moving) + result
+  claim result
+    == if @department.is_blacked_out(date) or desk.blocks(@department) {
+      0
+    } else {
+      spare = max(usable_of(old @states) - @department.counters, 0)
+      min(min(wanted, spare), count_of(old @states, :waiting) + count_of(old @states, :rolled_back))
+    }
+
+  if @department.is_blacked_out(date) or desk.blocks(@department) { return 0 }
+  allowed = min(wanted, @usable() - @department.counters)
+  if allowed <= 0 { return 0 }
+
+  // New desktops go first, so that a pilot reaches as many as it was meant to.
+  first_moves = mark_moving(edit @states, :waiting, allowed)
+  first_moves + mark_moving(edit @states, :rolled_back, allowed - first_moves)
+}
+
+// Starts moving up to `most` of the desktops that are in the state `from`.
+fn mark_moving(edit states: List<State>, from: State, most: Size) -> Size {
+  require not from.is_on_new_system
+  claim states.size == (old states).size
+  claim result == min(most, count_of(old states, from))
+  claim count_of(states, :moving) == count_of(old states, :moving) + result
+  claim usable_of(states) == usable_of(old states) - result
+  claim if from == :waiting {
+    count_of(states, :rolled_back) == count_of(old states, :rolled_back)
+  }
+
+  var marked = 0
+  for i in 0..states.size {
+    invariant states.size == (old states).size and states[i..] == (old states)[i..]
+    invariant marked == min(most, count_of((old states)[..i], from))
+    invariant count_of(states, :moving) == count_of(old states, :moving) + marked
+    invariant usable_of(states) == usable_of(old states) - marked
+    invariant if from == :waiting {
+      count_of(states, :rolled_back) == count_of(old states, :rolled_back)
+    }
+
+    if marked < most and states[i] == from {
+      states[i] = :moving
+      marked += 1
+    }
+  }
+
+  marked
+}
+
+spec fn count_of(states: [State], state: State) -> Int { states.count(each => each == state) }
+
+spec fn usable_of(states: [State]) -> Int { states.count(state => state.is_usable) }
+
+pub fn Fleet.finish_moves(edit self) {
+  for edit state in @states {
+    if state == :moving { state = :migrated }
+  }
+}
+
+// Returns whether the desktop's user opens a ticket. A desktop has one ticket at a time, so a
+// slowed one only notices a blocking fault.
+pub fn Fleet.meet_fault(edit self, desktop: Size, is_blocking: Bool) -> Bool {
+  match (@states[desktop], is_blocking) {
+    (:migrated | :slowed, true) => @states[desktop] = :blocked
+    (:migrated, false) => @states[desktop] = :slowed
+    else => return false
+  }
+
+  true
+}
+
+// A technician clears a minor problem, but can only roll a blocked desktop back.
+pub fn Fleet.answer_ticket(edit self, desktop: Size) {
+  @states[desktop] = match @states[desktop] {
+    :slowed => :migrated
+    :blocked => :rolled_back
+    else => panic("only a slowed or blocked desktop has a ticket")
+  }
+}
+
+pub fn Fleet.receive_fix(edit self, desktop: Size) {
+  require desktop < @states.size and @states[desktop] is :slowed | :blocked
+
+  @states[desktop] = :migrated
+}
