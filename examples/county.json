@@ -24,5 +24,14 @@
     {"name": "Benefits", "desktops": 1100, "counters": 800, "applications": ["Office suite", "Printing", "Casework", "Payments"],
      "blackouts": [{"from": "2027-06-28", "to": "2027-07-09"}]},
     {"name": "Social care", "desktops": 700, "counters": 150, "applications": ["Office suite", "Printing", "Casework"]}
+  ],
+  "plans": [
+    {"name": "Big bang", "wave_size": 4200},
+    {"name": "Steady waves", "wave_size": 300, "days_between_waves": 3},
+    {"name": "IT pilot", "pilot": {"desktops": {"IT": 80}, "watch_days": 15},
+     "wave_size": 300, "days_between_waves": 3},
+    {"name": "Broad pilot",
+     "pilot": {"desktops": {"Planning": 20, "Revenue": 10, "Licensing": 20, "Benefits": 20, "Social care": 10}, "watch_days": 15},
+     "wave_size": 300, "days_between_waves": 3}
   ]
 }

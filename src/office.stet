@@ -24,6 +24,7 @@ pub data Office {
   staff_minutes_lost: Losses = Losses {},
   applications: List<Application>,
   departments: List<Department>,
+  plans: List<Plan>,
 }
 
 pub Office is Json
@@ -62,6 +63,18 @@ pub data Department {
 } where counters < desktops, "needs more desktops than counters, or none could ever be moved"
 
 pub data Blackout { from: Date, to: Date } where from <= to, "ends before it starts"
+
+pub data Plan {
+  name: Name,
+  pilot: Pilot?,
+  wave_size: Positive,
+  days_between_waves: Count = 0,
+  order: List<Name> = [],  // These departments go first, and the rest follow as they're listed.
+}
+
+// How many of each department's desktops go first, and for how long they're watched.
+pub data Pilot { desktops: Map<Name, Positive>, watch_days: Count }
+  where not desktops.is_empty(), "has no desktops"
 
 pub fn Department.is_blacked_out(self, date: Date) -> Bool {
   @blackouts.any(blackout => blackout.from <= date and date <= blackout.to)

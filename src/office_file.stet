@@ -1,6 +1,6 @@
 // Reads the planners' file, and refuses one whose parts don't agree.
 import json
-import ./office { Office }
+import ./office { Office, Plan }
 
 pub data Invalid { message: Text }
 
@@ -9,6 +9,7 @@ pub fn parse(text: Str) -> Office {
   check_calendar(office)
   check_technicians(office)
   check_departments(office)
+  check_plans(office)
   office
 }
 
@@ -26,7 +27,6 @@ fn check_technicians(office: Office) {
 fn check_departments(office: Office) {
   if office.departments.is_empty() { fail Invalid { message: "there are no departments" } }
   applications = distinct_names(office.applications.map(each => each.name), "application")
-  _ = distinct_names(office.departments.map(each => each.name), "department")
   for department in office.departments {
     check_list(
       "department \"{department.name}\"",
@@ -34,6 +34,25 @@ fn check_departments(office: Office) {
       "application",
       applications,
     )
+  }
+}
+
+fn check_plans(office: Office) {
+  departments = distinct_names(office.departments.map(each => each.name), "department")
+  if office.plans.is_empty() { fail Invalid { message: "there are no plans" } }
+  _ = distinct_names(office.plans.map(each => each.name), "plan")
+  for plan in office.plans { check_plan(plan, office, departments) }
+}
+
+fn check_plan(plan: Plan, office: Office, departments: Set<Text>) {
+  owner = "plan \"{plan.name}\""
+  check_list(owner, plan.order, "department", departments)
+  pilot = plan.pilot else return
+  check_list(owner, pilot.desktops.keys(), "department", departments)
+  for department in office.departments {
+    if pilot.desktops.get(department.name) is some(count) and count > department.desktops {
+      fail Invalid { message: "{owner}: the pilot has more desktops than \"{department.name}\"" }
+    }
   }
 }
 

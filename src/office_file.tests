@@ -38,6 +38,16 @@ test "names have to be distinct, and to exist" {
     == `department "Parks": the application "Mail" is listed twice`
 }
 
+test "a plan has to fit the office" {
+  expect complaint(`"Careful"`, `"Rush"`) == `the plan "Rush" is listed twice`
+  expect complaint(`["Parks"]`, `["Zoo"]`) == `plan "Careful": there's no department "Zoo"`
+  expect complaint(`"Tax": 2`, `"Zoo": 2`) == `plan "Careful": there's no department "Zoo"`
+  expect complaint(`"Tax": 2`, `"Tax": 10`) == "accepted"
+  expect complaint(`"Tax": 2`, `"Tax": 11`)
+    == `plan "Careful": the pilot has more desktops than "Tax"`
+  expect complaint(`"Tax": 2`, "") == `"plans[1].pilot": has no desktops`
+}
+
 test "an office in which nothing could happen is refused" {
   expect complaint(`"weeks": 8`, `"weeks": 4294967295`) == "the weeks run past the year 9999"
   expect complaint(`"hours_per_day": 8`, `"hours_per_day": 1, "move_minutes": 61`)

@@ -18,6 +18,11 @@ pub const town_json = `
       {"name": "Tax", "desktops": 10, "counters": 4, "applications": ["Mail", "Till"],
        "blackouts": [{"from": "2027-03-03", "to": "2027-03-04"}]},
       {"name": "Parks", "desktops": 20, "applications": ["Mail"]}
+    ],
+    "plans": [
+      {"name": "Rush", "wave_size": 30},
+      {"name": "Careful", "pilot": {"desktops": {"Tax": 2}, "watch_days": 3},
+       "wave_size": 12, "days_between_waves": 1, "order": ["Parks"]}
     ]
   }
   `
