@@ -14,13 +14,31 @@ pub table State | is_on_new_system: Bool | is_usable: Bool {
 
 // How many desktops are in each state.
 pub data Census {
-  waiting: Int,
-  moving: Int,
-  migrated: Int,
-  slowed: Int,
-  blocked: Int,
-  rolled_back: Int,
+  waiting: Int = 0,
+  moving: Int = 0,
+  migrated: Int = 0,
+  slowed: Int = 0,
+  blocked: Int = 0,
+  rolled_back: Int = 0,
 }
+
+pub spec fn Census.total(self) -> Int {
+  @waiting + @moving + @migrated + @slowed + @blocked + @rolled_back
+}
+
+pub fn Census.plus(self, other: Census) -> Census {
+  Census {
+    waiting: @waiting + other.waiting,
+    moving: @moving + other.moving,
+    migrated: @migrated + other.migrated,
+    slowed: @slowed + other.slowed,
+    blocked: @blocked + other.blocked,
+    rolled_back: @rolled_back + other.rolled_back,
+  }
+}
+
+// Whether every desktop has moved, and none is about to be rolled back.
+pub fn Census.is_all_across(self) -> Bool { @waiting == 0 and @rolled_back == 0 and @blocked == 0 }
 
 pub type Fleet { pub readonly department: Department, pub readonly states: List<State> }
   // Each of the department's desktops has exactly one state.
@@ -47,13 +65,7 @@ pub fn Fleet.usable(self) -> Int { @states.count(state => state.is_usable) }
 
 pub fn Fleet.census(self) -> Census {
   // No desktop is left out or counted twice.
-  claim result.waiting
-      + result.moving
-      + result.migrated
-      + result.slowed
-      + result.blocked
-      + result.rolled_back
-    == @department.desktops
+  claim result.total() == @department.desktops
 
   Census {
     waiting: @count(:waiting),

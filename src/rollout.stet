@@ -1,0 +1,178 @@
+// Plays one plan against one run's hidden faults, a working day at a time.
+import time { Date }
+import ./fleet { Census, Fleet, nothing_migrated }
+import ./help_desk { Fault, HelpDesk }
+import ./hidden { World }
+import ./office { Losses, Office, Plan }
+import ./schedule { Schedule }
+
+// What happened in a working day. Its counts are from closing time, before the night's fixes.
+pub data Day {
+  date: Date,
+  census: Census,
+  backlog: Int,
+  rollbacks: Int,
+  minutes_lost: Int,
+  short_counters: List<Text>,  // The departments with too few usable desktops for their counters.
+  discovered: List<Fault>,
+  fixed: List<Fault>,
+}
+
+type Rollout { fleets: List<Fleet>, desk: HelpDesk, schedule: Schedule, world: World }
+
+// Returns the days up to the end of the office's weeks, or until nothing more can happen.
+pub fn play(office: Office, plan: Plan, seed: Int, run: Int) -> List<Day> {
+  var rollout = Rollout(office, plan, World(office, seed, run)), days = List<Day>()
+  for date in office.working_days() {
+    had_faults = rollout.world.unfixed_faults() > 0
+    days.push(rollout.play_day(office, date))
+    if not had_faults and days[days.size - 1].census.is_all_across() { break }
+  }
+
+  days
+}
+
+fn Rollout.new(office: Office, plan: Plan, take world: World) -> Rollout {
+  claim result.fleets.size == office.departments.size
+  claim every i, fleet in result.fleets { fleet.department == office.departments[i] }
+
+  fleets = office.departments.map(department => Fleet(department))
+  Rollout { fleets, desk: HelpDesk(), schedule: Schedule(office, plan), world }
+}
+
+fn Rollout.play_day(edit self, office: Office, date: Date) -> Day {
+  claim same_departments(old @fleets, @fleets)
+  claim result.census.total() == @fleets.sum(fleet => Int(fleet.department.desktops))
+
+  // Whatever else happens in the day, no desktop migrates in its department's blackout, or while an
+  // application that it needs has a blocking fault that was known that morning.
+  claim every i, before in old @fleets {
+    if must_stay(before, date, old @desk) { nothing_migrated(before.states, @fleets[i].states) }
+  }
+
+  // A known fault is only ever forgotten by being fixed.
+  claim every fault in old @desk.open_faults {
+    @desk.open_faults.has(fault) or result.fixed.has(fault)
+  }
+
+  technicians = office.technicians
+  most_moves = technicians.minutes_per_day() / technicians.move_minutes
+  moves = start_moves(edit @fleets, edit @schedule, @desk, date, most_moves)
+
+  // Moves are booked ahead, so the help desk gets the hours that they leave.
+  spare_minutes = technicians.minutes_per_day() - moves * technicians.move_minutes
+  rollbacks = answer_tickets(edit @fleets, edit @desk, spare_minutes)
+
+  known_before = @desk.open_faults.size
+  use_desktops(edit @fleets, edit @desk, edit @world, office)
+  discovered = copy @desk.open_faults[known_before..]
+
+  census = total_census(@fleets)
+  backlog = @desk.backlog()
+  short_counters = departments_short(@fleets)
+
+  fixed = pass_night(edit @fleets, edit @desk, edit @world)
+  @schedule.end_day()
+
+  minutes_lost = time_lost(census, office.staff_minutes_lost)
+  Day { date, census, backlog, rollbacks, minutes_lost, short_counters, discovered, fixed }
+}
+
+spec fn must_stay(fleet: Fleet, date: Date, desk: HelpDesk) -> Bool {
+  needs = fleet.department.applications
+  (any blackout in fleet.department.blackouts { blackout.from <= date and date <= blackout.to })
+    or (any fault in desk.open_faults { fault.is_blocking and needs.has(fault.application) })
+}
+
+spec fn same_departments(before: [Fleet], after: [Fleet]) -> Bool {
+  before.size == after.size and every i, fleet in before { after[i].department == fleet.department }
+}
+
+spec fn no_migrations(before: [Fleet], after: [Fleet]) -> Bool {
+  same_departments(before, after)
+    and every i, fleet in before { nothing_migrated(fleet.states, after[i].states) }
+}
+
+// This decides the day's moves, so it's given the help desk's knowledge and never the World.
+fn start_moves(
+  edit fleets: List<Fleet>,
+  edit schedule: Schedule,
+  desk: HelpDesk,
+  date: Date,
+  most: Size,
+) -> Int {
+  claim same_departments(old fleets, fleets)
+  claim every i, before in old fleets {
+    if must_stay(before, date, desk) { fleets[i].states == before.states }
+  }
+
+  var moves = 0
+  for department in copy schedule.order {
+    wanted = min(schedule.quota(department), most - moves)
+    started = fleets[department].start_moves(wanted, date, desk)
+    schedule.record_moves(department, started)
+    moves += started
+  }
+
+  moves
+}
+
+// Returns the number of desktops that were rolled back.
+fn answer_tickets(edit fleets: List<Fleet>, edit desk: HelpDesk, minutes: Size) -> Int {
+  claim no_migrations(old fleets, fleets) and desk.open_faults == old desk.open_faults
+
+  var rollbacks = 0
+  for seat in desk.work(minutes) {
+    fleets[seat.department].answer_ticket(seat.desktop)
+    if fleets[seat.department].states[seat.desktop] == :rolled_back { rollbacks += 1 }
+  }
+
+  rollbacks
+}
+
+// The only way that anything about a hidden fault reaches the help desk.
+fn use_desktops(edit fleets: List<Fleet>, edit desk: HelpDesk, edit world: World, office: Office) {
+  claim no_migrations(old fleets, fleets)
+  claim every fault in old desk.open_faults { desk.open_faults.has(fault) }
+
+  for hit in world.next_hits(office) {
+    fault = world.fault(hit.fault_id)
+    if fleets[hit.seat.department].meet_fault(hit.seat.desktop, fault.is_blocking) {
+      desk.report(fault, hit.seat, office.technicians)
+    }
+  }
+
+  desk.drop_superseded(seat => fleets[seat.department].states[seat.desktop] == :blocked)
+}
+
+// Finishes the day's moves, sends out the fixes that are due, and returns their faults.
+fn pass_night(edit fleets: List<Fleet>, edit desk: HelpDesk, edit world: World) -> List<Fault> {
+  claim no_migrations(old fleets, fleets)
+  claim every fault in old desk.open_faults { desk.open_faults.has(fault) or result.has(fault) }
+
+  for edit fleet in fleets { fleet.finish_moves() }
+  fixes = desk.release_fixes()
+  for fault in fixes.faults { world.fix(fault.id) }
+  for seat in fixes.closed_tickets { fleets[seat.department].receive_fix(seat.desktop) }
+  fixes.faults
+}
+
+fn total_census(fleets: [Fleet]) -> Census {
+  claim result.total() == fleets.sum(fleet => Int(fleet.department.desktops))
+
+  var total = Census {}
+  for fleet in fleets { total = total.plus(fleet.census()) }
+  total
+}
+
+fn departments_short(fleets: [Fleet]) -> List<Text> {
+  fleets.filter_map(fleet => if fleet.usable() < fleet.department.counters {
+    Text(fleet.department.name)
+  } else {
+    none
+  })
+}
+
+fn time_lost(census: Census, losses: Losses) -> Int {
+  census.moving * losses.moving + census.slowed * losses.slowed + census.blocked * losses.blocked
+}
