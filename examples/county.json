@@ -32,6 +32,13 @@
      "wave_size": 300, "days_between_waves": 3},
     {"name": "Broad pilot",
      "pilot": {"desktops": {"Planning": 20, "Revenue": 10, "Licensing": 20, "Benefits": 20, "Social care": 10}, "watch_days": 15},
-     "wave_size": 300, "days_between_waves": 3}
+     "wave_size": 300, "days_between_waves": 3},
+    {"name": "Backlog pause", "wave_size": 300, "days_between_waves": 3,
+     "pause": {"backlog_above": 40, "resume_at": 10}},
+    {"name": "Pilot and pause",
+     "pilot": {"desktops": {"Planning": 20, "Revenue": 10, "Licensing": 20, "Benefits": 20, "Social care": 10}, "watch_days": 15},
+     "wave_size": 600, "days_between_waves": 2,
+     "order": ["Elections", "Revenue"],
+     "pause": {"open_faults_above": 1, "quiet_days": 2}}
   ]
 }

@@ -23,7 +23,7 @@ test "a blocking fault that's reported anywhere stops moves until it's fixed" {
   _ = desk.work(1000)
   for _ in 0..3 {
     expect fleet.start_moves(2, march(1), desk) == 0
-    _ = desk.release_fixes()
+    _ = desk.end_day()
   }
 
   expect fleet.start_moves(2, march(1), desk) == 2

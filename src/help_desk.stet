@@ -13,8 +13,9 @@ type Job { fault_id: Int, task: Task, minutes_left: Size }
 type Release { fault_id: Int, days_left: Size }
 
 pub type HelpDesk {
-  pub readonly open_faults: List<Fault> = [],  // Those that are reported and not yet fixed.
-  urgent: Deque<Job> = Deque(),                // Work on blocking faults.
+  pub readonly open_faults: List<Fault> = [],       // Those that are reported and not yet fixed.
+  pub readonly days_since_new_fault: Size? = none,  // In working days.
+  urgent: Deque<Job> = Deque(),                     // Work on blocking faults.
   routine: Deque<Job> = Deque(),
   releases: List<Release> = [],
 }
@@ -57,6 +58,7 @@ pub fn HelpDesk.report(edit self, fault: Fault, seat: Seat, technicians: Technic
   })
 
   @open_faults.push(fault)
+  @days_since_new_fault = 0
 }
 
 // Drops the routine tickets of desktops that have since been blocked, and have an urgent one.
@@ -96,12 +98,13 @@ pub fn HelpDesk.is_fix_due(self, fault_id: Int) -> Bool {
 }
 
 // Ends a working day. The fixes that are due go out to everyone, and close their faults' tickets.
-pub fn HelpDesk.release_fixes(edit self) -> Fixes {
+pub fn HelpDesk.end_day(edit self) -> Fixes {
   // A fault stays open until the night when its fix is due, and no longer.
   claim every fault in old @open_faults {
     @open_faults.has(fault) == not (old self).is_fix_due(fault.id)
   }
 
+  if edit @days_since_new_fault is some(days) { days += 1 }
   faults = @open_faults.filter(fault => @is_fix_due(fault.id))
   @open_faults = @open_faults.filter(fault => not @is_fix_due(fault.id))
   @releases.retain(release => release.days_left > 0)

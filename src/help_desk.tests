@@ -34,10 +34,10 @@ test "a half-done job carries over, but idle time doesn't" {
 
 test "a fix goes out after its work and its days, and closes only its own tickets" {
   var desk = desk_with([(crash(), 1), (crash(), 2), (glitch(), 3)])
-  for _ in 0..5 { expect desk.release_fixes().faults == [] }
+  for _ in 0..5 { expect desk.end_day().faults == [] }
   _ = desk.work(90 + 60)
-  for _ in 0..2 { expect desk.release_fixes().faults == [] }
-  expect desk.release_fixes() == Fixes { faults: [crash()], closed_tickets: [seat(2)] }
+  for _ in 0..2 { expect desk.end_day().faults == [] }
+  expect desk.end_day() == Fixes { faults: [crash()], closed_tickets: [seat(2)] }
   expect desk.open_faults == [glitch()] and desk.backlog() == 1
 }
 
@@ -46,5 +46,5 @@ test "a fault is still fixed if its only ticket is superseded" {
   desk.drop_superseded(_ => true)
   expect desk.backlog() == 0
   expect desk.work(60) == []
-  expect desk.release_fixes().faults == [glitch()]
+  expect desk.end_day().faults == [glitch()]
 }

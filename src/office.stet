@@ -66,15 +66,26 @@ pub data Blackout { from: Date, to: Date } where from <= to, "ends before it sta
 
 pub data Plan {
   name: Name,
-  pilot: Pilot?,
+  pilot: Pilot? = none,
   wave_size: Positive,
   days_between_waves: Count = 0,
   order: List<Name> = [],  // These departments go first, and the rest follow as they're listed.
+  pause: PauseRules = PauseRules {},
 }
 
 // How many of each department's desktops go first, and for how long they're watched.
 pub data Pilot { desktops: Map<Name, Positive>, watch_days: Count }
   where not desktops.is_empty(), "has no desktops"
+
+pub data PauseRules {
+  backlog_above: Count? = none,
+  resume_at: Count? = none,  // The backlog that ends such a pause, if it's lower than the limit.
+  open_faults_above: Count? = none,
+  quiet_days: Count = 0,  // How long to pause after each new fault is reported.
+}
+  where resume_at is none
+      or (resume_at is some(level) and backlog_above is some(limit) and level <= limit),
+    "resume_at needs a backlog_above that's at least as large"
 
 pub fn Department.is_blacked_out(self, date: Date) -> Bool {
   @blackouts.any(blackout => blackout.from <= date and date <= blackout.to)

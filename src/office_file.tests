@@ -48,6 +48,12 @@ test "a plan has to fit the office" {
   expect complaint(`"Tax": 2`, "") == `"plans[1].pilot": has no desktops`
 }
 
+test "a pause can't resume above its own limit" {
+  rules = each(`"resume_at": 5`, `"resume_at": 5, "backlog_above": 4`)
+  expect complaint(`"wave_size": 30`, `"wave_size": 30, "pause": {` + rules + `}`)
+    == `"plans[0].pause": resume_at needs a backlog_above that's at least as large`
+}
+
 test "an office in which nothing could happen is refused" {
   expect complaint(`"weeks": 8`, `"weeks": 4294967295`) == "the weeks run past the year 9999"
   expect complaint(`"hours_per_day": 8`, `"hours_per_day": 1, "move_minutes": 61`)

@@ -4,11 +4,13 @@ import ./fleet { Census, Fleet, nothing_migrated }
 import ./help_desk { Fault, HelpDesk }
 import ./hidden { World }
 import ./office { Losses, Office, Plan }
+import ./pause { Pause }
 import ./schedule { Schedule }
 
 // What happened in a working day. Its counts are from closing time, before the night's fixes.
 pub data Day {
   date: Date,
+  pause: Pause?,  // This is none unless the pause held back moves that the plan wanted.
   census: Census,
   backlog: Int,
   rollbacks: Int,
@@ -18,7 +20,13 @@ pub data Day {
   fixed: List<Fault>,
 }
 
-type Rollout { fleets: List<Fleet>, desk: HelpDesk, schedule: Schedule, world: World }
+type Rollout {
+  fleets: List<Fleet>,
+  desk: HelpDesk,
+  schedule: Schedule,
+  pause: Pause? = none,
+  world: World,
+}
 
 // Returns the days up to the end of the office's weeks, or until nothing more can happen.
 pub fn play(office: Office, plan: Plan, seed: Int, run: Int) -> List<Day> {
@@ -50,14 +58,25 @@ fn Rollout.play_day(edit self, office: Office, date: Date) -> Day {
     if must_stay(before, date, old @desk) { nothing_migrated(before.states, @fleets[i].states) }
   }
 
+  // The pause is decided from last night's help desk records alone, and it stops every move.
+  claim @pause == pause.decide(old @schedule.plan.pause, old @desk, old @pause)
+  claim if @pause is not none { no_migrations(old @fleets, @fleets) }
+
   // A known fault is only ever forgotten by being fixed.
   claim every fault in old @desk.open_faults {
     @desk.open_faults.has(fault) or result.fixed.has(fault)
   }
 
+  @pause = pause.decide(@schedule.plan.pause, @desk, @pause)
+  held_by = if wants_moves(@fleets, @schedule) { @pause } else { none }
+
   technicians = office.technicians
   most_moves = technicians.minutes_per_day() / technicians.move_minutes
-  moves = start_moves(edit @fleets, edit @schedule, @desk, date, most_moves)
+  moves = if @pause is none {
+    start_moves(edit @fleets, edit @schedule, @desk, date, most_moves)
+  } else {
+    0
+  }
 
   // Moves are booked ahead, so the help desk gets the hours that they leave.
   spare_minutes = technicians.minutes_per_day() - moves * technicians.move_minutes
@@ -75,7 +94,17 @@ fn Rollout.play_day(edit self, office: Office, date: Date) -> Day {
   @schedule.end_day()
 
   minutes_lost = time_lost(census, office.staff_minutes_lost)
-  Day { date, census, backlog, rollbacks, minutes_lost, short_counters, discovered, fixed }
+  Day {
+    date,
+    pause: held_by,
+    census,
+    backlog,
+    rollbacks,
+    minutes_lost,
+    short_counters,
+    discovered,
+    fixed,
+  }
 }
 
 spec fn must_stay(fleet: Fleet, date: Date, desk: HelpDesk) -> Bool {
@@ -91,6 +120,13 @@ spec fn same_departments(before: [Fleet], after: [Fleet]) -> Bool {
 spec fn no_migrations(before: [Fleet], after: [Fleet]) -> Bool {
   same_departments(before, after)
     and every i, fleet in before { nothing_migrated(fleet.states, after[i].states) }
+}
+
+fn wants_moves(fleets: [Fleet], schedule: Schedule) -> Bool {
+  schedule.order.any(department => {
+    schedule.quota(department) > 0
+      and fleets[department].states.any(state => not state.is_on_new_system)
+  })
 }
 
 // This decides the day's moves, so it's given the help desk's knowledge and never the World.
@@ -151,7 +187,7 @@ fn pass_night(edit fleets: List<Fleet>, edit desk: HelpDesk, edit world: World) 
   claim every fault in old desk.open_faults { desk.open_faults.has(fault) or result.has(fault) }
 
   for edit fleet in fleets { fleet.finish_moves() }
-  fixes = desk.release_fixes()
+  fixes = desk.end_day()
   for fault in fixes.faults { world.fix(fault.id) }
   for seat in fixes.closed_tickets { fleets[seat.department].receive_fix(seat.desktop) }
   fixes.faults

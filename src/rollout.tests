@@ -1,4 +1,4 @@
-import ./office { Application, Blackout }
+import ./office { Application, Blackout, PauseRules }
 import ./samples { faulty_town, march, town }
 
 test "with no faults, only hours, counters and blackouts hold the moves back" {
@@ -10,15 +10,7 @@ test "with no faults, only hours, counters and blackouts hold the moves back" {
 }
 
 test "a blocking fault is met, rolled back and fixed, and only then do moves go on" {
-  var office = Office { ..town(), start: march(8) }
-  office.applications[1] = Application {
-    name: "Till",
-    expected_faults: 1.0,
-    blocking_percent: 100.0,
-    daily_hit_percent: 100.0,
-    fix_hours: 0,
-    fix_days: 0,
-  }
+  office = town_with_certain_crash()
 
   // Worked by hand. Tax moves 6 and then 4. The first 6 are blocked on day two. On day three
   // there's time for the fix and 5 rollbacks, and the other 4 are blocked. Those 5 move again on
@@ -30,6 +22,28 @@ test "a blocking fault is met, rolled back and fixed, and only then do moves go 
   expect days.map(day => day.minutes_lost) == [16 * 60, 14 * 60 + 6 * 450, 5 * 450, 5 * 60]
   expect days.map(day => day.short_counters.join(",")) == ["", "Tax", "", ""]
   expect days.map(day => (day.discovered.size, day.fixed.size)) == [(0, 0), (1, 0), (0, 1), (0, 0)]
+}
+
+test "a pause holds back even the departments that the fault doesn't touch" {
+  office = town_with_certain_crash()
+  plan = Plan { name: "Wary", wave_size: 6, pause: PauseRules { quiet_days: 3 } }
+  days = play(office, plan, 1, run_with_one_certain_fault(office))[..6]
+  expect days.map(day => day.census.moving) == [6, 6, 0, 0, 0, 6]
+  expect days.map(day => day.pause == :new_fault) == [false, false, true, true, true, false]
+}
+
+fn town_with_certain_crash() -> Office {
+  var office = Office { ..town(), start: march(8) }
+  office.applications[1] = Application {
+    name: "Till",
+    expected_faults: 1.0,
+    blocking_percent: 100.0,
+    daily_hit_percent: 100.0,
+    fix_hours: 0,
+    fix_days: 0,
+  }
+
+  office
 }
 
 fn run_with_one_certain_fault(office: Office) -> Int {
@@ -46,10 +60,18 @@ fn run_with_one_certain_fault(office: Office) -> Int {
 data Setup {
   run: u8,
   is_careful: Bool,
+  pauses: Pauses,
   hours: Hours,
   tax_counters: Counters,
   blackout_start: DayOfMarch,
   blackout_days: Counters,
+}
+
+table Pauses | rules: PauseRules {
+  without    | PauseRules {}
+  backlog    | PauseRules { backlog_above: 3, resume_at: 0 }
+  faults     | PauseRules { open_faults_above: 0 }
+  news       | PauseRules { quiet_days: 3 }
 }
 
 type Hours = Int where 1 <= it <= 10
@@ -67,7 +89,7 @@ fn Setup.office(self) -> Office {
 }
 
 fn Setup.plan(self) -> Plan {
-  town().plans[if @is_careful { 1 } else { 0 }]
+  Plan { ..town().plans[if @is_careful { 1 } else { 0 }], pause: @pauses.rules }
 }
 
 test "every day keeps the rules" (setup: Setup) {
@@ -87,6 +109,7 @@ test "every day keeps the rules" (setup: Setup) {
       }
 
       if moved == 0 { continue }
+      expect day.pause is none
       expect not department.blackouts.any(each => each.from.through(each.to).has(date))
       expect not unfixed.any(
         fault => fault.is_blocking and department.applications.has(fault.application)
@@ -107,6 +130,28 @@ test "every day keeps the rules" (setup: Setup) {
     expect day.backlog == census.slowed + census.blocked
     unfixed = (unfixed + day.discovered).filter(fault => not day.fixed.has(fault))
   }
+}
+
+test "faults that nobody has reported yet make no difference to any decision" (
+  setup: Setup,
+  today: DayOfMarch,
+) {
+  office = setup.office()
+  dates = office.working_days()
+  var real = Rollout(office, setup.plan(), World(office, 1, setup.run))
+  var without_hidden = copy real
+  past = dates[..today].map(date => real.play_day(office, date))
+
+  // Replay the same days in a world that has only the faults that were reported in them.
+  for id in 0..without_hidden.world.unfixed_faults() {
+    is_reported = past.any(day => day.discovered.any(fault => fault.id == id))
+    if not is_reported { without_hidden.world.fix(id) }
+  }
+
+  expect dates[..today].map(date => without_hidden.play_day(office, date)) == past
+  actual = real.play_day(office, dates[today])
+  replayed = without_hidden.play_day(office, dates[today])
+  expect (actual.pause, actual.census.moving) == (replayed.pause, replayed.census.moving)
 }
 
 test "given time, every plan moves everyone and every fault is fixed" (setup: Setup) {

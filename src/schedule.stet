@@ -5,7 +5,7 @@ import ./office { Office, Plan }
 type Stage = pilot(left_by_department: List<Size>) | resting(days_left: Size) | wave(left: Size)
 
 pub type Schedule {
-  plan: Plan,
+  pub readonly plan: Plan,
   pub readonly order: List<Size>,  // The departments' positions, in the order that they move.
   stage: Stage,
 }
