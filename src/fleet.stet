@@ -37,6 +37,8 @@ pub fn Census.plus(self, other: Census) -> Census {
   }
 }
 
+pub fn Census.on_new_system(self) -> Int { @moving + @migrated + @slowed + @blocked }
+
 // Whether every desktop has moved, and none is about to be rolled back.
 pub fn Census.is_all_across(self) -> Bool { @waiting == 0 and @rolled_back == 0 and @blocked == 0 }
 

@@ -2,14 +2,24 @@
 import cli
 import io
 import system
-import ./office { Office }
+import ./office { Office, Plan, Positive }
 import ./office_file
+import ./rollout
+import ./timeline
 
 // Simulates moving an office's desktops to a new system, and compares rollout plans.
 type Command =
-  | check(file: cli.File)  // check an office file, and say what's in it
+  | check(file: cli.File)       // check an office file, and say what's in it
+  | play(file: cli.File, Play)  // show one run of one plan, week by week
+
+data Play {
+  plan: Text,         // the plan's name
+  seed: Int = 1,      // the seed for the hidden faults
+  run: Positive = 1,  // which of that seed's runs to show
+}
 
 Command is cli.Cli
+Play is cli.Cli { plan as "--plan NAME" }
 
 data BadInput { message: Text }
 
@@ -21,6 +31,7 @@ fn load(file: cli.File) -> Office {
 fn run(command: Command) -> Text {
   match command {
     :check(file) => overview(load(file))
+    :play(file, options) => play(load(file), options)
   }
 }
 
@@ -30,6 +41,19 @@ fn overview(office: Office) -> Text {
   applications = office.applications.size.with_noun("application", "applications")
   weeks = office.weeks.with_noun("week", "weeks")
   "{desktops}, {departments}, {applications}, {weeks} from {office.start}\n"
+}
+
+fn play(office: Office, options: Play) -> Text {
+  plan = find_plan(office, options.plan)
+  days = rollout.play(office, plan, options.seed, options.run)
+  "{plan.name}: run {options.run} of seed {options.seed}\n\n{timeline.report(days)}"
+}
+
+fn find_plan(office: Office, name: Str) -> read Plan {
+  office.plans.first_where(plan => plan.name == name) else {
+    names = office.plans.map(plan => "\"{plan.name}\"").join(", ")
+    fail BadInput { message: "there's no plan \"{name}\". The plans are {names}" }
+  }
 }
 
 fn main() -> u8 {

@@ -19,6 +19,35 @@ test "check says what's in a file" with scenarios {
   })
 }
 
+test "play shows a run week by week" with scenarios {
+  expected = """
+    Careful: run 1 of seed 1
+
+    Week of     On the new system         Moves  Rollbacks  Peak backlog  Hours lost  Notes
+    2027-03-01  █████████···········  14     14          0             0          14
+    2027-03-08  ████████████████████  30     16          0             0          16
+
+    No faults were reported.
+
+    Finish            2027-03-11
+    Peak backlog      0
+    Staff hours lost  30
+
+    """
+  with_tool(() => {
+    expect run_command("play town.json --plan Careful") == CommandResult { stdout: expected }
+  })
+}
+
+test "an unknown plan exits with 2, and lists the plans" with scenarios {
+  with_tool(() => {
+    expect run_command("play town.json --plan Slow") == CommandResult {
+      exit_code: 2,
+      stderr: "waves: there's no plan \"Slow\". The plans are \"Rush\", \"Careful\"\n",
+    }
+  })
+}
+
 test "a missing or invalid file exits with 2" with scenarios {
   with_tool(() => {
     expect run_command("check x")

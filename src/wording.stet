@@ -1,0 +1,11 @@
+// How the reports write their numbers.
+import time { Date }
+
+// Minutes as whole hours, to the nearest.
+pub fn hours(minutes: Int) -> Text { ((minutes + 30) / 60).with_commas() }
+
+pub fn finish(date: Date?) -> Text {
+  if date is some(known) { "{known}" } else { "unfinished" }
+}
+
+expect [29, 30, 60_000].map(minutes => hours(minutes)) == ["0", "1", "1,000"]
