@@ -2,15 +2,23 @@
 import cli
 import io
 import system
+import ./comparison
 import ./office { Office, Plan, Positive }
 import ./office_file
 import ./rollout
+import ./scoreboard
 import ./timeline
 
 // Simulates moving an office's desktops to a new system, and compares rollout plans.
 type Command =
-  | check(file: cli.File)       // check an office file, and say what's in it
-  | play(file: cli.File, Play)  // show one run of one plan, week by week
+  | check(file: cli.File)             // check an office file, and say what's in it
+  | compare(file: cli.File, Compare)  // compare the plans over many seeded runs
+  | play(file: cli.File, Play)        // show one run of one plan, week by week
+
+data Compare {
+  seed: Int = 1,         // the seed for the hidden faults
+  runs: Positive = 200,  // how many times to play each plan
+}
 
 data Play {
   plan: Text,         // the plan's name
@@ -19,6 +27,7 @@ data Play {
 }
 
 Command is cli.Cli
+Compare is cli.Cli
 Play is cli.Cli { plan as "--plan NAME" }
 
 data BadInput { message: Text }
@@ -31,6 +40,7 @@ fn load(file: cli.File) -> Office {
 fn run(command: Command) -> Text {
   match command {
     :check(file) => overview(load(file))
+    :compare(file, options) => compare(load(file), options)
     :play(file, options) => play(load(file), options)
   }
 }
@@ -41,6 +51,12 @@ fn overview(office: Office) -> Text {
   applications = office.applications.size.with_noun("application", "applications")
   weeks = office.weeks.with_noun("week", "weeks")
   "{desktops}, {departments}, {applications}, {weeks} from {office.start}\n"
+}
+
+fn compare(office: Office, options: Compare) -> Text {
+  trials = comparison.try_plans(office, options.seed, options.runs)
+  runs = options.runs.with_noun("run", "runs")
+  "{overview(office)}{runs} of each plan, with seed {options.seed}\n\n{scoreboard.report(trials)}"
 }
 
 fn play(office: Office, options: Play) -> Text {

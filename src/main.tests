@@ -39,6 +39,35 @@ test "play shows a run week by week" with scenarios {
   })
 }
 
+test "compare sets the plans side by side" with scenarios {
+  table_text = """
+    Plan     Finish      Peak backlog  Hours lost  Rollbacks  Days paused  Days counters short
+    Rush     2027-03-02             0          30          0            0                    0
+    Careful  2027-03-11             0          30          0            0                    0
+    """
+  expected = """
+    30 desktops, 2 departments, 2 applications, 8 weeks from 2027-03-01
+    3 runs of each plan, with seed 7
+
+    A typical run (the median of each column)
+    {table_text}
+
+    A bad run (at most one in ten is worse, in each column)
+    {table_text}
+
+    Soonest finish     Rush     best or tied in 3 of 3 runs
+    Smallest backlog   Rush     best or tied in 3 of 3 runs
+    Smallest backlog   Careful  best or tied in 3 of 3 runs
+    Fewest hours lost  Rush     best or tied in 3 of 3 runs
+    Fewest hours lost  Careful  best or tied in 3 of 3 runs
+
+    """
+  with_tool(() => {
+    expect run_command("compare town.json --runs 3 --seed 7") == CommandResult { stdout: expected }
+    expect run_command("compare town.json --runs 0").exit_code == 2
+  })
+}
+
 test "an unknown plan exits with 2, and lists the plans" with scenarios {
   with_tool(() => {
     expect run_command("play town.json --plan Slow") == CommandResult {

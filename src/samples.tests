@@ -1,8 +1,10 @@
 // Small offices for the other tests.
 import time { Date }
+import ./comparison { Trial }
 import ./help_desk { Fault }
 import ./office { Office }
 import ./office_file
+import ./outcome { Outcome }
 
 // 2027-03-01 is a Monday.
 pub const town_json = `
@@ -46,4 +48,20 @@ pub fn faulty_town() -> Office {
   var office = town()
   for edit application in office.applications { application.expected_faults = 3.0 }
   office
+}
+
+// Each run is its finishing day in March, if it finished, and the hours that it lost.
+pub fn trial(plan: Str, runs: [(Int?, Int)]) -> Trial {
+  outcomes = runs.map(((day, hours)) => {
+    Outcome {
+      finish: day.map(each => march(each)),
+      peak_backlog: 2 * hours,
+      minutes_lost: 60 * hours,
+      rollbacks: 3 * hours,
+      paused_days: 4 * hours,
+      short_days: 5 * hours,
+    }
+  })
+
+  Trial { plan, outcomes }
 }

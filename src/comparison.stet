@@ -1,0 +1,74 @@
+// Plays every plan against the same runs, and works out which did best.
+import parallel
+import ./office { Office, Positive }
+import ./outcome { Outcome }
+import ./rollout
+
+// A plan's outcomes. Those at the same position in different plans had the same hidden faults.
+pub data Trial { plan: Text, outcomes: List<Outcome> } where outcomes.size > 0
+
+pub table Measure | superlative: Str {
+  finish          | "Soonest finish"
+  peak_backlog    | "Smallest backlog"
+  time_lost       | "Fewest hours lost"
+}
+
+// A plan with the best typical score, and the number of runs in which no ranked plan beat it.
+pub data Leader { plan: Text, unbeaten_runs: Int }
+
+pub type Rank = Int where 1 <= it <= 100
+
+pub const typical: Rank = 50
+pub const bad: Rank = 90
+
+pub fn try_plans(office: Office, seed: Int, runs: Positive) -> List<Trial> {
+  office.plans.map(plan => {
+    outcomes =
+      parallel.filled_by(runs, index => Outcome.of(rollout.play(office, plan, seed, index + 1)))
+    Trial { plan: plan.name, outcomes }
+  })
+}
+
+// Lower is better. An unfinished run is later than any date.
+pub fn Measure.score(self, outcome: Outcome) -> Int {
+  match self {
+    :finish => if outcome.finish is some(date) { date.day_number() } else { Int.max_value() }
+    :peak_backlog => outcome.peak_backlog
+    :time_lost => outcome.minutes_lost
+  }
+}
+
+// Returns the lowest-scoring outcome that's at least as bad as `rank` percent of the runs. It's a
+// real run and not an average, so that an unfinished one can be the answer.
+pub fn Trial.percentile(self, rank: Rank, score: fn(Outcome) -> Int) -> Outcome {
+  @outcomes.sorted_by(outcome => score(outcome))[(@outcomes.size * rank).ceil_div(100) - 1]
+}
+
+pub fn Trial.finished_runs(self) -> Int { @outcomes.count(outcome => outcome.finish is not none) }
+
+// A plan that moves nobody loses no hours, so only those that finish nine times in ten are ranked.
+pub fn Trial.is_ranked(self) -> Bool { @finished_runs() * 100 >= @outcomes.size * bad }
+
+fn Trial.typical_score(self, measure: Measure) -> Int {
+  measure.score(@percentile(typical, outcome => measure.score(outcome)))
+}
+
+// Returns several plans if they tie, and none if no plan is ranked.
+pub fn leaders(trials: [Trial], measure: Measure) -> List<Leader> {
+  ranked = trials.filter(trial => trial.is_ranked())
+  best = ranked.map(trial => trial.typical_score(measure)).min() else return []
+  ranked.filter(trial => trial.typical_score(measure) == best).map(trial => {
+    Leader { plan: trial.plan, unbeaten_runs: unbeaten_runs(trial, ranked, measure) }
+  })
+}
+
+fn unbeaten_runs(trial: Trial, rivals: [Trial], measure: Measure) -> Int {
+  var count = 0
+  for run, outcome in trial.outcomes {
+    if rivals.all(rival => measure.score(outcome) <= measure.score(rival.outcomes[run])) {
+      count += 1
+    }
+  }
+
+  count
+}

@@ -1,0 +1,72 @@
+// The report that compares the plans.
+import unicode
+import ./comparison { Measure, Rank, Trial }
+import ./outcome { Outcome }
+import ./wording
+
+pub fn report(trials: [Trial]) -> Text {
+  [
+    "A typical run (the median of each column)\n" + plan_table(trials, comparison.typical),
+    "A bad run (at most one in ten is worse, in each column)\n"
+      + plan_table(trials, comparison.bad),
+    verdict(trials),
+  ].join("\n")
+}
+
+fn plan_table(trials: [Trial], rank: Rank) -> Text {
+  var rows: List<List<Text>> = [
+    [
+      "Plan",
+      "Finish",
+      "Peak backlog",
+      "Hours lost",
+      "Rollbacks",
+      "Days paused",
+      "Days counters short",
+    ],
+  ]
+  for trial in trials {
+    rows.push([
+      trial.plan,
+      wording.finish(trial.percentile(rank, run => Measure.finish.score(run)).finish),
+      figure(trial, rank, run => run.peak_backlog).with_commas(),
+      wording.hours(figure(trial, rank, run => run.minutes_lost)),
+      figure(trial, rank, run => run.rollbacks).with_commas(),
+      figure(trial, rank, run => run.paused_days).with_commas(),
+      figure(trial, rank, run => run.short_days).with_commas(),
+    ])
+  }
+
+  unicode.format_table(rows, [:left, :left, :right, :right, :right, :right, :right])
+}
+
+fn figure(trial: Trial, rank: Rank, column: fn(Outcome) -> Int) -> Int {
+  column(trial.percentile(rank, column))
+}
+
+fn verdict(trials: [Trial]) -> Text {
+  var rows = List<List<Text>>()
+  for measure in Measure.all {
+    for leader in comparison.leaders(trials, measure) {
+      rows.push([
+        measure.superlative,
+        leader.plan,
+        "best or tied in {share(leader.unbeaten_runs, trials[0])}",
+      ])
+    }
+  }
+
+  var text = unicode.format_table(rows, [])
+  for trial in trials {
+    unfinished = trial.outcomes.size - trial.finished_runs()
+    if unfinished == 0 { continue }
+    consequence = if trial.is_ranked() { "" } else { ", so it isn't ranked" }
+    text.add("{trial.plan} didn't finish in {share(unfinished, trial)}{consequence}.\n")
+  }
+
+  text
+}
+
+fn share(runs: Int, trial: Trial) -> Text {
+  "{runs.with_commas()} of {trial.outcomes.size.with_noun("run", "runs")}"
+}

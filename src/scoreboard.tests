@@ -1,0 +1,25 @@
+import ./samples { trial }
+
+test "each column is ranked by itself, and a plan that often doesn't finish is left unranked" {
+  trials = [trial("Stuck", [(none, 1), (2, 3), (4, 2)]), trial("Sure", [(9, 10), (8, 30), (7, 20)])]
+  expect report(trials) == """
+    A typical run (the median of each column)
+    Plan   Finish      Peak backlog  Hours lost  Rollbacks  Days paused  Days counters short
+    Stuck  2027-03-04             4           2          6            8                   10
+    Sure   2027-03-08            40          20         60           80                  100
+
+    A bad run (at most one in ten is worse, in each column)
+    Plan   Finish      Peak backlog  Hours lost  Rollbacks  Days paused  Days counters short
+    Stuck  unfinished             6           3          9           12                   15
+    Sure   2027-03-09            60          30         90          120                  150
+
+    Soonest finish     Sure  best or tied in 3 of 3 runs
+    Smallest backlog   Sure  best or tied in 3 of 3 runs
+    Fewest hours lost  Sure  best or tied in 3 of 3 runs
+    Stuck didn't finish in 1 of 3 runs, so it isn't ranked.
+
+    """
+}
+
+expect verdict([trial("Stuck", [(none, 1)])])
+  == "Stuck didn't finish in 1 of 1 run, so it isn't ranked.\n"
