@@ -12,6 +12,13 @@ pub table State | is_on_new_system: Bool | is_usable: Bool {
   rolled_back   | false                  | true   // It has to be moved again.
 }
 
+// Why a department can't move any desktops today.
+pub table Hold   | reason: Str {
+  blackout       | "blackout"
+  blocking_fault | "blocking fault"
+  counters       | "counters"
+}
+
 // How many desktops are in each state.
 pub data Census {
   waiting: Int = 0,
@@ -79,6 +86,13 @@ pub fn Fleet.census(self) -> Census {
   }
 }
 
+pub fn Fleet.hold(self, date: Date, desk: HelpDesk) -> Hold? {
+  if @department.is_blacked_out(date) { return :blackout }
+  if desk.blocks(@department) { return :blocking_fault }
+  if @usable() <= @department.counters { return :counters }
+  none
+}
+
 // Starts as many of the wanted moves as the rules allow, and returns how many that was.
 pub fn Fleet.start_moves(edit self, wanted: Size, date: Date, desk: HelpDesk) -> Size {
   // Nothing changes on any day of a blackout.
@@ -106,9 +120,8 @@ pub fn Fleet.start_moves(edit self, wanted: Size, date: Date, desk: HelpDesk) ->
       min(min(wanted, spare), count_of(old @states, :waiting) + count_of(old @states, :rolled_back))
     }
 
-  if @department.is_blacked_out(date) or desk.blocks(@department) { return 0 }
+  if wanted == 0 or @hold(date, desk) is not none { return 0 }
   allowed = min(wanted, @usable() - @department.counters)
-  if allowed <= 0 { return 0 }
 
   // New desktops go first, so that a pilot reaches as many as it was meant to.
   first_moves = mark_moving(edit @states, :waiting, allowed)

@@ -23,6 +23,7 @@ test "a blocking fault that's reported anywhere stops moves until it's fixed" {
   _ = desk.work(1000)
   for _ in 0..3 {
     expect fleet.start_moves(2, march(1), desk) == 0
+    expect fleet.hold(march(1), desk) == :blocking_fault
     _ = desk.end_day()
   }
 
@@ -32,6 +33,7 @@ test "a blocking fault that's reported anywhere stops moves until it's fixed" {
 test "moves leave enough desktops for the counters, allowing for blocked ones" {
   var whole = tax(), damaged = tax_with_moved(2)
   expect whole.start_moves(10, march(1), HelpDesk()) == 6
+  expect whole.hold(march(1), HelpDesk()) == :counters
   expect damaged.meet_fault(0, true)
   expect damaged.start_moves(10, march(2), HelpDesk()) == 5
 }

@@ -5,6 +5,7 @@ fn day(date: Int, census: Census) -> Day {
   Day {
     date: march(date),
     pause: none,
+    holds: [],
     census,
     backlog: census.slowed + census.blocked,
     rollbacks: census.rolled_back,

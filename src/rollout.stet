@@ -1,6 +1,6 @@
 // Plays one plan against one run's hidden faults, a working day at a time.
 import time { Date }
-import ./fleet { Census, Fleet, nothing_migrated }
+import ./fleet { Census, Fleet, Hold, nothing_migrated }
 import ./help_desk { Fault, HelpDesk }
 import ./hidden { World }
 import ./office { Losses, Office, Plan }
@@ -10,7 +10,8 @@ import ./schedule { Schedule }
 // What happened in a working day. Its counts are from closing time, before the night's fixes.
 pub data Day {
   date: Date,
-  pause: Pause?,  // This is none unless the pause held back moves that the plan wanted.
+  pause: Pause?,      // This is none unless the pause held back moves that the plan wanted.
+  holds: List<Hold>,  // Why else none of the moves that it wanted could start.
   census: Census,
   backlog: Int,
   rollbacks: Int,
@@ -68,7 +69,7 @@ fn Rollout.play_day(edit self, office: Office, date: Date) -> Day {
   }
 
   @pause = pause.decide(@schedule.plan.pause, @desk, @pause)
-  held_by = if wants_moves(@fleets, @schedule) { @pause } else { none }
+  due = due_departments(@fleets, @schedule)
 
   technicians = office.technicians
   most_moves = technicians.minutes_per_day() / technicians.move_minutes
@@ -76,6 +77,13 @@ fn Rollout.play_day(edit self, office: Office, date: Date) -> Day {
     start_moves(edit @fleets, edit @schedule, @desk, date, most_moves)
   } else {
     0
+  }
+
+  is_held = moves == 0 and @pause is none
+  holds = if is_held {
+    due.filter_map(each => @fleets[each].hold(date, @desk))
+  } else {
+    List<Hold>()
   }
 
   // Moves are booked ahead, so the help desk gets the hours that they leave.
@@ -96,7 +104,8 @@ fn Rollout.play_day(edit self, office: Office, date: Date) -> Day {
   minutes_lost = time_lost(census, office.staff_minutes_lost)
   Day {
     date,
-    pause: held_by,
+    pause: if due.is_empty() { none } else { @pause },
+    holds,
     census,
     backlog,
     rollbacks,
@@ -122,8 +131,9 @@ spec fn no_migrations(before: [Fleet], after: [Fleet]) -> Bool {
     and every i, fleet in before { nothing_migrated(fleet.states, after[i].states) }
 }
 
-fn wants_moves(fleets: [Fleet], schedule: Schedule) -> Bool {
-  schedule.order.any(department => {
+// The departments in which the plan would like to move desktops today.
+fn due_departments(fleets: [Fleet], schedule: Schedule) -> List<Size> {
+  schedule.order.filter(department => {
     schedule.quota(department) > 0
       and fleets[department].states.any(state => not state.is_on_new_system)
   })

@@ -7,6 +7,7 @@ test "with no faults, only hours, counters and blackouts hold the moves back" {
   expect days.map(day => (day.date, day.census.moving))
     == [(march(2), 16), (march(3), 10), (march(4), 0), (march(5), 4)]
   expect days.sum(day => day.minutes_lost) == 30 * 60
+  expect days.map(day => day.holds.has(:blackout)) == [false, false, true, false]
 }
 
 test "a blocking fault is met, rolled back and fixed, and only then do moves go on" {

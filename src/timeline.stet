@@ -1,6 +1,6 @@
 // The report on a single run: its weeks, its faults and how it ended.
 import unicode
-import ./fleet { Census }
+import ./fleet { Census, Hold }
 import ./outcome { Outcome }
 import ./pause { Pause }
 import ./rollout { Day }
@@ -49,6 +49,11 @@ fn notes(week: [Day]) -> Text {
   for pause in Pause.all {
     days = week.count(day => day.pause == pause)
     if days > 0 { remarks.push("paused {days}d for {pause.reason}") }
+  }
+
+  for hold in Hold.all {
+    days = week.count(day => day.holds.has(hold))
+    if days > 0 { remarks.push("held {days}d for {hold.reason}") }
   }
 
   short = Set.of(week.flat_map(day => copy day.short_counters)).keys()

@@ -4,6 +4,7 @@ fn quiet_day(date: Int) -> Day {
   Day {
     date: march(date),
     pause: none,
+    holds: [],
     census: Census { waiting: 1 },
     backlog: 0,
     rollbacks: 0,
@@ -14,13 +15,14 @@ fn quiet_day(date: Int) -> Day {
   }
 }
 
-test "a week's notes count its pauses, and name each short department once" {
+test "a week's notes count its idle days, and name each short department once" {
   week = [
     Day { ..quiet_day(1), pause: :backlog, short_counters: ["Tax"] },
     Day { ..quiet_day(2), pause: :backlog, short_counters: ["Tax", "Parks"] },
+    Day { ..quiet_day(3), holds: [:blackout, :blackout] },
   ]
 
-  expect notes(week) == "paused 2d for backlog; counters short in Tax, Parks"
+  expect notes(week) == "paused 2d for backlog; held 1d for blackout; counters short in Tax, Parks"
 }
 
 test "each reported fault is listed with the day of its fix" {
