@@ -23,6 +23,15 @@ county="$(dirname "$0")/../examples/county.json"
 expect_exit 0 "$PROGRAM" check "$county"
 expect_text out '4,200 desktops, 8 departments'
 
+expect_exit 0 "$PROGRAM" compare "$county"
+expect_text out 'Soonest finish  '
+mv out first
+expect_exit 0 "$PROGRAM" compare "$county"
+diff first out
+
+expect_exit 0 "$PROGRAM" play "$county" --plan 'Big bang' --run 2
+expect_text out 'for blocking fault'
+
 expect_exit 2 "$PROGRAM" check missing
 expect_text err 'no such file or folder'
 

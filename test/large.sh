@@ -1,0 +1,24 @@
+#!/bin/sh
+# Runs an office of 100,000 desktops, 100 departments and 50 applications through each command.
+set -eu
+
+awk 'BEGIN {
+  printf "{\"start\": \"2027-01-04\", \"weeks\": 156, \"technicians\": {\"hours_per_day\": 2000},"
+  printf "\"applications\": ["
+  for (i = 0; i < 50; i++)
+    printf "%s{\"name\": \"App %d\", \"expected_faults\": 3, \"blocking_percent\": 30, \"daily_hit_percent\": 2}", (i ? "," : ""), i
+  printf "], \"departments\": ["
+  for (i = 0; i < 100; i++)
+    printf "%s{\"name\": \"Unit %d\", \"desktops\": 1000, \"counters\": 500, \"applications\": [\"App 0\", \"App %d\"]}", (i ? "," : ""), i, 1 + i % 49
+  printf "], \"plans\": [{\"name\": \"Rush\", \"wave_size\": 100000},"
+  printf "{\"name\": \"Wary\", \"wave_size\": 2000, \"pause\": {\"backlog_above\": 500}}]}"
+}' > large.json
+
+"$PROGRAM" check large.json > out
+grep -q '^100,000 desktops' out
+
+"$PROGRAM" play large.json --plan Rush > out
+grep -q '^Finish  *20' out
+
+"$PROGRAM" compare large.json --runs 20 > out
+grep -q '^Smallest backlog  *Wary' out
