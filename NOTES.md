@@ -12,3 +12,31 @@
 4. A pause is decided only from what's been reported, never from faults that are still hidden.
 5. Moves never take the desktops that a department needs to keep its counters open.
 6. Plans are compared fairly: each meets the same faults, and the same seed gives the same answer.
+
+## Other rules
+**Faults**
+- An application's number of faults is Poisson around the guess. Each fault is met from a quarter to four times as often as guessed, and its fix takes from half to twice as long.
+- Everyone who meets a fault reports it that day. A desktop has one ticket at a time: a slowed one ignores other minor faults, and a blocking fault replaces its ticket.
+- An answered ticket gives no immunity. The desktop can meet the same fault again until it's fixed.
+- Fixes always work, and bring no new faults. The old system has none.
+
+**Technicians**
+- Moves get the hours first, and each has to fit in one day. Blocking tickets and fixes come next, and then minor ones, oldest first.
+- Work on a fix queues behind the fault's first ticket, so a backlog delays fixes. The backlog counts only tickets.
+- A ticket is answered no sooner than the next day. A half-done job carries over, and idle hours don't.
+
+**Plans**
+- A pilot or a wave stays open until all its moves are made. A wave skips departments that can't move, but a pilot waits for them, and the waves wait for the pilot.
+- Pauses apply to the pilot too. Watch days and rests run on during a pause.
+- A rolled-back desktop moves again in a later wave, after its department's other desktops, and counts toward that wave's size.
+- For the counters, a desktop is unusable on the day of its move, and while it's blocked.
+
+**Results**
+- Backlog, hours lost and short counters are measured at closing time, and go on being counted after the finish, to the end of the weeks.
+- A run is unfinished if the weeks end with a desktop waiting, rolled back or blocked. Unreported faults don't count against it.
+- A day counts as paused only if the plan wanted to move something. `play` says "held" for a day on which it wanted to, wasn't paused, and couldn't move anything.
+- The best plan has the lowest median, and ties are all listed. A plan that finishes in fewer than nine runs in ten isn't ranked, since moving nobody would otherwise win.
+
+**The file**
+- Unknown fields and repeated names are refused. Names have to match exactly, and numbers have to fit in 32 bits.
+- A department needs more desktops than counters.
