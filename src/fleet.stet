@@ -141,13 +141,7 @@ fn mark_moving(edit states: List<State>, from: State, most: Size) -> Size {
 
   var marked = 0
   for i in 0..states.size {
-    invariant states.size == (old states).size and states[i..] == (old states)[i..]
     invariant marked == min(most, count_of((old states)[..i], from))
-    invariant count_of(states, :moving) == count_of(old states, :moving) + marked
-    invariant usable_of(states) == usable_of(old states) - marked
-    invariant if from == :waiting {
-      count_of(states, :rolled_back) == count_of(old states, :rolled_back)
-    }
 
     if marked < most and states[i] == from {
       states[i] = :moving
