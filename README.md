@@ -64,7 +64,7 @@ Proved, for every day that's played:
 - Every desktop has exactly one state, and the day's counts by state add up to the departments' desktops.
 - No desktop goes onto the new system during its department's blackout, or while an application that it needs has a blocking fault that was known that morning.
 - A fault that the help desk is told about stays known until its fix is released. When that happens is only tested.
-- The pause follows the plan's rules, from the help desk's records and the previous day's pause alone, and it stops every move. That those records hold only faults that someone met is tested, by replaying runs without their unreported faults.
+- The pause follows the plan's rules, from the help desk's records and the previous day's pause alone, and it stops every move. Keeping those records, such as the backlog, is only tested. One test replays runs without their unreported faults, and expects the same decisions.
 - Moves leave a department the usable desktops that its counters need.
 
 Only tested: reading the file, the calendar, the random faults, pilots and waves, the help desk's queue, hours lost, that every plan meets the same faults, the rankings and the reports. Indexes and arithmetic that aren't proved safe are checked at run time. The model hasn't been compared with a real rollout, so its answers are no better than your guesses.
