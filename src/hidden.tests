@@ -15,6 +15,21 @@ test "faults follow the planners' guesses" {
   expect World(town(), 1, 1).unfixed_faults() == 0
 }
 
+test "a fix takes from half to twice the guessed hours and days, and as often less as more" {
+  var office = faulty_town()
+  for edit application in office.applications {
+    application.fix_hours = 10
+    application.fix_days = 100
+  }
+
+  faults = List.filled_by(1000, run => World(office, 1, run)).flat_map(world => copy world.faults)
+  minutes = faults.map(hidden => Int(hidden.fault.fix_minutes))
+  days = faults.map(hidden => Int(hidden.fault.fix_days))
+  expect (minutes.min(), minutes.max()) == (300, 1200)
+  expect (days.min(), days.max()) == (50, 200)
+  expect is_near(F64(minutes.count(each => each < 600)), F64(faults.size) / 2.0)
+}
+
 test "each desktop that uses the application meets a fault at its rate, and no other does" {
   office = faulty_town()
   var world = World(office, 1, 1), hits = Map<(Int, Int, Int), Int>()

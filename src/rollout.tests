@@ -33,6 +33,45 @@ test "a pause holds back even the departments that the fault doesn't touch" {
   expect days.map(day => day.pause == :new_fault) == [false, false, true, true, true, false]
 }
 
+test "the help desk gets only the minutes that the day's moves leave" {
+  var office = town_with_certain_crash()
+  office.departments[1].desktops = 40
+  plan = Plan { name: "Rush", wave_size: 100 }
+
+  // Tax's first 6 are blocked on day two. Day three's moves fill its 480 minutes. Day four has the
+  // last 2 moves, and the 420 minutes that they leave are enough for 4 rollbacks and not for 5.
+  days = play(office, plan, 1, run_with_one_certain_fault(office))[..4]
+  expect days.map(day => day.census.moving) == [16, 16, 16, 2]
+  expect days.map(day => day.rollbacks) == [0, 0, 0, 4]
+}
+
+test "a slowed desktop loses its minutes on each day that it's slowed" {
+  var office = town_with_certain_crash()
+  office.applications[1].blocking_percent = 0.0
+  office.staff_minutes_lost = Losses { moving: 1, slowed: 100, blocked: 1000 }
+
+  // The 6 that Tax moved on day one are slowed on day two, and all 10 on day three, until its fix.
+  days = play(office, office.plans[0], 1, run_with_one_certain_fault(office))
+  expect days.map(day => day.minutes_lost) == [16, 14 + 6 * 100, 10 * 100, 0]
+}
+
+test "a day isn't counted as paused if the plan had nothing to move" {
+  office = town_with_certain_crash()
+  run = run_with_one_certain_fault(office)
+
+  // The fault is reported on day two, so days three to six are quiet. The first two are a rest.
+  pause = PauseRules { quiet_days: 4 }
+  resting = Plan { name: "Resting", wave_size: 6, days_between_waves: 3, pause }
+  expect play(office, resting, 1, run)[..7].map(day => day.pause is not none)
+    == [false, false, false, false, true, true, false]
+
+  // This plan's wave is still open on day three, but no desktop is left for it.
+  var minor = copy office
+  minor.applications[1].blocking_percent = 0.0
+  days = play(minor, Plan { name: "Done", wave_size: 100, pause }, 1, run)
+  expect days.map(day => day.pause is not none) == [false, false, false, false]
+}
+
 fn town_with_certain_crash() -> Office {
   var office = Office { ..town(), start: march(8) }
   office.applications[1] = Application {
