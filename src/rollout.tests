@@ -1,5 +1,6 @@
+import ./model { Luck }
 import ./office { Application, Blackout, PauseRules }
-import ./samples { faulty_town, march, town }
+import ./samples { any_office, faulty_town, march, town }
 
 test "with no faults, only hours, counters and blackouts hold the moves back" {
   // The technicians can move 16 desktops a day, Tax can spare 6, and its blackout is March 3 and 4.
@@ -200,4 +201,51 @@ test "given time, every plan moves everyone and every fault is fixed" (setup: Se
   expect days[days.size - 1].census.is_all_across()
   expect days.sum(day => day.census.moving) == 30 + days.sum(day => day.rollbacks)
   expect days.sum(day => day.fixed.size) == World(office, 1, setup.run).unfixed_faults()
+}
+
+// The run's luck is drawn once, before any plan is played, so no plan can have changed it.
+fn luck_of(office: Office, seed: Int, run: Int) -> List<Luck> {
+  var world = World(office, seed, run)
+  office.working_days().map(date => {
+    hits = world.next_hits(office)
+    Luck { date, hits: hits.map(hit => (copy world.fault(hit.fault_id), hit.seat)) }
+  })
+}
+
+fn expect_model_agrees(office: Office, seed: Int, run: Int) {
+  luck = luck_of(office, seed, run)
+  for plan in office.plans {
+    days = play(office, plan, seed, run)
+    expected = model.play(office, plan, luck)
+    for index, day in days { expect day == expected[index] }
+
+    // If it stopped early, there was nothing more to see.
+    for day in expected[days.size..] {
+      expect day.census == Census { migrated: office.desktops() }
+      expect day.discovered.is_empty() and day.fixed.is_empty()
+    }
+  }
+}
+
+test "every plan meets the same luck, and plays it as the plain model does" (
+  office_seed: Int,
+  seed: Int,
+  run: u16,
+) {
+  expect_model_agrees(any_office(office_seed), seed, run)
+}
+
+test "the model agrees on offices that have every kind of day between them" {
+  set_time_limit(120s)
+  var days = List<Day>()
+  for seed in 0..150 {
+    office = any_office(seed)
+    expect_model_agrees(office, 1, seed)
+    days.append(play(office, office.plans[0], 1, seed))
+  }
+
+  expect Pause.all.all(pause => days.any(day => day.pause == pause))
+  expect [Hold.blackout, :blocking_fault].all(hold => days.any(day => day.holds.has(hold)))
+  expect days.any(day => day.rollbacks > 0 and day.census.moving > 0 and day.census.slowed > 0)
+  expect days.any(day => day.short_counters.size > 1) and days.any(day => day.fixed.size > 1)
 }

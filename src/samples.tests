@@ -1,8 +1,11 @@
 // Small offices for the other tests.
+import random { Rng }
 import time { Date }
 import ./comparison { Trial }
 import ./help_desk { Fault }
-import ./office { Office }
+import ./office {
+  Application, Blackout, Department, Losses, Office, PauseRules, Pilot, Plan, Positive, Technicians,
+}
 import ./office_file
 import ./outcome { Outcome }
 
@@ -48,6 +51,86 @@ pub fn faulty_town() -> Office {
   var office = town()
   for edit application in office.applications { application.expected_faults = 3.0 }
   office
+}
+
+// A small office with two plans, in which every setting is drawn from the seed. Its blackouts can
+// overlap, and an application or a department can be left with no use for the other.
+pub fn any_office(seed: Int) -> Office {
+  var rng = random.new(seed)
+  applications = ["Mail", "Till", "Maps"].map(name => any_application(edit rng, name))
+  departments = ["Tax", "Parks", "Courts"].map(name => any_department(edit rng, name, applications))
+  Office {
+    start: march(1 + rng.below(7)),
+    weeks: 1 + rng.below(8),
+    holidays: List.filled_by(rng.below(3), _ => march(1 + rng.below(31))),
+    technicians: Technicians {
+      hours_per_day: 1 + rng.below(6),
+      move_minutes: 5 + 5 * rng.below(12),
+      ticket_minutes: 5 + 5 * rng.below(20),
+      rollback_minutes: 5 + 5 * rng.below(30),
+    },
+    staff_minutes_lost: Losses {
+      moving: rng.below(99),
+      slowed: rng.below(99),
+      blocked: rng.below(999),
+    },
+    applications,
+    departments,
+    plans: ["First", "Second"].map(name => any_plan(edit rng, name, departments)),
+  }
+}
+
+fn any_application(edit rng: Rng, name: Str) -> Application {
+  Application {
+    name,
+    expected_faults: F64(rng.below(4)),
+    blocking_percent: F64(25 * rng.below(5)),
+    daily_hit_percent: [0.0, 1.0, 5.0, 20.0, 100.0][rng.below(5)],
+    fix_hours: rng.below(4),
+    fix_days: rng.below(4),
+  }
+}
+
+fn any_department(edit rng: Rng, name: Str, applications: [Application]) -> Department {
+  desktops = 1 + rng.below(12)
+  blackouts = List.filled_by(rng.below(3), _ => {
+    first = 1 + rng.below(24)
+    Blackout { from: march(first), to: march(first + rng.below(7)) }
+  })
+
+  Department {
+    name,
+    desktops,
+    counters: rng.below(desktops),
+    applications: applications.map(each => each.name).filter(_ => rng.chance(0.6)),
+    blackouts,
+  }
+}
+
+fn any_plan(edit rng: Rng, name: Str, departments: [Department]) -> Plan {
+  var plan = Plan { name, wave_size: 1 + rng.below(20), days_between_waves: rng.below(3) }
+  plan.order = departments.map(each => each.name).filter(_ => rng.chance(0.5))
+  rng.shuffle(edit plan.order)
+
+  in_pilot = departments.filter(_ => rng.chance(0.25))
+  if not in_pilot.is_empty() {
+    plan.pilot = Pilot {
+      desktops: Map.of(in_pilot, each => (each.name, Positive(1 + rng.below(each.desktops)))),
+      watch_days: rng.below(4),
+    }
+  }
+
+  if rng.chance(0.5) {
+    limit = rng.below(5)
+    plan.pause = PauseRules {
+      backlog_above: limit,
+      resume_at: if rng.chance(0.5) { rng.below(limit + 1) } else { none },
+    }
+  }
+
+  if rng.chance(0.3) { plan.pause.open_faults_above = rng.below(3) }
+  if rng.chance(0.3) { plan.pause.quiet_days = rng.below(4) }
+  plan
 }
 
 // Each run is its finishing day in March, if it finished, and the hours that it lost.
