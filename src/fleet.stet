@@ -61,6 +61,31 @@ pub spec fn nothing_migrated(before: [State], after: [State]) -> Bool {
     and every i in 0..before.size { before[i].is_on_new_system or not after[i].is_on_new_system }
 }
 
+// The only change is that some desktops have started to move off the old system.
+pub spec fn only_moves_started(before: [State], after: [State]) -> Bool {
+  before.size == after.size and every i in 0..before.size {
+    after[i] == before[i] or (after[i] == :moving and not before[i].is_on_new_system)
+  }
+}
+
+// The desktops that were usable in the morning, and that the day's moves didn't take.
+pub spec fn left_in_use(morning: [State], night: [State]) -> Int {
+  range_list(0, min(morning.size, night.size)).count(i => {
+    morning[i].is_usable and (morning[i].is_on_new_system or not night[i].is_on_new_system)
+  })
+}
+
+// What's usable once the moves have started is left in use, if nothing else migrates that day.
+pub proof fn usable_is_left_in_use(morning: [State], started: [State], night: [State]) {
+  require only_moves_started(morning, started), nothing_migrated(started, night)
+  claim left_in_use(morning, night) >= usable_of(started)
+
+  if morning.size > 0 {
+    last = morning.size - 1
+    usable_is_left_in_use(morning[..last], started[..last], night[..last])
+  }
+}
+
 pub fn Fleet.new(department: Department) -> Fleet {
   claim result.department == department
   claim every state in result.states { state == :waiting }
@@ -109,6 +134,7 @@ pub fn Fleet.start_moves(edit self, wanted: Size, date: Date, desk: HelpDesk) ->
 
   // Moves leave the counters the desktops that they need.
   claim @states == old @states or @usable() >= @department.counters
+  claim only_moves_started(old @states, @states)
 
   // Nothing else holds a move back, and the result is the number that started.
   claim @count(:moving) == (old self).count(:moving) + result
@@ -131,7 +157,7 @@ pub fn Fleet.start_moves(edit self, wanted: Size, date: Date, desk: HelpDesk) ->
 // Starts moving up to `most` of the desktops that are in the state `from`.
 fn mark_moving(edit states: List<State>, from: State, most: Size) -> Size {
   require not from.is_on_new_system
-  claim states.size == (old states).size
+  claim only_moves_started(old states, states)
   claim result == min(most, count_of(old states, from))
   claim count_of(states, :moving) == count_of(old states, :moving) + result
   claim usable_of(states) == usable_of(old states) - result

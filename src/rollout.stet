@@ -1,6 +1,8 @@
 // Plays one plan against one run's hidden faults, a working day at a time.
 import time { Date }
-import ./fleet { Census, Fleet, Hold, nothing_migrated }
+import ./fleet {
+  Census, Fleet, Hold, left_in_use, nothing_migrated, only_moves_started, usable_is_left_in_use,
+}
 import ./help_desk { Fault, HelpDesk }
 import ./hidden { World }
 import ./office { Losses, Office, Plan }
@@ -59,6 +61,12 @@ fn Rollout.play_day(edit self, office: Office, date: Date) -> Day {
     if must_stay(before, date, old @desk) { nothing_migrated(before.states, @fleets[i].states) }
   }
 
+  // If any of a department's desktops migrate, the rest are enough for its counters.
+  claim every i, before in old @fleets {
+    nothing_migrated(before.states, @fleets[i].states)
+      or left_in_use(before.states, @fleets[i].states) >= before.department.counters
+  }
+
   // The pause is decided from last night's help desk records alone, and it stops every move.
   claim @pause == pause.decide(old @schedule.plan.pause, old @desk, old @pause)
   claim if @pause is not none { no_migrations(old @fleets, @fleets) }
@@ -79,6 +87,7 @@ fn Rollout.play_day(edit self, office: Office, date: Date) -> Day {
     0
   }
 
+  spec started = @fleets
   is_held = moves == 0 and @pause is none
   holds = if is_held {
     due.filter_map(each => @fleets[each].hold(date, @desk))
@@ -100,6 +109,11 @@ fn Rollout.play_day(edit self, office: Office, date: Date) -> Day {
 
   fixed = pass_night(edit @fleets, edit @desk, edit @world)
   @schedule.end_day()
+  prove every i, before in old @fleets {
+    left_in_use(before.states, @fleets[i].states) >= started[i].usable()
+  } by {
+    usable_is_left_in_use(before.states, started[i].states, @fleets[i].states)
+  }
 
   minutes_lost = time_lost(census, office.staff_minutes_lost)
   Day {
@@ -150,6 +164,11 @@ fn start_moves(
   claim same_departments(old fleets, fleets)
   claim every i, before in old fleets {
     if must_stay(before, date, desk) { fleets[i].states == before.states }
+  }
+
+  claim every i, before in old fleets {
+    only_moves_started(before.states, fleets[i].states)
+      and (fleets[i].states == before.states or fleets[i].usable() >= before.department.counters)
   }
 
   var moves = 0
