@@ -55,6 +55,10 @@ pub type Fleet { pub readonly department: Department, pub readonly states: List<
   claim every method { @department == old @department }
   // There's only one way onto the new system.
   claim every method except [start_moves] { nothing_migrated(old @states, @states) }
+  // Tickets and fixes neither start a move nor end one.
+  claim every method except [start_moves, finish_moves] {
+    @count(:moving) == (old self).count(:moving)
+  }
 
 pub spec fn nothing_migrated(before: [State], after: [State]) -> Bool {
   before.size == after.size
@@ -183,6 +187,8 @@ spec fn count_of(states: [State], state: State) -> Int { states.count(each => ea
 spec fn usable_of(states: [State]) -> Int { states.count(state => state.is_usable) }
 
 pub fn Fleet.finish_moves(edit self) {
+  claim @states == (old @states).map(state => if state == :moving { State.migrated } else { state })
+
   for edit state in @states {
     if state == :moving { state = :migrated }
   }

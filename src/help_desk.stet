@@ -30,6 +30,10 @@ pub fn HelpDesk.backlog(self) -> Int {
   @urgent.count(job => job.task is :ticket(_)) + @routine.count(job => job.task is :ticket(_))
 }
 
+pub spec fn HelpDesk.minutes_queued(self) -> Int {
+  @urgent.items().sum(job => job.minutes_left) + @routine.items().sum(job => job.minutes_left)
+}
+
 // Whether a known blocking fault is in an application that this department needs.
 pub fn HelpDesk.blocks(self, department: Department) -> Bool {
   @open_faults.any(fault => fault.is_blocking and department.applications.has(fault.application))
@@ -74,8 +78,13 @@ pub fn HelpDesk.work(edit self, minutes: Size) -> List<Seat> {
   // Answering tickets doesn't make a fault go away.
   claim @open_faults == old @open_faults
 
+  // It does no more work than it has minutes for, and is never idle while a job waits.
+  claim @minutes_queued() == max((old self).minutes_queued() - minutes, 0)
+
   var answered = List<Seat>(), minutes_left = minutes
   loop {
+    invariant @minutes_queued() - minutes_left == (old self).minutes_queued() - minutes
+
     edit queue = if @urgent.is_empty() { @routine } else { @urgent }
     var job = queue.pop_front() else return answered
     if job.minutes_left > minutes_left {

@@ -30,6 +30,8 @@ type Rollout {
   pause: Pause? = none,
   world: World,
 }
+  // No move runs on overnight, so none can run into a blackout.
+  claim every fleet in @fleets { not fleet.states.has(:moving) }
 
 // Returns the days up to the end of the office's weeks, or until nothing more can happen.
 pub fn play(office: Office, plan: Plan, seed: Int, run: Int) -> List<Day> {
@@ -71,11 +73,30 @@ fn Rollout.play_day(edit self, office: Office, date: Date) -> Day {
   claim @pause == pause.decide(old @schedule.plan.pause, old @desk, old @pause)
   claim if @pause is not none { no_migrations(old @fleets, @fleets) }
 
+  // A day is reported as paused just if the pause held back a move that the plan wanted.
+  claim result.pause == if wants_to_move(old @fleets, old @schedule) { @pause } else { none }
+
+  // The help desk works once, for the minutes that the day's moves leave the technicians.
+  claim HelpDesk.work.calls.size == 1
+  claim every HelpDesk.work(_, minutes) returned _ {
+    minutes + result.census.moving * office.technicians.move_minutes
+      == office.technicians.hours_per_day * 60
+  }
+
+  // Each desktop that's moving, slowed or blocked at closing time costs its user that state's
+  // minutes.
+  claim result.minutes_lost
+    == result.census.moving * office.staff_minutes_lost.moving
+      + result.census.slowed * office.staff_minutes_lost.slowed
+      + result.census.blocked * office.staff_minutes_lost.blocked
+
   // A known fault is only ever forgotten by being fixed.
   claim every fault in old @desk.open_faults {
     @desk.open_faults.has(fault) or result.fixed.has(fault)
   }
 
+  prove every fleet in @fleets { fleet.count(:moving) == 0 }
+  prove moving(@fleets) == 0
   @pause = pause.decide(@schedule.plan.pause, @desk, @pause)
   due = due_departments(@fleets, @schedule)
 
@@ -104,6 +125,7 @@ fn Rollout.play_day(edit self, office: Office, date: Date) -> Day {
   discovered = copy @desk.open_faults[known_before..]
 
   census = total_census(@fleets)
+  prove census.moving == moves
   backlog = @desk.backlog()
   short_counters = departments_short(@fleets)
 
@@ -136,6 +158,15 @@ spec fn must_stay(fleet: Fleet, date: Date, desk: HelpDesk) -> Bool {
     or (any fault in desk.open_faults { fault.is_blocking and needs.has(fault.application) })
 }
 
+spec fn wants_to_move(fleets: [Fleet], schedule: Schedule) -> Bool {
+  any department in schedule.order {
+    schedule.quota(department) > 0
+      and any state in fleets[department].states { state is :waiting | :rolled_back }
+  }
+}
+
+spec fn moving(fleets: [Fleet]) -> Int { fleets.sum(fleet => fleet.count(:moving)) }
+
 spec fn same_departments(before: [Fleet], after: [Fleet]) -> Bool {
   before.size == after.size and every i, fleet in before { after[i].department == fleet.department }
 }
@@ -162,6 +193,7 @@ fn start_moves(
   most: Size,
 ) -> Int {
   claim same_departments(old fleets, fleets)
+  claim moving(fleets) == moving(old fleets) + result
   claim every i, before in old fleets {
     if must_stay(before, date, desk) { fleets[i].states == before.states }
   }
@@ -185,6 +217,9 @@ fn start_moves(
 // Returns the number of desktops that were rolled back.
 fn answer_tickets(edit fleets: List<Fleet>, edit desk: HelpDesk, minutes: Size) -> Int {
   claim no_migrations(old fleets, fleets) and desk.open_faults == old desk.open_faults
+  claim moving(fleets) == moving(old fleets)
+  claim HelpDesk.work.calls.size == 1
+  claim every HelpDesk.work(_, given) returned _ { given == minutes }
 
   var rollbacks = 0
   for seat in desk.work(minutes) {
@@ -198,6 +233,7 @@ fn answer_tickets(edit fleets: List<Fleet>, edit desk: HelpDesk, minutes: Size) 
 // The only way that anything about a hidden fault reaches the help desk.
 fn use_desktops(edit fleets: List<Fleet>, edit desk: HelpDesk, edit world: World, office: Office) {
   claim no_migrations(old fleets, fleets)
+  claim moving(fleets) == moving(old fleets)
   claim every fault in old desk.open_faults { desk.open_faults.has(fault) }
 
   for hit in world.next_hits(office) {
@@ -214,6 +250,7 @@ fn use_desktops(edit fleets: List<Fleet>, edit desk: HelpDesk, edit world: World
 fn pass_night(edit fleets: List<Fleet>, edit desk: HelpDesk, edit world: World) -> List<Fault> {
   claim no_migrations(old fleets, fleets)
   claim every fault in old desk.open_faults { desk.open_faults.has(fault) or result.has(fault) }
+  claim every fleet in fleets { not fleet.states.has(:moving) }
 
   for edit fleet in fleets { fleet.finish_moves() }
   fixes = desk.end_day()
@@ -224,6 +261,7 @@ fn pass_night(edit fleets: List<Fleet>, edit desk: HelpDesk, edit world: World) 
 
 fn total_census(fleets: [Fleet]) -> Census {
   claim result.total() == fleets.sum(fleet => Int(fleet.department.desktops))
+  claim result.moving == moving(fleets)
 
   var total = Census {}
   for fleet in fleets { total = total.plus(fleet.census()) }
