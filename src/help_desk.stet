@@ -34,6 +34,20 @@ pub spec fn HelpDesk.minutes_queued(self) -> Int {
   @urgent.items().sum(job => job.minutes_left) + @routine.items().sum(job => job.minutes_left)
 }
 
+// Whether this fault is known and unfixed, and this desktop's ticket about it awaits an answer.
+pub spec fn HelpDesk.has_ticket(self, seat: Seat, fault: Fault) -> Bool {
+  @open_faults.has(fault)
+    and if fault.is_blocking {
+      holds_ticket(@urgent.items(), seat, fault.id)
+    } else {
+      holds_ticket(@routine.items(), seat, fault.id)
+    }
+}
+
+spec fn holds_ticket(queue: [Job], seat: Seat, fault_id: Int) -> Bool {
+  any job in queue { job.fault_id == fault_id and job.task == :ticket(seat) }
+}
+
 // Whether a known blocking fault is in an application that this department needs.
 pub fn HelpDesk.blocks(self, department: Department) -> Bool {
   @open_faults.any(fault => fault.is_blocking and department.applications.has(fault.application))
@@ -44,6 +58,12 @@ pub fn HelpDesk.report(edit self, fault: Fault, seat: Seat, technicians: Technic
   // A fault is known from its first ticket, and a report never makes the desk forget another.
   claim @open_faults
     == if (old @open_faults).has(fault) { old @open_faults } else { old @open_faults + [fault] }
+
+  // The ticket is opened, and no other is lost.
+  claim @has_ticket(seat, fault)
+  claim every other: Seat, about: Fault {
+    if (old self).has_ticket(other, about) { @has_ticket(other, about) }
+  }
 
   minutes = if fault.is_blocking {
     technicians.rollback_minutes
@@ -68,6 +88,11 @@ pub fn HelpDesk.report(edit self, fault: Fault, seat: Seat, technicians: Technic
 // Drops the routine tickets of desktops that have since been blocked, and have an urgent one.
 pub fn HelpDesk.drop_superseded(edit self, is_blocked: fn(Seat) -> Bool) {
   claim @open_faults == old @open_faults
+  claim every seat: Seat, fault: Fault {
+    if (old self).has_ticket(seat, fault) {
+      @has_ticket(seat, fault) or (not fault.is_blocking and is_blocked(seat))
+    }
+  }
 
   @routine.retain(job => not (job.task is :ticket(seat) and is_blocked(seat)))
 }
@@ -78,12 +103,20 @@ pub fn HelpDesk.work(edit self, minutes: Size) -> List<Seat> {
   // Answering tickets doesn't make a fault go away.
   claim @open_faults == old @open_faults
 
+  // A ticket leaves the queue only by being answered.
+  claim every seat: Seat, fault: Fault {
+    if (old self).has_ticket(seat, fault) { @has_ticket(seat, fault) or result.has(seat) }
+  }
+
   // It does no more work than it has minutes for, and is never idle while a job waits.
   claim @minutes_queued() == max((old self).minutes_queued() - minutes, 0)
 
   var answered = List<Seat>(), minutes_left = minutes
   loop {
     invariant @minutes_queued() - minutes_left == (old self).minutes_queued() - minutes
+    invariant every seat: Seat, fault: Fault {
+      if (old self).has_ticket(seat, fault) { @has_ticket(seat, fault) or answered.has(seat) }
+    }
 
     edit queue = if @urgent.is_empty() { @routine } else { @urgent }
     var job = queue.pop_front() else return answered
@@ -113,6 +146,14 @@ pub fn HelpDesk.end_day(edit self) -> Fixes {
     @open_faults.has(fault) == not (old self).is_fix_due(fault.id)
   }
 
+  // A ticket is still open for a known fault in the morning, unless the result says that it's
+  // closed.
+  claim every seat: Seat, fault: Fault {
+    if (old self).has_ticket(seat, fault) {
+      @has_ticket(seat, fault) or result.closed_tickets.has(seat)
+    }
+  }
+
   if edit @days_since_new_fault is some(days) { days += 1 }
   faults = @open_faults.filter(fault => @is_fix_due(fault.id))
   @open_faults = @open_faults.filter(fault => not @is_fix_due(fault.id))
@@ -120,14 +161,61 @@ pub fn HelpDesk.end_day(edit self) -> Fixes {
   for edit release in @releases { release.days_left -= 1 }
 
   var closed_tickets = List<Seat>()
-  for fault in faults {
-    edit queue = if fault.is_blocking { @urgent } else { @routine }
-    for job in queue {
-      if job.fault_id == fault.id and job.task is :ticket(seat) { closed_tickets.push(seat) }
-    }
+  for done, fault in faults {
+    invariant accounts_for(
+      old @urgent.items(),
+      @urgent.items(),
+      closed_tickets,
+      faults[..done],
+      true,
+    )
+    invariant accounts_for(
+      old @routine.items(),
+      @routine.items(),
+      closed_tickets,
+      faults[..done],
+      false,
+    )
 
-    queue.retain(job => job.fault_id != fault.id)
+    edit queue = if fault.is_blocking { @urgent } else { @routine }
+    closed_tickets.append(close_tickets(edit queue, fault.id))
   }
 
   Fixes { faults, closed_tickets }
+}
+
+// Of the tickets in the queue for blocking faults, or the one for minor faults, those about the
+// fixed faults have been closed, and the rest are still queued.
+spec fn accounts_for(
+  before: [Job],
+  after: [Job],
+  closed: [Seat],
+  fixed: [Fault],
+  is_blocking: Bool,
+) -> Bool {
+  every job in before {
+    is_fixed = fixed.any(fault => fault.id == job.fault_id and fault.is_blocking == is_blocking)
+    if job.task is :ticket(seat) {
+      if is_fixed { closed.has(seat) } else { after.has(job) }
+    }
+  }
+}
+
+// Takes a fixed fault's jobs off the queue, and returns the seats of its tickets.
+fn close_tickets(edit queue: Deque<Job>, fault_id: Int) -> List<Seat> {
+  claim every job in old queue.items() {
+    if job.fault_id != fault_id {
+      queue.items().has(job)
+    } else if job.task is :ticket(seat) {
+      result.has(seat)
+    }
+  }
+
+  var closed = List<Seat>()
+  for job in queue {
+    if job.fault_id == fault_id and job.task is :ticket(seat) { closed.push(seat) }
+  }
+
+  queue.retain(job => job.fault_id != fault_id)
+  closed
 }
