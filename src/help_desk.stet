@@ -144,6 +144,7 @@ pub fn HelpDesk.end_day(edit self) -> Fixes {
   // A fault stays open until the night when its fix is due, and no longer.
   claim every fault in old @open_faults {
     @open_faults.has(fault) == not (old self).is_fix_due(fault.id)
+      and result.faults.has(fault) == (old self).is_fix_due(fault.id)
   }
 
   // A ticket is still open for a known fault in the morning, unless the result says that it's

@@ -21,7 +21,28 @@ pub type World { faults: List<HiddenFault> }
 
 pub data Hit { fault_id: Int, seat: Seat }
 
+// Each fault can be met only in the office's departments that use its application.
+pub spec fn World.is_for(self, office: Office) -> Bool {
+  every id, hidden in @faults {
+    hidden.fault.id == id and every department in hidden.departments {
+      is_user(office, department, hidden.fault.application)
+    }
+  }
+}
+
+pub spec fn World.can_hit(self, hit: Hit, office: Office) -> Bool {
+  0 <= hit.fault_id < @faults.size
+    and is_user(office, hit.seat.department, @faults[hit.fault_id].fault.application)
+}
+
+spec fn is_user(office: Office, department: Int, application: Text) -> Bool {
+  0 <= department < office.departments.size
+    and office.departments[department].applications.has(application)
+}
+
 pub fn World.new(office: Office, seed: Int, run: Int) -> World {
+  claim result.is_for(office)
+
   var faults = List<HiddenFault>(), run_rng = random.stream(seed, run)
   for application in office.applications {
     // With its own generator, changing one application's guesses leaves the others' faults alone.
@@ -37,6 +58,8 @@ pub fn World.new(office: Office, seed: Int, run: Int) -> World {
 }
 
 fn users_of(application: Application, office: Office) -> List<Size> {
+  claim every department in result { is_user(office, department, application.name) }
+
   var users = List<Size>()
   for index, department in office.departments {
     if department.applications.has(application.name) { users.push(index) }
@@ -70,13 +93,23 @@ fn draw_fault(
 
 pub fn World.fault(self, id: Int) -> read Fault { @faults[id].fault }
 
-pub fn World.fix(edit self, id: Int) { @faults[id].is_fixed = true }
+pub fn World.fix(edit self, id: Int) {
+  claim every office: Office {
+    if (old self).is_for(office) { @is_for(office) }
+  }
+
+  @faults[id].is_fixed = true
+}
 
 pub fn World.unfixed_faults(self) -> Int { @faults.count(hidden => not hidden.is_fixed) }
 
 // Returns who meets which fault in the next working day, if their desktop is on the new system.
 // It skips from hit to hit, so quiet desktops cost nothing.
 pub fn World.next_hits(edit self, office: Office) -> List<Hit> {
+  proved require @is_for(office)
+  claim @is_for(office)
+  claim every hit in result { @can_hit(hit, office) }
+
   var hits = List<Hit>()
   for edit hidden in @faults {
     if hidden.is_fixed { continue }

@@ -1,9 +1,10 @@
 // Plays one plan against one run's hidden faults, a working day at a time.
 import time { Date }
 import ./fleet {
-  Census, Fleet, Hold, left_in_use, nothing_migrated, only_moves_started, usable_is_left_in_use,
+  Census, Fleet, Hold, State, left_in_use, nothing_migrated, only_moves_started,
+  usable_is_left_in_use,
 }
-import ./help_desk { Fault, HelpDesk }
+import ./help_desk { Fault, HelpDesk, Seat }
 import ./hidden { World }
 import ./office { Losses, Office, Plan }
 import ./pause { Pause }
@@ -32,11 +33,15 @@ type Rollout {
 }
   // No move runs on overnight, so none can run into a blackout.
   claim every fleet in @fleets { not fleet.states.has(:moving) }
+  // Whoever is slowed or blocked has a ticket open for a fault that the help desk knows about.
+  claim all_reported(@fleets, @desk)
 
 // Returns the days up to the end of the office's weeks, or until nothing more can happen.
 pub fn play(office: Office, plan: Plan, seed: Int, run: Int) -> List<Day> {
   var rollout = Rollout(office, plan, World(office, seed, run)), days = List<Day>()
   for date in office.working_days() {
+    invariant is_set_in(rollout.fleets, rollout.world, office)
+
     had_faults = rollout.world.unfixed_faults() > 0
     days.push(rollout.play_day(office, date))
     if not had_faults and days[days.size - 1].census.is_all_across() { break }
@@ -54,6 +59,8 @@ fn Rollout.new(office: Office, plan: Plan, take world: World) -> Rollout {
 }
 
 fn Rollout.play_day(edit self, office: Office, date: Date) -> Day {
+  proved require is_set_in(@fleets, @world, office)
+  claim is_set_in(@fleets, @world, office)
   claim same_departments(old @fleets, @fleets)
   claim result.census.total() == @fleets.sum(fleet => Int(fleet.department.desktops))
 
@@ -61,6 +68,12 @@ fn Rollout.play_day(edit self, office: Office, date: Date) -> Day {
   // application that it needs has a blocking fault that was known that morning.
   claim every i, before in old @fleets {
     if must_stay(before, date, old @desk) { nothing_migrated(before.states, @fleets[i].states) }
+  }
+
+  // No desktop migrates while another in its department is blocked, so moves never add to the
+  // damage.
+  claim every i, before in old @fleets {
+    if before.states.has(:blocked) { nothing_migrated(before.states, @fleets[i].states) }
   }
 
   // If any of a department's desktops migrate, the rest are enough for its counters.
@@ -97,6 +110,12 @@ fn Rollout.play_day(edit self, office: Office, date: Date) -> Day {
 
   prove every fleet in @fleets { fleet.count(:moving) == 0 }
   prove moving(@fleets) == 0
+  prove every i, fleet in @fleets {
+    if fleet.states.has(:blocked) { must_stay(fleet, date, @desk) }
+  } by {
+    blocked_must_stay(@fleets, @desk, i, date)
+  }
+
   @pause = pause.decide(@schedule.plan.pause, @desk, @pause)
   due = due_departments(@fleets, @schedule)
 
@@ -158,6 +177,49 @@ spec fn must_stay(fleet: Fleet, date: Date, desk: HelpDesk) -> Bool {
     or (any fault in desk.open_faults { fault.is_blocking and needs.has(fault.application) })
 }
 
+// The fleets and the hidden faults were both made for this office.
+spec fn is_set_in(fleets: [Fleet], world: World, office: Office) -> Bool {
+  world.is_for(office)
+    and fleets.size == office.departments.size
+    and every i, fleet in fleets { fleet.department == office.departments[i] }
+}
+
+spec fn all_reported(fleets: [Fleet], desk: HelpDesk) -> Bool {
+  every seat: Seat { is_reported(fleets, desk, seat) }
+}
+
+spec fn all_reported_except(fleets: [Fleet], desk: HelpDesk, seats: [Seat]) -> Bool {
+  every seat: Seat { is_reported(fleets, desk, seat) or seats.has(seat) }
+}
+
+// If the desktop is slowed or blocked, it has a ticket for a known fault of that kind, in an
+// application that it needs.
+spec fn is_reported(fleets: [Fleet], desk: HelpDesk, seat: Seat) -> Bool {
+  state = state_at(fleets, seat)
+  if state is :slowed | :blocked {
+    any fault in desk.open_faults {
+      desk.has_ticket(seat, fault)
+        and fault.is_blocking == (state == :blocked)
+        and fleets[seat.department].department.applications.has(fault.application)
+    }
+  } else {
+    true
+  }
+}
+
+proof fn blocked_must_stay(fleets: [Fleet], desk: HelpDesk, department: Size, date: Date) {
+  require all_reported(fleets, desk), department < fleets.size
+  claim if fleets[department].states.has(:blocked) { must_stay(fleets[department], date, desk) }
+
+  if fleets[department].states.find(:blocked) is some(desktop) {
+    prove is_reported(fleets, desk, Seat { department, desktop })
+  }
+}
+
+spec fn state_at(fleets: [Fleet], seat: Seat) -> State? {
+  (try fleets.get(seat.department)).states.get(seat.desktop)
+}
+
 spec fn wants_to_move(fleets: [Fleet], schedule: Schedule) -> Bool {
   any department in schedule.order {
     schedule.quota(department) > 0
@@ -216,13 +278,18 @@ fn start_moves(
 
 // Returns the number of desktops that were rolled back.
 fn answer_tickets(edit fleets: List<Fleet>, edit desk: HelpDesk, minutes: Size) -> Int {
+  proved require all_reported(fleets, desk)
+  claim all_reported(fleets, desk)
   claim no_migrations(old fleets, fleets) and desk.open_faults == old desk.open_faults
   claim moving(fleets) == moving(old fleets)
   claim HelpDesk.work.calls.size == 1
   claim every HelpDesk.work(_, given) returned _ { given == minutes }
 
   var rollbacks = 0
-  for seat in desk.work(minutes) {
+  answered = desk.work(minutes)
+  for done, seat in answered {
+    invariant all_reported_except(fleets, desk, answered[done..])
+
     fleets[seat.department].answer_ticket(seat.desktop)
     if fleets[seat.department].states[seat.desktop] == :rolled_back { rollbacks += 1 }
   }
@@ -232,11 +299,15 @@ fn answer_tickets(edit fleets: List<Fleet>, edit desk: HelpDesk, minutes: Size) 
 
 // The only way that anything about a hidden fault reaches the help desk.
 fn use_desktops(edit fleets: List<Fleet>, edit desk: HelpDesk, edit world: World, office: Office) {
+  proved require is_set_in(fleets, world, office) and all_reported(fleets, desk)
+  claim world.is_for(office) and all_reported(fleets, desk)
   claim no_migrations(old fleets, fleets)
   claim moving(fleets) == moving(old fleets)
   claim every fault in old desk.open_faults { desk.open_faults.has(fault) }
 
   for hit in world.next_hits(office) {
+    invariant all_reported(fleets, desk)
+
     fault = world.fault(hit.fault_id)
     if fleets[hit.seat.department].meet_fault(hit.seat.desktop, fault.is_blocking) {
       desk.report(fault, hit.seat, office.technicians)
@@ -248,14 +319,29 @@ fn use_desktops(edit fleets: List<Fleet>, edit desk: HelpDesk, edit world: World
 
 // Finishes the day's moves, sends out the fixes that are due, and returns their faults.
 fn pass_night(edit fleets: List<Fleet>, edit desk: HelpDesk, edit world: World) -> List<Fault> {
+  proved require all_reported(fleets, desk)
+  claim all_reported(fleets, desk)
   claim no_migrations(old fleets, fleets)
   claim every fault in old desk.open_faults { desk.open_faults.has(fault) or result.has(fault) }
   claim every fleet in fleets { not fleet.states.has(:moving) }
+  claim every office: Office {
+    if (old world).is_for(office) { world.is_for(office) }
+  }
 
   for edit fleet in fleets { fleet.finish_moves() }
+  prove all_reported(fleets, desk)
   fixes = desk.end_day()
+  prove every fault in old desk.open_faults {
+    desk.open_faults.has(fault) or fixes.faults.has(fault)
+  }
+
   for fault in fixes.faults { world.fix(fault.id) }
-  for seat in fixes.closed_tickets { fleets[seat.department].receive_fix(seat.desktop) }
+  for done, seat in fixes.closed_tickets {
+    invariant all_reported_except(fleets, desk, fixes.closed_tickets[done..])
+
+    fleets[seat.department].receive_fix(seat.desktop)
+  }
+
   fixes.faults
 }
 
