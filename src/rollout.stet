@@ -5,7 +5,7 @@ import ./fleet {
   usable_is_left_in_use,
 }
 import ./help_desk { Fault, HelpDesk, Seat }
-import ./hidden { World }
+import ./hidden { Hit, World }
 import ./office { Losses, Office, Plan }
 import ./pause { Pause }
 import ./schedule { Schedule }
@@ -305,8 +305,32 @@ fn use_desktops(edit fleets: List<Fleet>, edit desk: HelpDesk, edit world: World
   claim moving(fleets) == moving(old fleets)
   claim every fault in old desk.open_faults { desk.open_faults.has(fault) }
 
-  for hit in world.next_hits(office) {
+  // Whoever meets a fault reports it, and the help desk learns of no fault in any other way.
+  claim World.next_hits.calls.size == 1
+  claim every World.next_hits(_, _) returned hits {
+    (every hit in hits { is_heard(hit, hits, old fleets, desk, world) })
+      and every fault in desk.open_faults {
+        (old desk.open_faults).has(fault) or was_met(fault, hits, old fleets, world)
+      }
+  }
+
+  hits = world.next_hits(office)
+  for done, hit in hits {
     invariant all_reported(fleets, desk)
+    invariant every each in hits[..done] { is_heard(each, hits, old fleets, desk, world) }
+    invariant every seat: Seat {
+      state_at(fleets, seat) == state_at(old fleets, seat) or any each in hits {
+        met = world.fault(each.fault_id)
+        each.seat == seat
+          and notices(state_at(old fleets, seat), met)
+          and desk.has_ticket(seat, met)
+          and state_at(fleets, seat) == if met.is_blocking { State.blocked } else { State.slowed }
+      }
+    }
+
+    invariant every fault in desk.open_faults {
+      (old desk.open_faults).has(fault) or was_met(fault, hits, old fleets, world)
+    }
 
     fault = world.fault(hit.fault_id)
     if fleets[hit.seat.department].meet_fault(hit.seat.desktop, fault.is_blocking) {
@@ -315,6 +339,27 @@ fn use_desktops(edit fleets: List<Fleet>, edit desk: HelpDesk, edit world: World
   }
 
   desk.drop_superseded(seat => fleets[seat.department].states[seat.desktop] == :blocked)
+}
+
+// Whether a desktop's user, who began the day in this state, would notice the fault.
+spec fn notices(state: State?, fault: Fault) -> Bool {
+  state == :migrated or (state == :slowed and fault.is_blocking)
+}
+
+// If the hit is noticed, its desktop has a ticket for it, or for another of the day's hits that's
+// at least as bad.
+spec fn is_heard(hit: Hit, hits: [Hit], fleets: [Fleet], desk: HelpDesk, world: World) -> Bool {
+  not notices(state_at(fleets, hit.seat), world.fault(hit.fault_id)) or any other in hits {
+    other.seat == hit.seat
+      and desk.has_ticket(hit.seat, world.fault(other.fault_id))
+      and (world.fault(other.fault_id).is_blocking or not world.fault(hit.fault_id).is_blocking)
+  }
+}
+
+spec fn was_met(fault: Fault, hits: [Hit], fleets: [Fleet], world: World) -> Bool {
+  any hit in hits {
+    world.fault(hit.fault_id) == fault and notices(state_at(fleets, hit.seat), fault)
+  }
 }
 
 // Finishes the day's moves, sends out the fixes that are due, and returns their faults.
