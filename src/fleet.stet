@@ -12,6 +12,12 @@ pub table State | is_on_new_system: Bool | is_usable: Bool {
   rolled_back   | false                  | true   // It has to be moved again.
 }
 
+// The rules' claims are worded with these columns, so a slip in one would change what they mean.
+claim every state: State {
+  state.is_on_new_system == (state is not (:waiting | :rolled_back))
+    and state.is_usable == (state is not (:moving | :blocked))
+}
+
 // Why a department can't move any desktops today.
 pub table Hold   | reason: Str {
   blackout       | "blackout"
@@ -99,7 +105,11 @@ pub fn Fleet.new(department: Department) -> Fleet {
 
 pub fn Fleet.count(self, state: State) -> Int { @states.count(each => each == state) }
 
-pub fn Fleet.usable(self) -> Int { @states.count(state => state.is_usable) }
+pub fn Fleet.usable(self) -> Int {
+  claim result == @department.desktops - @count(:moving) - @count(:blocked)
+
+  @states.count(state => state.is_usable)
+}
 
 pub fn Fleet.census(self) -> Census {
   // No desktop is left out or counted twice.

@@ -82,6 +82,9 @@ fn Rollout.play_day(edit self, office: Office, date: Date) -> Day {
       or left_in_use(before.states, @fleets[i].states) >= before.department.counters
   }
 
+  // So moves alone never shut a counter. That takes a blocked desktop.
+  claim if result.census.blocked == 0 { result.short_counters.is_empty() }
+
   // The pause is decided from last night's help desk records alone, and it stops every move.
   claim @pause == pause.decide(old @schedule.plan.pause, old @desk, old @pause)
   claim if @pause is not none { no_migrations(old @fleets, @fleets) }
@@ -128,6 +131,10 @@ fn Rollout.play_day(edit self, office: Office, date: Date) -> Day {
   }
 
   spec started = @fleets
+  prove every fleet in @fleets {
+    fleet.count(:moving) <= fleet.department.desktops - fleet.department.counters
+  }
+
   is_held = moves == 0 and @pause is none
   holds = if is_held {
     due.filter_map(each => @fleets[each].hold(date, @desk))
@@ -144,6 +151,12 @@ fn Rollout.play_day(edit self, office: Office, date: Date) -> Day {
   discovered = copy @desk.open_faults[known_before..]
 
   census = total_census(@fleets)
+  prove same_moves(started, @fleets)
+  prove moving(@fleets) == moving(started)
+  prove if census.blocked == 0 {
+    every fleet in @fleets { fleet.usable() >= fleet.department.counters }
+  }
+
   prove census.moving == moves
   backlog = @desk.backlog()
   short_counters = departments_short(@fleets)
@@ -229,6 +242,11 @@ spec fn wants_to_move(fleets: [Fleet], schedule: Schedule) -> Bool {
 
 spec fn moving(fleets: [Fleet]) -> Int { fleets.sum(fleet => fleet.count(:moving)) }
 
+spec fn same_moves(before: [Fleet], after: [Fleet]) -> Bool {
+  before.size == after.size
+    and every i, fleet in before { after[i].count(:moving) == fleet.count(:moving) }
+}
+
 spec fn same_departments(before: [Fleet], after: [Fleet]) -> Bool {
   before.size == after.size and every i, fleet in before { after[i].department == fleet.department }
 }
@@ -281,7 +299,7 @@ fn answer_tickets(edit fleets: List<Fleet>, edit desk: HelpDesk, minutes: Size) 
   proved require all_reported(fleets, desk)
   claim all_reported(fleets, desk)
   claim no_migrations(old fleets, fleets) and desk.open_faults == old desk.open_faults
-  claim moving(fleets) == moving(old fleets)
+  claim same_moves(old fleets, fleets)
   claim HelpDesk.work.calls.size == 1
   claim every HelpDesk.work(_, given) returned _ { given == minutes }
 
@@ -302,7 +320,7 @@ fn use_desktops(edit fleets: List<Fleet>, edit desk: HelpDesk, edit world: World
   proved require is_set_in(fleets, world, office) and all_reported(fleets, desk)
   claim world.is_for(office) and all_reported(fleets, desk)
   claim no_migrations(old fleets, fleets)
-  claim moving(fleets) == moving(old fleets)
+  claim same_moves(old fleets, fleets)
   claim every fault in old desk.open_faults { desk.open_faults.has(fault) }
 
   // Whoever meets a fault reports it, and the help desk learns of no fault in any other way.
@@ -393,6 +411,7 @@ fn pass_night(edit fleets: List<Fleet>, edit desk: HelpDesk, edit world: World) 
 fn total_census(fleets: [Fleet]) -> Census {
   claim result.total() == fleets.sum(fleet => Int(fleet.department.desktops))
   claim result.moving == moving(fleets)
+  claim every fleet in fleets { fleet.count(:blocked) <= result.blocked }
 
   var total = Census {}
   for fleet in fleets { total = total.plus(fleet.census()) }
@@ -400,6 +419,8 @@ fn total_census(fleets: [Fleet]) -> Census {
 }
 
 fn departments_short(fleets: [Fleet]) -> List<Text> {
+  claim result.is_empty() == every fleet in fleets { fleet.usable() >= fleet.department.counters }
+
   fleets.filter_map(fleet => if fleet.usable() < fleet.department.counters {
     Text(fleet.department.name)
   } else {
