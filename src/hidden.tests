@@ -63,3 +63,45 @@ test "a fix stops its own fault, and leaves the others' luck alone" (run: u16) {
     expect fixed.next_hits(office) == plain.next_hits(office).filter(hit => hit.fault_id != 0)
   }
 }
+
+test "an application that nobody uses, or whose faults nobody can meet, has none" {
+  var office = faulty_town()
+  if each(true, false) {
+    office.applications[0].daily_hit_percent = 0.0
+  } else {
+    for edit department in office.departments { department.applications = ["Till"] }
+  }
+
+  faults = List.filled_by(20, run => World(office, 1, run)).flat_map(world => copy world.faults)
+  expect Set.of(faults.map(hidden => hidden.fault.application)).keys() == ["Till"]
+}
+
+test "changing one application's guesses leaves the others' faults alone" (run: u16, guess: u8) {
+  var changed = faulty_town()
+  changed.applications[0].expected_faults = F64(guess % 8)
+  changed.applications[0].daily_hit_percent = F64(guess % 3)
+  expect till_faults(changed, run) == till_faults(faulty_town(), run)
+}
+
+// Ids are left out, since they number all the applications' faults together.
+fn till_faults(office: Office, run: Int) -> List<(Fault, F64, F64)> {
+  World(office, 1, run).faults.filter(hidden => hidden.fault.application == "Till").map(hidden => {
+    (Fault { ..hidden.fault, id: 0 }, hidden.daily_chance, hidden.misses_left)
+  })
+}
+
+test "at 100 percent, every fault is blocking" {
+  var office = faulty_town()
+  for edit application in office.applications { application.blocking_percent = 100.0 }
+  for run in 0..200 {
+    expect World(office, 1, run).faults.all(hidden => hidden.fault.is_blocking)
+  }
+}
+
+test "the number of faults varies as a Poisson count does" {
+  var rng = random.new(1)
+  counts = List.filled_by(20_000, _ => poisson(edit rng, 2.0))
+  for (count, chance) in [(0, 0.1353), (1, 0.2707), (2, 0.2707), (3, 0.1804), (4, 0.0902)] {
+    expect is_near(F64(counts.count(each => each == count)), 20_000.0 * chance)
+  }
+}
