@@ -1,4 +1,5 @@
-import ./samples { town_json }
+import ./office { Losses, PauseRules, Technicians }
+import ./samples { any_office, town_json }
 
 // Returns the complaint about the sample file, once `from` is replaced with `to`.
 fn complaint(from: Str, to: Str) -> Text {
@@ -10,6 +11,13 @@ test "a file is read, with defaults for what it leaves out" {
   office = parse(town_json)
   expect office.desktops() == 30
   expect office.technicians.move_minutes == 30 and office.departments[1].counters == 0
+  expect office.technicians
+    == Technicians { hours_per_day: 8, move_minutes: 30, ticket_minutes: 45, rollback_minutes: 90 }
+  expect office.staff_minutes_lost == Losses { moving: 60, slowed: 45, blocked: 450 }
+  expect (office.applications[0].fix_hours, office.applications[0].fix_days) == (8, 5)
+  expect office.plans[0].days_between_waves == 0
+  expect office.plans[0].pause
+    == PauseRules { backlog_above: none, resume_at: none, open_faults_above: none, quiet_days: 0 }
 }
 
 test "a bad value is refused, with its place" {
@@ -23,6 +31,42 @@ test "a bad value is refused, with its place" {
     == `"departments[0].blackouts[0]": ends before it starts`
   expect complaint(`"Parks"`, `"\u001b[2J"`)
     == `"departments[1].name": can't be blank or hold control characters`
+}
+
+test "a value at its limit is accepted, and the next one is refused" {
+  (field, inside, outside) = each(
+    (
+      `"hours_per_day": 8`,
+      `"hours_per_day": 1, "move_minutes": 60`,
+      `"hours_per_day": 1, "move_minutes": 61`,
+    ),
+    (
+      `"weeks": 8`,
+      `"weeks": 8, "staff_minutes_lost": {"slowed": 0}`,
+      `"weeks": 8, "staff_minutes_lost": {"slowed": -1}`,
+    ),
+    (
+      `"weeks": 8`,
+      `"weeks": 8, "staff_minutes_lost": {"slowed": 1440}`,
+      `"weeks": 8, "staff_minutes_lost": {"slowed": 1441}`,
+    ),
+    (`"expected_faults": 0`, `"expected_faults": 4294967295`, `"expected_faults": 4294967296`),
+    (`"watch_days": 3`, `"watch_days": 4294967295`, `"watch_days": 4294967296`),
+    (
+      `"order": ["Parks"]`,
+      `"pause": {"backlog_above": 4, "resume_at": 4}`,
+      `"pause": {"backlog_above": 4, "resume_at": 5}`,
+    ),
+  )
+  expect complaint(field, inside) == "accepted"
+  expect complaint(field, outside) != "accepted"
+}
+
+test "a field or a pilot's department can't be given twice" {
+  expect complaint(`"counters": 4`, `"counters": 4, "blackouts": []`)
+    == `"departments[0].blackouts": appears twice`
+  expect complaint(`"Tax": 2`, `"Tax": 2, "Tax": 3`)
+    == `"plans[1].pilot.desktops.*, line 16": appears twice`
 }
 
 test "a misspelled field is refused, so that a blackout can't be dropped unnoticed" {
@@ -62,6 +106,22 @@ test "an office in which nothing could happen is refused" {
   week_off = `["2027-03-01", "2027-03-02", "2027-03-03", "2027-03-04", "2027-03-05"]`
   expect complaint(`"weeks": 8`, `"weeks": 1, "holidays": ` + week_off)
     == "the weeks have no working day"
+}
+
+test "an office needs a department and a plan" {
+  office = parse(town_json)
+  expect parse(json.encode(Office { ..office, departments: [] })) fails Invalid {
+    message: "there are no departments",
+  }
+
+  expect parse(json.encode(Office { ..office, plans: [] })) fails Invalid {
+    message: "there are no plans",
+  }
+}
+
+test "a valid office is accepted, and read as it was written" (seed: Int) {
+  office = any_office(seed)
+  expect parse(json.encode(office)) == office
 }
 
 test "a damaged file never causes a panic" (position: u16, new_byte: u8?) {
