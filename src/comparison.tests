@@ -1,4 +1,5 @@
-import ./samples { faulty_town, trial }
+import random
+import ./samples { faulty_town, march, trial }
 
 test "a percentile is the lowest score that covers its share of the runs" (
   first: u8,
@@ -23,6 +24,47 @@ test "a plan can't win by not finishing" {
   idle = trial("Idle", List.filled_by(10, run => (if run < unfinished { none } else { 1 }, 0)))
   busy = trial("Busy", List.filled_by(10, _ => (2, 5)))
   expect leaders([idle, busy], :time_lost)[0].plan == if unfinished == 1 { "Idle" } else { "Busy" }
+}
+
+test "ranking takes nine finishes in ten, with no rounding up" {
+  finished = each(899, 900)
+  runs = List.filled_by(1000, run => (if run < finished { 1 } else { none }, 0))
+  expect trial("Any", runs).is_ranked() == (finished == 900)
+}
+
+// Scores are small, so that plans often tie.
+test "the leaders are just the ranked plans with the lowest median" (seed: Int, measure: Measure) {
+  var rng = random.new(seed)
+  runs = 1 + rng.below(20)
+  trials = ["A", "B", "C"].map(name => {
+    trial(
+      name,
+      List.filled_by(
+        runs,
+        _ => (if rng.chance(0.1) { none } else { 1 + rng.below(3) }, rng.below(3)),
+      ),
+    )
+  })
+
+  ranked = trials.filter(each => 10 * each.outcomes.count(run => run.finish is none) <= runs)
+  scores = ranked.map(each => each.outcomes.map(run => match measure {
+    :finish => (run.finish else march(31)).day_number()
+    :peak_backlog => run.peak_backlog
+    :time_lost => run.minutes_lost
+  }))
+
+  medians = scores.map(each => each.sorted()[(runs - 1) / 2])
+  var expected = List<Leader>()
+  for index, each in ranked {
+    if medians.any(median => median < medians[index]) { continue }
+    beaten = List.filled_by(runs, run => scores.any(rival => rival[run] < scores[index][run]))
+    expected.push(Leader {
+      plan: each.plan,
+      unbeaten_runs: beaten.count(is_beaten => not is_beaten),
+    })
+  }
+
+  expect leaders(trials, measure) == expected
 }
 
 test "a plan's results depend on the seed, and not on the other plans or the number of runs" {

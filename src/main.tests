@@ -1,6 +1,7 @@
 // These tests run the real main on a simulated machine.
-import server/scenarios { CommandResult, run_command }
-import ./samples { town_json }
+import json
+import server/scenarios { CommandResult, run_command, write_file }
+import ./samples { faulty_town, town_json }
 
 fn with_tool(scene: fn()) {
   scenarios.run(
@@ -65,6 +66,24 @@ test "compare sets the plans side by side" with scenarios {
   with_tool(() => {
     expect run_command("compare town.json --runs 3 --seed 7") == CommandResult { stdout: expected }
     expect run_command("compare town.json --runs 0").exit_code == 2
+  })
+}
+
+test "compare plays 200 runs of seed 1 unless it's told otherwise" with scenarios {
+  with_tool(() => {
+    expect run_command("compare town.json").stdout
+      .contains("\n200 runs of each plan, with seed 1\n")
+  })
+}
+
+test "the seed and the run choose the faults that play and compare meet" with scenarios {
+  office = faulty_town()
+  played = timeline.report(rollout.play(office, office.plans[1], 7, 2))
+  compared = scoreboard.report(comparison.try_plans(office, 7, 2))
+  with_tool(() => {
+    write_file("faulty.json", json.encode(office))
+    expect run_command("play faulty.json --plan Careful --seed 7 --run 2").stdout.ends_with(played)
+    expect run_command("compare faulty.json --seed 7 --runs 2").stdout.ends_with(compared)
   })
 }
 

@@ -23,3 +23,9 @@ test "each column is ranked by itself, and a plan that often doesn't finish is l
 
 expect verdict([trial("Stuck", [(none, 1)])])
   == "Stuck didn't finish in 1 of 1 run, so it isn't ranked.\n"
+
+test "every plan that sometimes doesn't finish is named, even if it's ranked" {
+  sure = trial("Sure", List.filled_by(10, _ => (2, 1)))
+  likely = trial("Likely", List.filled_by(10, run => (if run == 0 { none } else { 3 }, 2)))
+  expect verdict([sure, likely]).ends_with("runs\nLikely didn't finish in 1 of 10 runs.\n")
+}

@@ -29,11 +29,22 @@ mv out first
 expect_exit 0 "$PROGRAM" compare "$county"
 diff first out
 
+# A seed has to give the same answer after a change as before it. These rows are in README.md.
+expect_text out 'Big bang         2027-03-24         1,774      46,620        691            0                    1'
+expect_text out 'Steady waves     2027-05-27           156       9,524        379            0                    0'
+expect_text out 'IT pilot         2027-06-16           160       8,415        321            0                    0'
+expect_text out 'Broad pilot      2027-05-28            37       4,782         51            0                    0'
+expect_text out 'Backlog pause    2027-06-17           106       8,263        331           19                    0'
+expect_text out 'Pilot and pause  2027-04-20            37       4,784         50            6                    0'
+
 expect_exit 0 "$PROGRAM" play "$county" --plan 'Big bang' --run 2
 expect_text out 'for blocking fault'
 
 expect_exit 2 "$PROGRAM" check missing
 expect_text err 'no such file or folder'
+
+expect_exit 3 sh -c '"$0" check "$1" > /dev/full' "$PROGRAM" "$county"
+expect_text err 'output was lost'
 
 expect_exit 0 "$PROGRAM" --help
 expect_text out usage
