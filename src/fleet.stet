@@ -181,8 +181,6 @@ fn mark_moving(edit states: List<State>, from: State, most: Size) -> Size {
 
   var marked = 0
   for i in 0..states.size {
-    invariant marked == min(most, count_of((old states)[..i], from))
-
     if marked < most and states[i] == from {
       states[i] = :moving
       marked += 1

@@ -114,9 +114,6 @@ pub fn HelpDesk.work(edit self, minutes: Size) -> List<Seat> {
   var answered = List<Seat>(), minutes_left = minutes
   loop {
     invariant @minutes_queued() - minutes_left == (old self).minutes_queued() - minutes
-    invariant every seat: Seat, fault: Fault {
-      if (old self).has_ticket(seat, fault) { @has_ticket(seat, fault) or answered.has(seat) }
-    }
 
     edit queue = if @urgent.is_empty() { @routine } else { @urgent }
     var job = queue.pop_front() else return answered

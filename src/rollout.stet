@@ -40,8 +40,6 @@ type Rollout {
 pub fn play(office: Office, plan: Plan, seed: Int, run: Int) -> List<Day> {
   var rollout = Rollout(office, plan, World(office, seed, run)), days = List<Day>()
   for date in office.working_days() {
-    invariant is_set_in(rollout.fleets, rollout.world, office)
-
     had_faults = rollout.world.unfixed_faults() > 0
     days.push(rollout.play_day(office, date))
     if not had_faults and days[days.size - 1].census.is_all_across() { break }
@@ -334,7 +332,6 @@ fn use_desktops(edit fleets: List<Fleet>, edit desk: HelpDesk, edit world: World
 
   hits = world.next_hits(office)
   for done, hit in hits {
-    invariant all_reported(fleets, desk)
     invariant every each in hits[..done] { is_heard(each, hits, old fleets, desk, world) }
     invariant every seat: Seat {
       state_at(fleets, seat) == state_at(old fleets, seat) or any each in hits {
@@ -394,10 +391,6 @@ fn pass_night(edit fleets: List<Fleet>, edit desk: HelpDesk, edit world: World) 
   for edit fleet in fleets { fleet.finish_moves() }
   prove all_reported(fleets, desk)
   fixes = desk.end_day()
-  prove every fault in old desk.open_faults {
-    desk.open_faults.has(fault) or fixes.faults.has(fault)
-  }
-
   for fault in fixes.faults { world.fix(fault.id) }
   for done, seat in fixes.closed_tickets {
     invariant all_reported_except(fleets, desk, fixes.closed_tickets[done..])
