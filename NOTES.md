@@ -4,6 +4,7 @@
 - **Is a rollback allowed during a blackout?** We assume so. A blackout stops moves to the new system, first or repeated. Forbidding rollbacks too would leave a broken counter shut in its department's busiest weeks.
 - **When is a blocking fault "known"?** We assume from its first ticket, even if no technician has read that yet. Moves start in the morning, so a report stops them from the next working day.
 - **What does "keeping its counters open" demand?** We assume that each department names how many usable desktops its counters need, and that moves never take it below that. Faults still can, and those days are counted.
+- **Can a rolled-back desktop move again in the wave that first moved it?** We assume so, if that wave is still open. A wave that's larger than the office never closes, so waiting for the next one could strand the desktop.
 
 ## Rules that must always hold
 1. Every desktop is in exactly one state. None is lost or counted twice.
@@ -16,7 +17,7 @@
 ## Other rules
 **Faults**
 - An application's number of faults is Poisson around the guess. Each fault is met from a quarter to four times as often as guessed, and its fix takes from half to twice as long.
-- Everyone who meets a fault reports it that day. A desktop has one ticket at a time: a slowed one ignores other minor faults, and a blocking fault replaces its ticket.
+- Everyone who meets a fault reports it that day. A desktop has one ticket at a time: a slowed one ignores other minor faults, a blocking fault replaces its ticket, and a blocked one reports nothing more.
 - An answered ticket gives no immunity. The desktop can meet the same fault again until it's fixed.
 - Fixes always work, and bring no new faults. The old system has none.
 
@@ -28,7 +29,7 @@
 **Plans**
 - A pilot or a wave stays open until all its moves are made. A wave skips departments that can't move, but a pilot waits for them, and the waves wait for the pilot.
 - Pauses apply to the pilot too. Watch days and rests run on during a pause.
-- A rolled-back desktop moves again in a later wave, after its department's other desktops, and counts toward that wave's size.
+- A rolled-back desktop moves again in whichever wave is open, after its department's other desktops, and counts toward that wave's size.
 - For the counters, a desktop is unusable on the day of its move, and while it's blocked.
 
 **Results**

@@ -61,10 +61,24 @@ It's JSON, so start from [examples/county.json](examples/county.json). A field w
 
 ## What's proved, and what's tested
 Proved, for every day that's played:
-- Every desktop has exactly one state, and the day's counts by state add up to the departments' desktops.
-- No desktop goes onto the new system during its department's blackout, or while an application that it needs has a blocking fault that was known that morning.
-- A fault that the help desk is told about stays known until its fix is released. When that happens is only tested.
-- The pause follows the plan's rules, from the help desk's records and the previous day's pause alone, and it stops every move. Keeping those records, such as the backlog, is only tested. One test replays runs without their unreported faults, and expects the same decisions.
-- Moves leave a department the usable desktops that its counters need.
+- **States.** Every desktop has exactly one state, and the day's counts by state add up to the departments' desktops. No move runs on overnight.
+- **Blackouts.** No desktop goes onto the new system during its department's blackout.
+- **Blocking faults.** No desktop goes onto the new system while an application that it needs has a blocking fault that was known that morning, or if any desktop in its department was blocked that morning.
+- **Reports.** When staff use their desktops, a fault that's met on a healthy migrated desktop opens a ticket, and so does a blocking fault on a slowed one. If a desktop meets several that day, the ticket is for one of the worst, and the others can go unreported. The help desk learns of a fault in that step only if someone met it. Who meets what is only tested.
+- **Tickets.** Every slowed or blocked desktop has a ticket open for a known, unfixed fault of that kind, in an application that it needs. That it has no second ticket, and that other desktops have none, is only tested.
+- **Fixes.** A known fault stays known until its fix is released. When that happens, and that the fault is never met again, is only tested.
+- **Pauses.** The pause follows the plan's rules, from the help desk's records and the previous day's pause alone, and it stops every move. Counting the backlog and the days since a new fault is only tested. A paused day is reported as one just if the schedule had room for a desktop that was still on the old system.
+- **Counters.** If any of a department's desktops move in a day, those that were usable that morning and didn't move are enough for its counters. No counter is reported short on a day that closes with no desktop blocked.
+- **Technicians.** The help desk gets exactly the minutes that the day's moves leave. It does that much of its queued work, or all of it if there's less. The length and order of its jobs are only tested.
+- **Time lost.** A day's loss is the minutes for each desktop that's moving, slowed or blocked at closing time. Adding up the days is only tested.
 
-Only tested: reading the file, the calendar, the random faults, pilots and waves, the help desk's queue, hours lost, that every plan meets the same faults, the rankings and the reports. Indexes and arithmetic that aren't proved safe are checked at run time. The model hasn't been compared with a real rollout, so its answers are no better than your guesses.
+The proofs are about one day at a time, and most say what can't happen. That the right days are played, and that moves do go ahead when they may, is only tested.
+
+Only tested:
+- **Whole runs,** against a slow, plain model in [src/model.tests](src/model.tests), day by day, on small offices drawn at random. That covers pilots and waves, the help desk's queue, rollbacks and fixes. The model's luck is drawn before any plan is played, so it also shows that every plan meets the same faults. It follows this page and NOTES.md, and would share a mistake in them.
+- **Hidden faults.** One test replays runs without their unreported faults, and expects the same decisions. The build also refuses any module but src/rollout that uses them.
+- Reading the file, the calendar, the random faults, the rankings and the reports. A script checks that the example still gives the table above.
+
+Checked at run time: that moves stay within the pilot or the wave, that an answer or a fix goes only to a slowed or blocked desktop, and any index or arithmetic that isn't proved safe.
+
+The simulation hasn't been compared with a real rollout, so its answers are no better than your guesses.
