@@ -26,6 +26,17 @@ test "a plan can't win by not finishing" {
   expect leaders([idle, busy], :time_lost)[0].plan == if unfinished == 1 { "Idle" } else { "Busy" }
 }
 
+test "a run that a plan didn't finish doesn't count as one of its best" {
+  stalls = trial("Stalls", List.filled_by(10, run => if run == 0 { (none, 0) } else { (1, 5) }))
+  expect leaders([stalls], each(Measure.all)) == [Leader { plan: "Stalls", unbeaten_runs: 9 }]
+}
+
+test "a plan isn't beaten by a rival that saved its hours by stalling" {
+  stalls = trial("Stalls", List.filled_by(10, run => if run == 0 { (none, 0) } else { (2, 6) }))
+  sure = trial("Sure", List.filled_by(10, _ => (1, 5)))
+  expect leaders([stalls, sure], each(Measure.all)) == [Leader { plan: "Sure", unbeaten_runs: 10 }]
+}
+
 test "ranking takes nine finishes in ten, with no rounding up" {
   finished = each(899, 900)
   runs = List.filled_by(1000, run => (if run < finished { 1 } else { none }, 0))
