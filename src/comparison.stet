@@ -63,6 +63,9 @@ pub fn leaders(trials: [Trial], measure: Measure) -> List<Leader> {
 }
 
 fn unbeaten_runs(trial: Trial, rivals: [Trial], measure: Measure) -> Int {
+  // A plan is never called the best in more runs than it finished.
+  claim result <= trial.finished_runs()
+
   var count = 0
   for run, outcome in trial.outcomes {
     if rivals.all(rival => measure.score(outcome) <= measure.score(rival.outcomes[run])) {

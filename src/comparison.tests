@@ -64,15 +64,21 @@ test "the leaders are just the ranked plans with the lowest median" (seed: Int, 
     :time_lost => run.minutes_lost
   }))
 
+  // Each run is won by the best of the plans that finished it, or by nobody.
+  winners = List.filled_by(runs, run => {
+    finishers = List
+      .filled_by(ranked.size, index => index)
+      .filter(index => ranked[index].outcomes[run].finish is not none)
+    best = finishers.map(index => scores[index][run]).min()
+    finishers.filter(index => scores[index][run] == best)
+  })
+
   medians = scores.map(each => each.sorted()[(runs - 1) / 2])
   var expected = List<Leader>()
   for index, each in ranked {
     if medians.any(median => median < medians[index]) { continue }
-    beaten = List.filled_by(runs, run => scores.any(rival => rival[run] < scores[index][run]))
-    expected.push(Leader {
-      plan: each.plan,
-      unbeaten_runs: beaten.count(is_beaten => not is_beaten),
-    })
+    unbeaten_runs = winners.count(plans => plans.has(index))
+    expected.push(Leader { plan: each.plan, unbeaten_runs })
   }
 
   expect leaders(trials, measure) == expected
