@@ -13,7 +13,8 @@ pub table Measure | superlative: Str {
   time_lost       | "Fewest hours lost"
 }
 
-// A plan with the best typical score, and the number of runs in which no ranked plan beat it.
+// A plan with the best typical score, and the number of runs in which it was the best of the ranked
+// plans that finished, or tied for that.
 pub data Leader { plan: Text, unbeaten_runs: Int }
 
 pub type Rank = Int where 1 <= it <= 100
@@ -68,10 +69,14 @@ fn unbeaten_runs(trial: Trial, rivals: [Trial], measure: Measure) -> Int {
 
   var count = 0
   for run, outcome in trial.outcomes {
-    if rivals.all(rival => measure.score(outcome) <= measure.score(rival.outcomes[run])) {
-      count += 1
-    }
+    is_beaten = rivals.any(rival => measure.beats(rival.outcomes[run], outcome))
+    if outcome.finish is not none and not is_beaten { count += 1 }
   }
 
   count
+}
+
+// An unfinished run beats nothing, since it hasn't paid for the moves that it has yet to make.
+fn Measure.beats(self, outcome: Outcome, other: Outcome) -> Bool {
+  outcome.finish is not none and @score(outcome) < @score(other)
 }
