@@ -87,6 +87,45 @@ test "the seed and the run choose the faults that play and compare meet" with sc
   })
 }
 
+// Last minute moves Tax on the final Friday of week 8, so its faults would surface in week 9.
+const deadline_json = `
+  {
+    "start": "2027-03-01",
+    "weeks": 8,
+    "technicians": {"hours_per_day": 100},
+    "applications": [
+      {"name": "Mail", "expected_faults": 9, "blocking_percent": 0, "daily_hit_percent": 10}
+    ],
+    "departments": [
+      {"name": "IT", "desktops": 10, "applications": []},
+      {"name": "Tax", "desktops": 200, "applications": ["Mail"]}
+    ],
+    "plans": [
+      {"name": "Steady", "wave_size": 30},
+      {"name": "Last minute", "pilot": {"desktops": {"IT": 10}, "watch_days": 38}, "wave_size": 200}
+    ]
+  }
+  `
+
+test "a plan that looks cheap because the weeks end before its faults show is pointed out"
+    with scenarios {
+  with_tool(() => {
+    write_file("short.json", deadline_json)
+    compared = run_command("compare short.json --runs 3").stdout
+    expect compared.contains("\nFewest hours lost  Last minute")
+    expect compared.ends_with(
+      "of 3 runs\nLast minute finished with faults left to fix in 3 of 3 runs, "
+        + "so more weeks could change its figures.\n"
+    )
+    expect run_command("play short.json --plan 'Last minute'").stdout
+      .ends_with("  210\n\nFaults were left to fix, so more weeks could change these figures.\n")
+
+    write_file("long.json", deadline_json.replace(`"weeks": 8`, `"weeks": 20`))
+    in_full = run_command("compare long.json --runs 3").stdout
+    expect in_full.ends_with("\nFewest hours lost  Steady  best or tied in 3 of 3 runs\n")
+  })
+}
+
 test "an unknown plan exits with 2, and lists the plans" with scenarios {
   with_tool(() => {
     expect run_command("play town.json --plan Slow") == CommandResult {
