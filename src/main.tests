@@ -1,7 +1,7 @@
 // These tests run the real main on a simulated machine.
 import json
 import server/scenarios { CommandResult, run_command, write_file }
-import ./samples { faulty_town, town_json }
+import ./samples { any_office, faulty_town, town_json }
 
 fn with_tool(scene: fn()) {
   scenarios.run(
@@ -124,6 +124,33 @@ test "a plan that looks cheap because the weeks end before its faults show is po
     in_full = run_command("compare long.json --runs 3").stdout
     expect in_full.ends_with("\nFewest hours lost  Steady  best or tied in 3 of 3 runs\n")
   })
+}
+
+// What compare and play say about an office's first plan.
+fn reports(office: Office, weeks: Positive, seed: Int) -> List<Text> {
+  alone = Office { ..office, weeks, plans: [office.plans[0]] }
+  [
+    scoreboard.report(comparison.try_plans(alone, seed, 1)),
+    timeline.report(rollout.play(alone, alone.plans[0], seed, 1)),
+  ]
+}
+
+fn has_warning(report: Str) -> Bool {
+  report.contains("unfinished") or report.contains("more weeks could change")
+}
+
+// The week table is left out, since it may gain a quiet week.
+fn figures(report: Str) -> Str { report.cut_text("\n\n").1 else panic("a report has parts") }
+
+test "figures that come with no warning are the same with any number of weeks" (seed: Int) {
+  office = any_office(seed)
+
+  // The rarest fault is met once in 400 days, so by then they've all been met and fixed.
+  in_full = reports(office, 2500, seed)
+  for index, report in reports(office, office.weeks, seed) {
+    expect has_warning(report) or figures(report) == figures(in_full[index])
+    expect not has_warning(in_full[index])
+  }
 }
 
 test "an unknown plan exits with 2, and lists the plans" with scenarios {
