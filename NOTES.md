@@ -34,7 +34,7 @@
 
 **Results**
 - Backlog, hours lost and short counters are measured at closing time, and go on being counted after the finish, to the end of the weeks.
-- A run is unfinished if the weeks end with a desktop waiting, rolled back or blocked. Unreported faults don't count against it.
+- A run is unfinished if the weeks end with a desktop waiting, rolled back or blocked. Unreported faults don't count against it, but both reports warn of a run that finished with any fault unfixed, reported or not.
 - A day counts as paused only if the plan wanted to move something. `play` says "held" for a day on which it wanted to, wasn't paused, and couldn't move anything.
 - The best plan has the lowest median, and ties are all listed. A plan that finishes in fewer than nine runs in ten isn't ranked, since moving nobody would otherwise win.
 - "Best or tied" counts the runs that the plan finished, and that no other ranked plan finished with a better figure.

@@ -20,7 +20,9 @@ Build it with `stet build`, which writes tmp/main.
     Backlog pause    2027-06-17           106       8,263        331           19                    0
     Pilot and pause  2027-04-20            37       4,784         50            6                    0
 
-The finish is the day of the last move, counting second moves after rollbacks. If a plan is `unfinished`, try more `weeks`. The exit code is 2 for a bad file or option, and 3 if output was lost.
+The finish is the day of the last move, counting second moves after rollbacks. If a plan is `unfinished`, or finished with faults left to fix, try more `weeks`: its backlog and hours lost are counted only as far as the weeks go, so it can look better than it is.
+
+The exit code is 2 for a bad file or option, and 3 if output was lost.
 
 ## The office file
 It's JSON, so start from [examples/county.json](examples/county.json). A field with a default can be left out. Days are working days: Monday to Friday, apart from holidays.

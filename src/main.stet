@@ -61,8 +61,8 @@ fn compare(office: Office, options: Compare) -> Text {
 
 fn play(office: Office, options: Play) -> Text {
   plan = find_plan(office, options.plan)
-  days = rollout.play(office, plan, options.seed, options.run)
-  "{plan.name}: run {options.run} of seed {options.seed}\n\n{timeline.report(days)}"
+  played = rollout.play(office, plan, options.seed, options.run)
+  "{plan.name}: run {options.run} of seed {options.seed}\n\n{timeline.report(played)}"
 }
 
 fn find_plan(office: Office, name: Str) -> read Plan {

@@ -145,7 +145,7 @@ fn figures(report: Str) -> Str { report.cut_text("\n\n").1 else panic("a report 
 test "figures that come with no warning are the same with any number of weeks" (seed: Int) {
   office = any_office(seed)
 
-  // The rarest fault is met once in 400 days, so by then they've all been met and fixed.
+  // Even the rarest fault is met about once in 400 days, so 2,500 weeks see every one fixed.
   in_full = reports(office, 2500, seed)
   for index, report in reports(office, office.weeks, seed) {
     expect has_warning(report) or figures(report) == figures(in_full[index])

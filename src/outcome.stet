@@ -1,9 +1,10 @@
 // The few numbers by which one plan's run is judged.
 import time { Date }
-import ./rollout { Day }
+import ./rollout { Day, Run }
 
 pub data Outcome {
-  finish: Date?,  // This is none if the weeks ran out first.
+  finish: Date?,         // This is none if the weeks ran out first.
+  is_provisional: Bool,  // It finished with faults left to fix, so more weeks could change it.
   peak_backlog: Int,
   minutes_lost: Int,
   rollbacks: Int,
@@ -11,9 +12,12 @@ pub data Outcome {
   short_days: Int,  // Days on which some department couldn't keep all its counters open.
 }
 
-pub fn Outcome.of(days: [Day]) -> Outcome {
+pub fn Outcome.of(run: Run) -> Outcome {
+  days = run.days
+  finish = finish_date(days)
   Outcome {
-    finish: finish_date(days),
+    finish,
+    is_provisional: finish is not none and run.has_faults_left,
     peak_backlog: days.map(day => day.backlog).max() else 0,
     minutes_lost: days.sum(day => day.minutes_lost),
     rollbacks: days.sum(day => day.rollbacks),

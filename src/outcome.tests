@@ -27,9 +27,14 @@ fn setback() -> List<Day> {
   ]
 }
 
+fn outcome_of(days: [Day], has_faults_left: Bool = false) -> Outcome {
+  Outcome.of(Run { days: copy days, has_faults_left })
+}
+
 test "a run's days add up to its outcome" {
-  expect Outcome.of(setback()) == Outcome {
+  expect outcome_of(setback()) == Outcome {
     finish: march(4),
+    is_provisional: false,
     peak_backlog: 2,
     minutes_lost: 50,
     rollbacks: 1,
@@ -39,6 +44,12 @@ test "a run's days add up to its outcome" {
 }
 
 test "a run is unfinished if it ends with a desktop waiting, blocked or rolled back" {
-  expect Outcome.of(setback()[..each(2, 3)]).finish is none
-  expect Outcome.of([day(1, Census { moving: 1, waiting: 1 })]).finish is none
+  expect outcome_of(setback()[..each(2, 3)]).finish is none
+  expect outcome_of([day(1, Census { moving: 1, waiting: 1 })]).finish is none
+}
+
+test "faults that are left make a finish provisional, and don't undo it" {
+  finished = outcome_of(setback(), has_faults_left: true)
+  expect finished.is_provisional and finished.finish == march(4)
+  expect not outcome_of(setback()[..2], has_faults_left: true).is_provisional
 }

@@ -26,6 +26,11 @@ pub data Day {
   fixed: List<Fault>,
 }
 
+pub data Run {
+  days: List<Day>,
+  has_faults_left: Bool,  // Whether any fault, reported or not, was unfixed after the last night.
+}
+
 type Rollout {
   fleets: List<Fleet>,
   desk: HelpDesk,
@@ -38,8 +43,8 @@ type Rollout {
   // Whoever is slowed or blocked has a ticket open for a fault that the help desk knows about.
   claim all_reported(@fleets, @desk)
 
-// Returns the days up to the end of the office's weeks, or until nothing more can happen.
-pub fn play(office: Office, plan: Plan, seed: Int, run: Int) -> List<Day> {
+// Plays the days up to the end of the office's weeks, or until nothing more can happen.
+pub fn play(office: Office, plan: Plan, seed: Int, run: Int) -> Run {
   var rollout = Rollout(office, plan, World(office, seed, run)), days = List<Day>()
   for date in office.working_days() {
     had_faults = rollout.world.unfixed_faults() > 0
@@ -47,7 +52,7 @@ pub fn play(office: Office, plan: Plan, seed: Int, run: Int) -> List<Day> {
     if not had_faults and days[days.size - 1].census.is_all_across() { break }
   }
 
-  days
+  Run { days, has_faults_left: rollout.world.unfixed_faults() > 0 }
 }
 
 fn Rollout.new(office: Office, plan: Plan, take world: World) -> Rollout {

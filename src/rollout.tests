@@ -4,7 +4,7 @@ import ./samples { any_office, faulty_town, march, town }
 
 test "with no faults, only hours, counters and blackouts hold the moves back" {
   // The technicians can move 16 desktops a day, Tax can spare 6, and its blackout is March 3 and 4.
-  days = play(Office { ..town(), start: march(2) }, town().plans[0], 1, 1)
+  days = play(Office { ..town(), start: march(2) }, town().plans[0], 1, 1).days
   expect days.map(day => (day.date, day.census.moving))
     == [(march(2), 16), (march(3), 10), (march(4), 0), (march(5), 4)]
   expect days.sum(day => day.minutes_lost) == 30 * 60
@@ -17,7 +17,7 @@ test "a blocking fault is met, rolled back and fixed, and only then do moves go 
   // Worked by hand. Tax moves 6 and then 4. The first 6 are blocked on day two. On day three
   // there's time for the fix and 5 rollbacks, and the other 4 are blocked. Those 5 move again on
   // day four.
-  days = play(office, office.plans[0], 1, run_with_one_certain_fault(office))
+  days = play(office, office.plans[0], 1, run_with_one_certain_fault(office)).days
   expect days.map(day => day.census.moving) == [16, 14, 0, 5]
   expect days.map(day => day.backlog) == [0, 6, 5, 0]
   expect days.map(day => day.rollbacks) == [0, 0, 5, 0]
@@ -29,7 +29,7 @@ test "a blocking fault is met, rolled back and fixed, and only then do moves go 
 test "a pause holds back even the departments that the fault doesn't touch" {
   office = town_with_certain_crash()
   plan = Plan { name: "Wary", wave_size: 6, pause: PauseRules { quiet_days: 3 } }
-  days = play(office, plan, 1, run_with_one_certain_fault(office))[..6]
+  days = play(office, plan, 1, run_with_one_certain_fault(office)).days[..6]
   expect days.map(day => day.census.moving) == [6, 6, 0, 0, 0, 6]
   expect days.map(day => day.pause == :new_fault) == [false, false, true, true, true, false]
 }
@@ -41,7 +41,7 @@ test "the help desk gets only the minutes that the day's moves leave" {
 
   // Tax's first 6 are blocked on day two. Day three's moves fill its 480 minutes. Day four has the
   // last 2 moves, and the 420 minutes that they leave are enough for 4 rollbacks and not for 5.
-  days = play(office, plan, 1, run_with_one_certain_fault(office))[..4]
+  days = play(office, plan, 1, run_with_one_certain_fault(office)).days[..4]
   expect days.map(day => day.census.moving) == [16, 16, 16, 2]
   expect days.map(day => day.rollbacks) == [0, 0, 0, 4]
 }
@@ -52,7 +52,7 @@ test "a slowed desktop loses its minutes on each day that it's slowed" {
   office.staff_minutes_lost = Losses { moving: 1, slowed: 100, blocked: 1000 }
 
   // The 6 that Tax moved on day one are slowed on day two, and all 10 on day three, until its fix.
-  days = play(office, office.plans[0], 1, run_with_one_certain_fault(office))
+  days = play(office, office.plans[0], 1, run_with_one_certain_fault(office)).days
   expect days.map(day => day.minutes_lost) == [16, 14 + 6 * 100, 10 * 100, 0]
 }
 
@@ -63,13 +63,13 @@ test "a day isn't counted as paused if the plan had nothing to move" {
   // The fault is reported on day two, so days three to six are quiet. The first two are a rest.
   pause = PauseRules { quiet_days: 4 }
   resting = Plan { name: "Resting", wave_size: 6, days_between_waves: 3, pause }
-  expect play(office, resting, 1, run)[..7].map(day => day.pause is not none)
+  expect play(office, resting, 1, run).days[..7].map(day => day.pause is not none)
     == [false, false, false, false, true, true, false]
 
   // This plan's wave is still open on day three, but no desktop is left for it.
   var minor = copy office
   minor.applications[1].blocking_percent = 0.0
-  days = play(minor, Plan { name: "Done", wave_size: 100, pause }, 1, run)
+  days = play(minor, Plan { name: "Done", wave_size: 100, pause }, 1, run).days
   expect days.map(day => day.pause is not none) == [false, false, false, false]
 }
 
@@ -197,7 +197,7 @@ test "faults that nobody has reported yet make no difference to any decision" (
 
 test "given time, every plan moves everyone and every fault is fixed" (setup: Setup) {
   office = Office { ..setup.office(), weeks: 200 }
-  days = play(office, setup.plan(), 1, setup.run)
+  days = play(office, setup.plan(), 1, setup.run).days
   expect days[days.size - 1].census.is_all_across()
   expect days.sum(day => day.census.moving) == 30 + days.sum(day => day.rollbacks)
   expect days.sum(day => day.fixed.size) == World(office, 1, setup.run).unfixed_faults()
@@ -215,7 +215,7 @@ fn luck_of(office: Office, seed: Int, run: Int) -> List<Luck> {
 fn expect_model_agrees(office: Office, seed: Int, run: Int) {
   luck = luck_of(office, seed, run)
   for plan in office.plans {
-    days = play(office, plan, seed, run)
+    days = play(office, plan, seed, run).days
     expected = model.play(office, plan, luck)
     for index, day in days { expect day == expected[index] }
 
@@ -241,7 +241,7 @@ test "the model agrees on offices that have every kind of day between them" {
   for seed in 0..150 {
     office = any_office(seed)
     expect_model_agrees(office, 1, seed)
-    days.append(play(office, office.plans[0], 1, seed))
+    days.append(play(office, office.plans[0], 1, seed).days)
   }
 
   expect Pause.all.all(pause => days.any(day => day.pause == pause))

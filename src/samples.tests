@@ -138,6 +138,7 @@ pub fn trial(plan: Str, runs: [(Int?, Int)]) -> Trial {
   outcomes = runs.map(((day, hours)) => {
     Outcome {
       finish: day.map(each => march(each)),
+      is_provisional: false,
       peak_backlog: 2 * hours,
       minutes_lost: 60 * hours,
       rollbacks: 3 * hours,

@@ -57,11 +57,23 @@ fn verdict(trials: [Trial]) -> Text {
   }
 
   var text = unicode.format_table(rows, [])
-  for trial in trials {
-    unfinished = trial.outcomes.size - trial.finished_runs()
-    if unfinished == 0 { continue }
+  for trial in trials { text.add(warnings(trial)) }
+  text
+}
+
+// Says in how many of a plan's runs the weeks ended too soon.
+fn warnings(trial: Trial) -> Text {
+  var text = ""
+  unfinished = trial.outcomes.size - trial.finished_runs()
+  if unfinished > 0 {
     consequence = if trial.is_ranked() { "" } else { ", so it isn't ranked" }
     text.add("{trial.plan} didn't finish in {share(unfinished, trial)}{consequence}.\n")
+  }
+
+  provisional = trial.outcomes.count(outcome => outcome.is_provisional)
+  if provisional > 0 {
+    text.add("{trial.plan} finished with faults left to fix in {share(provisional, trial)}, ")
+    text.add("so more weeks could change its figures.\n")
   }
 
   text

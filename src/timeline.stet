@@ -3,13 +3,13 @@ import unicode
 import ./fleet { Census, Hold }
 import ./outcome { Outcome }
 import ./pause { Pause }
-import ./rollout { Day }
+import ./rollout { Day, Run }
 import ./wording
 
 const bar_width = 20
 
-pub fn report(days: [Day]) -> Text {
-  [week_table(days), fault_table(days), ending(Outcome.of(days))].join("\n")
+pub fn report(run: Run) -> Text {
+  [week_table(run.days), fault_table(run.days), ending(Outcome.of(run))].join("\n")
 }
 
 fn week_table(days: [Day]) -> Text {
@@ -20,16 +20,15 @@ fn week_table(days: [Day]) -> Text {
     ],
   ]
   for week in days.chunks_by(day => day.date.monday()) {
-    outcome = Outcome.of(week)
     census = week[week.size - 1].census
     rows.push([
       "{week[0].date.monday()}",
       progress_bar(census),
       census.on_new_system().with_commas(),
       week.sum(day => day.census.moving).with_commas(),
-      outcome.rollbacks.with_commas(),
-      outcome.peak_backlog.with_commas(),
-      wording.hours(outcome.minutes_lost),
+      week.sum(day => day.rollbacks).with_commas(),
+      (week.map(day => day.backlog).max() else panic("a week has a day")).with_commas(),
+      wording.hours(week.sum(day => day.minutes_lost)),
       notes(week),
     ])
   }
@@ -86,5 +85,10 @@ fn ending(outcome: Outcome) -> Text {
     ["Staff hours lost", wording.hours(outcome.minutes_lost)],
   ]
 
-  unicode.format_table(rows, [])
+  var text = unicode.format_table(rows, [])
+  if outcome.is_provisional {
+    text.add("\nFaults were left to fix, so more weeks could change these figures.\n")
+  }
+
+  text
 }
