@@ -58,6 +58,7 @@ pub fn play(office: Office, plan: Plan, seed: Int, run: Int) -> Run {
 fn Rollout.new(office: Office, plan: Plan, take world: World) -> Rollout {
   claim result.fleets.size == office.departments.size
   claim every i, fleet in result.fleets { fleet.department == office.departments[i] }
+  claim result.schedule.plan == plan
 
   fleets = office.departments.map(department => Fleet(department))
   Rollout { fleets, desk: HelpDesk(), schedule: Schedule(office, plan), world }
@@ -66,7 +67,7 @@ fn Rollout.new(office: Office, plan: Plan, take world: World) -> Rollout {
 fn Rollout.play_day(edit self, office: Office, date: Date) -> Day {
   proved require is_set_in(@fleets, @world, office)
   claim is_set_in(@fleets, @world, office)
-  claim same_departments(old @fleets, @fleets)
+  claim same_departments(old @fleets, @fleets) and @schedule.plan == old @schedule.plan
   claim result.census.total() == @fleets.sum(fleet => Int(fleet.department.desktops))
 
   // Whatever else happens in the day, no desktop migrates in its department's blackout, or while an
@@ -205,7 +206,7 @@ fn start_moves(
   date: Date,
   most: Size,
 ) -> Int {
-  claim same_departments(old fleets, fleets)
+  claim same_departments(old fleets, fleets) and schedule.plan == old schedule.plan
   claim moving(fleets) == moving(old fleets) + result
   claim every i, before in old fleets {
     if must_stay(before, date, desk) { fleets[i].states == before.states }
@@ -318,6 +319,8 @@ fn pass_night(edit fleets: List<Fleet>, edit desk: HelpDesk, edit world: World) 
 fn total_census(fleets: [Fleet]) -> Census {
   claim result.total() == fleets.sum(fleet => Int(fleet.department.desktops))
   claim result.moving == moving(fleets)
+  claim result.slowed == fleets.sum(fleet => fleet.count(:slowed))
+  claim result.blocked == fleets.sum(fleet => fleet.count(:blocked))
   claim every fleet in fleets { fleet.count(:blocked) <= result.blocked }
 
   var total = Census {}
