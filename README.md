@@ -70,16 +70,19 @@ Proved, for every day that's played:
 - **Tickets.** Every slowed or blocked desktop has a ticket open for a known, unfixed fault of that kind, in an application that it needs. That it has no second ticket, and that other desktops have none, is only tested.
 - **Fixes.** A known fault stays known until its fix is released. When that happens, and that the fault is never met again, is only tested.
 - **Pauses.** The pause follows the plan's rules, from the help desk's records and the previous day's pause alone, and it stops every move. Counting the backlog and the days since a new fault is only tested. A paused day is reported as one just if the schedule had room for a desktop that was still on the old system.
-- **Counters.** If any of a department's desktops move in a day, those that were usable that morning and didn't move are enough for its counters. No counter is reported short on a day that closes with no desktop blocked.
+- **Counters.** If any of a department's desktops move in a day, those that were usable that morning and didn't move are enough for its counters. No counter is reported short on a day that closes with no desktop blocked. That a shut counter does get reported is only tested.
 - **Technicians.** The help desk gets exactly the minutes that the day's moves leave. It does that much of its queued work, or all of it if there's less. The length and order of its jobs are only tested.
-- **Time lost.** A day's loss is the minutes for each desktop that's moving, slowed or blocked at closing time. Adding up the days is only tested.
+- **Time lost.** A day's loss is the minutes for each desktop that's moving, slowed or blocked. Counting them at closing time, and adding up the days, is only tested.
 
 The proofs are about one day at a time, and most say what can't happen. That the right days are played, and that moves do go ahead when they may, is only tested.
 
+In the rankings, it's proved that no plan is counted "best or tied" in more runs than it finished.
+
 Only tested:
 - **Whole runs,** against a slow, plain model in [src/model.tests](src/model.tests), day by day, on small offices drawn at random. That covers pilots and waves, the help desk's queue, rollbacks and fixes. The model's luck is drawn before any plan is played, so it also shows that every plan meets the same faults. It follows this page and NOTES.md, and would share a mistake in them.
-- **Hidden faults.** One test replays runs without their unreported faults, and expects the same decisions. The build also refuses any module but src/rollout that uses them.
-- Reading the file, the calendar, the random faults, the rankings and the reports. A script checks that the example still gives the table above.
+- **Hidden faults.** One test replays runs without their unreported faults, and expects the same decisions. The build also refuses any module but src/rollout that uses them. That module starts the moves, so only tests show that moves ignore hidden faults.
+- **Too few weeks.** On offices drawn at random, figures that come with no warning stay the same with more weeks.
+- Reading the file, the calendar, the random faults, the rest of the rankings, and the reports. A script checks that the example still gives the table above.
 
 Checked at run time: that moves stay within the pilot or the wave, that an answer or a fix goes only to a slowed or blocked desktop, and any index or arithmetic that isn't proved safe.
 

@@ -4,5 +4,5 @@ stet 55 sha384:26ddffcae810c9e652173bd82c143449b901fbec22662ef3d37be99e9c436ea6b
 limits src/main.stet
   may read args
   only src/main may use files
-  // The modules that decide on pauses and moves can't look at faults that nobody has reported.
+  // The pause rules, the schedule and the fleets can't look at faults that nobody has reported.
   only src/rollout may use src/hidden.stet
