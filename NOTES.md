@@ -5,6 +5,8 @@
 - **When is a blocking fault "known"?** We assume from its first ticket, even if no technician has read that yet. Moves start in the morning, so a report stops them from the next working day.
 - **What does "keeping its counters open" demand?** We assume that each department names how many usable desktops its counters need, and that moves never take it below that. Faults still can, and those days are counted.
 - **Can a rolled-back desktop move again in the wave that first moved it?** We assume so, if that wave is still open. A wave that's larger than the office never closes, so waiting for the next one could strand the desktop.
+- **Should one late rollback move the finish date?** We assume so. But a rare blocking fault then sets nearly the same finish for every plan, and that date gets later with more weeks. The finish could instead be the day when every desktop had moved once.
+- **Should a plan be ranked if the weeks ended before its faults were fixed?** We assume so, with a warning, since one rare fault would otherwise leave no plan ranked. But a plan that moves late can then win on costs that it hasn't paid yet. The runs could instead go on past the weeks until the faults are fixed.
 
 ## Rules that must always hold
 1. Every desktop is in exactly one state. None is lost or counted twice.
@@ -36,9 +38,12 @@
 - Backlog, hours lost and short counters are measured at closing time, and go on being counted after the finish, to the end of the weeks.
 - A run is unfinished if the weeks end with a desktop waiting, rolled back or blocked. Unreported faults don't count against it, but both reports warn of a run that finished with any fault unfixed, reported or not.
 - A day counts as paused only if the plan wanted to move something. `play` says "held" for a day on which it wanted to, wasn't paused, and couldn't move anything.
+- A median is always a real run's figure. With an even number of runs, it's the better of the middle two. Unfinished runs are among them, with their backlog and hours so far.
+- Hours lost are ranked by the minute and shown to the nearest hour, so two plans can look tied and not be.
 - The best plan has the lowest median, and ties are all listed. A plan that finishes in fewer than nine runs in ten isn't ranked, since moving nobody would otherwise win.
 - "Best or tied" counts the runs that the plan finished, and that no other ranked plan finished with a better figure.
 
 **The file**
-- Unknown fields and repeated names are refused. Names have to match exactly, and numbers have to fit in 32 bits.
+- Unknown fields and repeated names are refused. Names have to match exactly, and numbers have to fit in 32 bits. Only `expected_faults` and the percents can have fractions.
+- A blackout or a holiday outside the weeks is accepted, and has no effect. So is an application that no department uses.
 - A department needs more desktops than counters.
