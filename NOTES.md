@@ -1,10 +1,6 @@
 # Notes
 
 ## Open questions about the spec
-- **Is a rollback allowed during a blackout?** We assume so. A blackout stops moves to the new system, first or repeated. Forbidding rollbacks too would leave a broken counter shut in its department's busiest weeks.
-- **When is a blocking fault "known"?** We assume from its first ticket, even if no technician has read that yet. Moves start in the morning, so a report stops them from the next working day.
-- **What does "keeping its counters open" demand?** We assume that each department names how many usable desktops its counters need, and that moves never take it below that. Faults still can, and those days are counted.
-- **Can a rolled-back desktop move again in the wave that first moved it?** We assume so, if that wave is still open. A wave that's larger than the office never closes, so waiting for the next one could strand the desktop.
 - **Should one late rollback move the finish date?** We assume so. But a rare blocking fault then sets nearly the same finish for every plan, and that date gets later with more weeks. The finish could instead be the day when every desktop had moved once.
 - **Should a plan be ranked if the weeks ended before its faults were fixed?** We assume so, with a warning, since one rare fault would otherwise leave no plan ranked. But a plan that moves late can then win on costs that it hasn't paid yet. The runs could instead go on past the weeks until the faults are fixed.
 
@@ -20,19 +16,21 @@
 **Faults**
 - An application's number of faults is Poisson around the guess. Each fault is met from a quarter to four times as often as guessed, and its fix takes from half to twice as long.
 - Everyone who meets a fault reports it that day. A desktop has one ticket at a time: a slowed one ignores other minor faults, a blocking fault replaces its ticket, and a blocked one reports nothing more.
+- A fault is known from its first ticket, even if no technician has read that yet. Moves start in the morning, so a blocking one stops them from the next working day.
 - An answered ticket gives no immunity. The desktop can meet the same fault again until it's fixed.
 - Fixes always work, and bring no new faults. The old system has none.
 
 **Technicians**
 - Moves get the hours first, and each has to fit in one day. Blocking tickets and fixes come next, and then minor ones, oldest first.
 - Work on a fix queues behind the fault's first ticket, so a backlog delays fixes. The backlog counts only tickets.
+- Rollbacks go on during a blackout, which stops only moves to the new system, first or repeated.
 - A ticket is answered no sooner than the next day. A half-done job carries over, and idle hours don't.
 
 **Plans**
 - A pilot or a wave stays open until all its moves are made. A wave skips departments that can't move, but a pilot waits for them, and the waves wait for the pilot.
 - Pauses apply to the pilot too. Watch days and rests run on during a pause.
-- A rolled-back desktop moves again in whichever wave is open, after its department's other desktops, and counts toward that wave's size.
-- For the counters, a desktop is unusable on the day of its move, and while it's blocked.
+- A rolled-back desktop moves again in whichever wave is open, even the one that first moved it. It goes after its department's other desktops, and counts toward that wave's size.
+- A department's counters are a minimum of usable desktops. A desktop is unusable on the day of its move, and while it's blocked. Faults can take a department below that minimum, and those days are counted.
 
 **Results**
 - Backlog, hours lost and short counters are measured at closing time, and go on being counted after the finish, to the end of the weeks.
