@@ -126,6 +126,51 @@ test "a plan that looks cheap because the weeks end before its faults show is po
   })
 }
 
+// In run 87 all 20 desktops have moved by March 2, and one of them is blocked on March 31.
+const straggler_json = `
+  {
+    "start": "2027-03-01",
+    "weeks": 10,
+    "technicians": {"hours_per_day": 8},
+    "applications": [
+      {"name": "Register", "expected_faults": 1, "blocking_percent": 100, "daily_hit_percent": 0.2,
+       "fix_hours": 2, "fix_days": 2}
+    ],
+    "departments": [{"name": "Elections", "desktops": 20, "applications": ["Register"]}],
+    "plans": [{"name": "Quick", "wave_size": 20}]
+  }
+  `
+
+fn straggler_report(finish: Str) -> Text {
+  """
+    Quick: run 87 of seed 1
+
+    Week of     On the new system         Moves  Rollbacks  Peak backlog  Hours lost  Notes
+    2027-03-01  ████████████████████  20     20          0             0          20
+    2027-03-08  ████████████████████  20      0          0             0           0
+    2027-03-15  ████████████████████  20      0          0             0           0
+    2027-03-22  ████████████████████  20      0          0             0           0
+    2027-03-29  ███████████████████·  19      0          1             1           8  held 1d for blocking fault
+    2027-04-05  ████████████████████  20      1          0             0           1  held 2d for blocking fault
+
+    Reported    Fixed       Fault     Application
+    2027-03-31  2027-04-06  blocking  Register
+
+    Finish            {finish}
+    Peak backlog      1
+    Staff hours lost  29
+
+    """
+}
+
+test "a rollback after 20 calm days is counted, and leaves the finish alone" with scenarios {
+  with_tool(() => {
+    write_file("office.json", straggler_json)
+    expect run_command("play office.json --plan Quick --run 87")
+      == CommandResult { stdout: straggler_report("2027-03-02") }
+  })
+}
+
 // What compare and play say about an office's first plan.
 fn reports(office: Office, weeks: Positive, seed: Int) -> List<Text> {
   alone = Office { ..office, weeks, plans: [office.plans[0]] }
