@@ -126,6 +126,54 @@ test "a plan that looks cheap because the weeks end before its faults show is po
   })
 }
 
+// Last minute moves Benefits on the last two days, before its faults can cost much.
+const last_minute_json = `
+  {
+    "start": "2027-03-01",
+    "weeks": 8,
+    "technicians": {"hours_per_day": 40},
+    "applications": [
+      {"name": "Casework", "expected_faults": 4, "blocking_percent": 0, "daily_hit_percent": 5,
+       "fix_hours": 2, "fix_days": 2}
+    ],
+    "departments": [
+      {"name": "IT", "desktops": 4, "applications": []},
+      {"name": "Benefits", "desktops": 100, "applications": ["Casework"]}
+    ],
+    "plans": [
+      {"name": "Early", "wave_size": 40, "days_between_waves": 2},
+      {"name": "Last minute", "pilot": {"desktops": {"IT": 4}, "watch_days": 37}, "wave_size": 100}
+    ]
+  }
+  `
+
+test "a plan that moves just before the weeks end isn't ranked" with scenarios {
+  expected = """
+    104 desktops, 2 departments, 1 application, 8 weeks from 2027-03-01
+    10 runs of each plan, with seed 1
+
+    A typical run (the median of each column)
+    Plan         Finish      Peak backlog  Hours lost  Rollbacks  Days paused  Days counters short
+    Early        2027-03-09            12         134          0            0                    0
+    Last minute  unfinished            23         121          0            0                    0
+
+    A bad run (at most one in ten is worse, in each column)
+    Plan         Finish      Peak backlog  Hours lost  Rollbacks  Days paused  Days counters short
+    Early        2027-03-09            28         172          0            0                    0
+    Last minute  unfinished            32         128          0            0                    0
+
+    Soonest finish     Early  best or tied in 10 of 10 runs
+    Smallest backlog   Early  best or tied in 10 of 10 runs
+    Fewest hours lost  Early  best or tied in 10 of 10 runs
+    Last minute didn't finish in 10 of 10 runs, so it isn't ranked.
+
+    """
+  with_tool(() => {
+    write_file("office.json", last_minute_json)
+    expect run_command("compare office.json --runs 10") == CommandResult { stdout: expected }
+  })
+}
+
 // In run 87 all 20 desktops have moved by March 2, and one of them is blocked on March 31.
 const straggler_json = `
   {
