@@ -1,5 +1,5 @@
 import random
-import ./samples { faulty_town, march, trial }
+import ./samples { any_office, faulty_town, march, trial }
 
 test "a percentile is the lowest score that covers its share of the runs" (
   first: u8,
@@ -91,4 +91,17 @@ test "a plan's results depend on the seed, and not on the other plans or the num
   expect alone[0].outcomes == both[1].outcomes[..10]
   expect both[1].outcomes[2] == Outcome.of(rollout.play(office, office.plans[1], 5, 3))
   expect try_plans(office, 6, 20) != both
+}
+
+test "once a run has a finish date, more weeks never change it" (seed: Int) {
+  office = any_office(seed)
+  by_weeks = [1, 2, 3, 4, 6, 9, 15, 40, 200].map(weeks => {
+    try_plans(Office { ..office, weeks }, seed, 2).flat_map(each => copy each.outcomes)
+  })
+
+  for index, longer in by_weeks[1..] {
+    for run, shorter in by_weeks[index] {
+      expect shorter.finish is none or longer[run].finish == shorter.finish
+    }
+  }
 }

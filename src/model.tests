@@ -46,6 +46,21 @@ pub fn play(office: Office, plan: Plan, luck: [Luck]) -> List<Day> {
   luck.map(day => model.play_day(day))
 }
 
+// The finish of a run that had this many hidden faults, given every day of its weeks.
+pub fn finish(office: Office, days: [Day], faults: Int) -> Date? {
+  is_across = days.map(day => day.census.waiting + day.census.rolled_back + day.census.blocked == 0)
+  moves = days.map(day => day.census.moving)
+  for end in office.settle_days..=days.size {
+    first = end - office.settle_days
+    if moves[first..end].sum() == 0 and not is_across[first..end].has(false) {
+      return days[try moves[..first].find_last_where(count => count > 0)].date
+    }
+  }
+
+  if not is_across[days.size - 1] or days.sum(day => day.fixed.size) < faults { return none }
+  days[try moves.find_last_where(count => count > 0)].date
+}
+
 fn Model.play_day(edit self, luck: Luck) -> Day {
   date = luck.date
   @pause = @pause_reason()

@@ -19,6 +19,7 @@ fn is_name(text: Str) -> Bool {
 pub data Office {
   start: Date,
   weeks: Positive,
+  settle_days: Positive = 20,  // How many calm working days in a row settle a run.
   holidays: List<Date> = [],
   technicians: Technicians,
   staff_minutes_lost: Losses = Losses {},

@@ -9,7 +9,7 @@ fn complaint(from: Str, to: Str) -> Text {
 
 test "a file is read, with defaults for what it leaves out" {
   office = parse(town_json)
-  expect office.desktops() == 30
+  expect office.desktops() == 30 and office.settle_days == 20
   expect office.technicians.move_minutes == 30 and office.departments[1].counters == 0
   expect office.technicians
     == Technicians { hours_per_day: 8, move_minutes: 30, ticket_minutes: 45, rollback_minutes: 90 }
@@ -51,6 +51,8 @@ test "a value at its limit is accepted, and the next one is refused" {
       `"weeks": 8, "staff_minutes_lost": {"slowed": 1441}`,
     ),
     (`"expected_faults": 0`, `"expected_faults": 4294967295`, `"expected_faults": 4294967296`),
+    (`"weeks": 8`, `"weeks": 8, "settle_days": 1`, `"weeks": 8, "settle_days": 0`),
+    (`"weeks": 8`, `"weeks": 8, "settle_days": 2`, `"weeks": 8, "settle_days": 2.5`),
     (`"watch_days": 3`, `"watch_days": 4294967295`, `"watch_days": 4294967296`),
     (
       `"order": ["Parks"]`,

@@ -1,5 +1,6 @@
 import ./model { Luck }
-import ./office { Application, Blackout, PauseRules }
+import ./office { Application, Blackout, PauseRules, Positive }
+import ./outcome { Outcome }
 import ./samples { any_office, faulty_town, march, town }
 
 test "with no faults, only hours, counters and blackouts hold the moves back" {
@@ -215,9 +216,12 @@ fn luck_of(office: Office, seed: Int, run: Int) -> List<Luck> {
 fn expect_model_agrees(office: Office, seed: Int, run: Int) {
   luck = luck_of(office, seed, run)
   for plan in office.plans {
-    days = play(office, plan, seed, run).days
+    played = play(office, plan, seed, run)
+    days = played.days
     expected = model.play(office, plan, luck)
     for index, day in days { expect day == expected[index] }
+    expect Outcome.of(played).finish
+      == model.finish(office, expected, World(office, seed, run).unfixed_faults())
 
     // If it stopped early, there was nothing more to see.
     for day in expected[days.size..] {
@@ -248,4 +252,11 @@ test "the model agrees on offices that have every kind of day between them" {
   expect [Hold.blackout, :blocking_fault].all(hold => days.any(day => day.holds.has(hold)))
   expect days.any(day => day.rollbacks > 0 and day.census.moving > 0 and day.census.slowed > 0)
   expect days.any(day => day.short_counters.size > 1) and days.any(day => day.fixed.size > 1)
+}
+
+test "settle_days never changes what happens on any day" (seed: Int, settle_days: Positive) {
+  office = any_office(seed)
+  for plan in office.plans {
+    expect play(Office { ..office, settle_days }, plan, seed, 1) == play(office, plan, seed, 1)
+  }
 }

@@ -77,6 +77,7 @@ pub fn any_office(seed: Int) -> Office {
     applications,
     departments,
     plans: ["First", "Second"].map(name => any_plan(edit rng, name, departments)),
+    settle_days: 1 + rng.below(25),
   }
 }
 
