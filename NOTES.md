@@ -1,8 +1,7 @@
 # Notes
 
 ## Open questions about the spec
-- **Should one late rollback move the finish date?** We assume so. But a rare blocking fault then sets nearly the same finish for every plan, and that date gets later with more weeks. The finish could instead be the day when every desktop had moved once.
-- **Should a plan be ranked if the weeks ended before its faults were fixed?** We assume so, with a warning, since one rare fault would otherwise leave no plan ranked. But a plan that moves late can then win on costs that it hasn't paid yet. The runs could instead go on past the weeks until the faults are fixed.
+- **Should the reports warn of a second move that's still to come?** A run can settle, have a late rollback, and end with every fault fixed but that desktop not yet moved again. More weeks then add that move's staff time, and any days that it's paused. We assume no warning, since the only one for a finished run is about faults left to fix.
 
 ## Rules that must always hold
 1. Every desktop is in exactly one state. None is lost or counted twice.
@@ -11,6 +10,8 @@
 4. A pause is decided only from what's been reported, never from faults that are still hidden.
 5. Moves never take the desktops that a department needs to keep its counters open.
 6. Plans are compared fairly: each meets the same faults, and the same seed gives the same answer.
+7. Once a run has a finish date, more weeks never change it.
+8. `settle_days` never changes what happens on any day.
 
 ## Other rules
 **Faults**
@@ -34,7 +35,8 @@
 
 **Results**
 - Backlog, hours lost and short counters are measured at closing time, and go on being counted after the finish, to the end of the weeks.
-- A run is unfinished if the weeks end with a desktop waiting, rolled back or blocked. Unreported faults don't count against it, but both reports warn of a run that finished with any fault unfixed, reported or not.
+- When the weeks end, desktops are counted at the last closing time, and faults after that night's fixes. A slowed desktop doesn't stop a day from being calm.
+- A run that settled is ranked even with faults left. Both reports then warn of it, whether those faults were reported or not.
 - A day counts as paused only if the plan wanted to move something. `play` says "held" for a day on which it wanted to, wasn't paused, and couldn't move anything.
 - A median is always a real run's figure. With an even number of runs, it's the better of the middle two. Unfinished runs are among them, with their backlog and hours so far.
 - Hours lost are ranked by the minute and shown to the nearest hour, so two plans can look tied and not be.

@@ -20,9 +20,14 @@ Build it with `stet build`, which writes tmp/main.
     Backlog pause    2027-06-17           106       8,263        331           19                    0
     Pilot and pause  2027-04-20            37       4,784         50            6                    0
 
-The finish is the day of the last move, counting second moves after rollbacks. If a plan is `unfinished`, or finished with faults left to fix, try more `weeks`: its backlog and hours lost are counted only as far as the weeks go, so it can look better than it is.
-
 The exit code is 2 for a bad file or option, and 3 if output was lost.
+
+## The finish date
+A working day is calm if nothing moves, and it closes with no desktop waiting, rolled back or blocked. A run settles at its first `settle_days` calm days in a row, and its finish is the last move before them. Later tickets, rollbacks and second moves count in the other figures, but never change the finish.
+
+If the weeks end before a run settles, it's `unfinished`, **even if every desktop has moved**: its faults may not have had time to show. Give it more `weeks`, enough for `settle_days` working days after the last move, and for any rollbacks. Lower `settle_days` only if you'd really call the rollout done after fewer calm days. The one exception is a run that ends with no desktop waiting, rolled back or blocked, and no fault unfixed, reported or not. Its finish is its last move.
+
+Backlog and hours lost are counted only as far as the weeks go. So try more `weeks` too if a plan finished with faults left to fix, since it can look better than it is. A run that has a finish date keeps it.
 
 ## The office file
 It's JSON, so start from [examples/county.json](examples/county.json). A field with a default can be left out. Days are working days: Monday to Friday, apart from holidays.
@@ -30,6 +35,7 @@ It's JSON, so start from [examples/county.json](examples/county.json). A field w
 | Field | Meaning | Default |
 |-|-|-|
 | `start`, `weeks` | The first date, and how many weeks to play | |
+| `settle_days` | How many calm days in a row settle a run, at least 1 | 20 |
 | `holidays` | Dates when the office is closed | none |
 | **`technicians`** | | |
 | `hours_per_day` | The whole team's hours, for moves, tickets and fixes | |
@@ -79,9 +85,10 @@ The proofs are about one day at a time, and most say what can't happen. That the
 In the rankings, it's proved that no plan is counted "best or tied" in more runs than it finished.
 
 Only tested:
-- **Whole runs,** against a slow, plain model in [src/model.tests](src/model.tests), day by day, on small offices drawn at random. That covers pilots and waves, the help desk's queue, rollbacks and fixes. The model's luck is drawn before any plan is played, so it also shows that every plan meets the same faults. It follows this page and NOTES.md, and would share a mistake in them.
+- **Whole runs,** against a slow, plain model in [src/model.tests](src/model.tests), day by day, on small offices drawn at random. That covers pilots and waves, the help desk's queue, rollbacks, fixes and the finish date. The model's luck is drawn before any plan is played, so it also shows that every plan meets the same faults. It follows this page and NOTES.md, and would share a mistake in them.
 - **Hidden faults.** One test replays runs without their unreported faults, and expects the same decisions. The build also refuses any module but src/rollout that uses them. That module starts the moves, so only tests show that moves ignore hidden faults.
-- **Too few weeks.** On offices drawn at random, figures that come with no warning stay the same with more weeks.
+- **Too few weeks.** On offices drawn at random, a finish date stays the same with more weeks. So do other figures that come with no warning, unless a desktop that was rolled back after the run settled has yet to move again.
+- **`settle_days`** changes nothing that happens on any day, on offices drawn at random.
 - Reading the file, the calendar, the random faults, the rest of the rankings, and the reports. A script checks that the example still gives the table above.
 
 Checked at run time: that moves stay within the pilot or the wave, that an answer or a fix goes only to a slowed or blocked desktop, and any index or arithmetic that isn't proved safe.

@@ -24,8 +24,10 @@ pub const bad: Rank = 90
 
 pub fn try_plans(office: Office, seed: Int, runs: Positive) -> List<Trial> {
   office.plans.map(plan => {
-    outcomes =
-      parallel.filled_by(runs, index => Outcome.of(rollout.play(office, plan, seed, index + 1)))
+    outcomes = parallel.filled_by(runs, index => {
+      Outcome.of(rollout.play(office, plan, seed, index + 1), office.settle_days)
+    })
+
     Trial { plan: plan.name, outcomes }
   })
 }

@@ -89,7 +89,7 @@ test "a plan's results depend on the seed, and not on the other plans or the num
   both = try_plans(office, 5, 20)
   alone = try_plans(Office { ..office, plans: [office.plans[1]] }, 5, 10)
   expect alone[0].outcomes == both[1].outcomes[..10]
-  expect both[1].outcomes[2] == Outcome.of(rollout.play(office, office.plans[1], 5, 3))
+  expect both[1].outcomes[2] == Outcome.of(rollout.play(office, office.plans[1], 5, 3), 20)
   expect try_plans(office, 6, 20) != both
 }
 

@@ -62,7 +62,8 @@ fn compare(office: Office, options: Compare) -> Text {
 fn play(office: Office, options: Play) -> Text {
   plan = find_plan(office, options.plan)
   played = rollout.play(office, plan, options.seed, options.run)
-  "{plan.name}: run {options.run} of seed {options.seed}\n\n{timeline.report(played)}"
+  report = timeline.report(played, office.settle_days)
+  "{plan.name}: run {options.run} of seed {options.seed}\n\n{report}"
 }
 
 fn find_plan(office: Office, name: Str) -> read Plan {

@@ -1,6 +1,7 @@
 // These tests run the real main on a simulated machine.
 import json
 import server/scenarios { CommandResult, run_command, write_file }
+import ./outcome { Outcome }
 import ./samples { any_office, faulty_town, town_json }
 
 fn with_tool(scene: fn()) {
@@ -78,7 +79,7 @@ test "compare plays 200 runs of seed 1 unless it's told otherwise" with scenario
 
 test "the seed and the run choose the faults that play and compare meet" with scenarios {
   office = faulty_town()
-  played = timeline.report(rollout.play(office, office.plans[1], 7, 2))
+  played = timeline.report(rollout.play(office, office.plans[1], 7, 2), 20)
   compared = scoreboard.report(comparison.try_plans(office, 7, 2))
   with_tool(() => {
     write_file("faulty.json", json.encode(office))
@@ -112,13 +113,12 @@ test "a plan that looks cheap because the weeks end before its faults show is po
   with_tool(() => {
     write_file("short.json", deadline_json)
     compared = run_command("compare short.json --runs 3").stdout
-    expect compared.contains("\nFewest hours lost  Last minute")
     expect compared.ends_with(
-      "of 3 runs\nLast minute finished with faults left to fix in 3 of 3 runs, "
-        + "so more weeks could change its figures.\n"
+      "\nFewest hours lost  Steady  best or tied in 3 of 3 runs\n"
+        + "Last minute didn't finish in 3 of 3 runs, so it isn't ranked.\n"
     )
     expect run_command("play short.json --plan 'Last minute'").stdout
-      .ends_with("  210\n\nFaults were left to fix, so more weeks could change these figures.\n")
+      .ends_with("Finish            unfinished\nPeak backlog      0\nStaff hours lost  210\n")
 
     write_file("long.json", deadline_json.replace(`"weeks": 8`, `"weeks": 20`))
     in_full = run_command("compare long.json --runs 3").stdout
@@ -219,12 +219,33 @@ test "a rollback after 20 calm days is counted, and leaves the finish alone" wit
   })
 }
 
+test "a rollback before the run has settled puts the finish back" with scenarios {
+  with_tool(() => {
+    write_file("office.json", straggler_json.replace(`"weeks"`, `"settle_days": 21, "weeks"`))
+    expect run_command("play office.json --plan Quick --run 87")
+      == CommandResult { stdout: straggler_report("2027-04-07") }
+  })
+}
+
+test "a run that settled with faults left is ranked, with a warning" with scenarios {
+  with_tool(() => {
+    write_file("office.json", deadline_json.replace(`"weeks": 8`, `"weeks": 9, "settle_days": 5`))
+    compared = run_command("compare office.json --runs 3").stdout
+    expect compared.ends_with(
+      "of 3 runs\nLast minute finished with faults left to fix in 3 of 3 runs, "
+        + "so more weeks could change its figures.\n"
+    )
+    expect run_command("play office.json --plan 'Last minute'").stdout
+      .ends_with("\n\nFaults were left to fix, so more weeks could change these figures.\n")
+  })
+}
+
 // What compare and play say about an office's first plan.
 fn reports(office: Office, weeks: Positive, seed: Int) -> List<Text> {
   alone = Office { ..office, weeks, plans: [office.plans[0]] }
   [
     scoreboard.report(comparison.try_plans(alone, seed, 1)),
-    timeline.report(rollout.play(alone, alone.plans[0], seed, 1)),
+    timeline.report(rollout.play(alone, alone.plans[0], seed, 1), alone.settle_days),
   ]
 }
 
@@ -235,15 +256,48 @@ fn has_warning(report: Str) -> Bool {
 // The week table is left out, since it may gain a quiet week.
 fn figures(report: Str) -> Str { report.cut_text("\n\n").1 else panic("a report has parts") }
 
-test "figures that come with no warning are the same with any number of weeks" (seed: Int) {
+// Returns how many rolled-back desktops were still to move again when the weeks ended.
+fn expect_figures_hold(seed: Int) -> Int {
   office = any_office(seed)
+  run = rollout.play(office, office.plans[0], seed, 1)
+  moves_left = run.days[run.days.size - 1].census.rolled_back
 
   // Even the rarest fault is met about once in 400 days, so 2,500 weeks see every one fixed.
   in_full = reports(office, 2500, seed)
   for index, report in reports(office, office.weeks, seed) {
-    expect has_warning(report) or figures(report) == figures(in_full[index])
     expect not has_warning(in_full[index])
+    if has_warning(report) { continue }
+    if moves_left == 0 {
+      expect figures(report) == figures(in_full[index])
+    } else {
+      expect_only_moves_added(office, seed, Outcome.of(run, office.settle_days), moves_left)
+    }
   }
+
+  moves_left
+}
+
+// More weeks add only the time that these moves take, and any days on which they're paused.
+fn expect_only_moves_added(office: Office, seed: Int, so_far: Outcome, moves: Int) {
+  run = rollout.play(Office { ..office, weeks: 2500 }, office.plans[0], seed, 1)
+  in_full = Outcome.of(run, office.settle_days)
+  expect in_full == Outcome {
+    ..so_far,
+    minutes_lost: so_far.minutes_lost + moves * office.staff_minutes_lost.moving,
+    paused_days: so_far.paused_days + run.days.count(day => {
+      day.pause is not none and office.last_date() is some(last) and day.date > last
+    }),
+  }
+}
+
+test "figures that come with no warning are the same with more weeks, apart from second moves" (
+  seed: Int,
+) {
+  _ = expect_figures_hold(seed)
+}
+
+test "a run can settle, have every fault fixed, and end with a second move still to make" {
+  expect expect_figures_hold(each(2000, 2487, 2728)) > 0
 }
 
 test "an unknown plan exits with 2, and lists the plans" with scenarios {

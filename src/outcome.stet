@@ -1,10 +1,11 @@
 // The few numbers by which one plan's run is judged.
 import time { Date }
+import ./office { Positive }
 import ./rollout { Day, Run }
 
 pub data Outcome {
   finish: Date?,         // This is none if the weeks ran out first.
-  is_provisional: Bool,  // It finished with faults left to fix, so more weeks could change it.
+  is_provisional: Bool,  // It finished with faults left to fix, so its other figures may grow.
   peak_backlog: Int,
   minutes_lost: Int,
   rollbacks: Int,
@@ -12,9 +13,9 @@ pub data Outcome {
   short_days: Int,  // Days on which some department couldn't keep all its counters open.
 }
 
-pub fn Outcome.of(run: Run) -> Outcome {
+pub fn Outcome.of(run: Run, settle_days: Positive) -> Outcome {
   days = run.days
-  finish = finish_date(days)
+  finish = finish_date(run, settle_days)
   Outcome {
     finish,
     is_provisional: finish is not none and run.has_faults_left,
@@ -26,9 +27,25 @@ pub fn Outcome.of(run: Run) -> Outcome {
   }
 }
 
-// A rollout finishes with its last move, so a late rollback puts the date back.
-fn finish_date(days: [Day]) -> Date? {
-  last = try days.last()
-  if not last.census.is_all_across() { return none }
-  days.last_where(day => day.census.moving > 0)?.date
+// A run finishes with its last move before it settles. If the weeks end first, it has finished only
+// if nothing is left that could bring another move.
+fn finish_date(run: Run, settle_days: Positive) -> Date? {
+  if first_calm_spell(run.days, settle_days) is some(first) { return last_move(run.days[..first]) }
+  last = try run.days.last()
+  if run.has_faults_left or not last.census.is_all_across() { return none }
+  last_move(run.days)
 }
+
+// Returns the position of the day that starts the first `length` calm days in a row.
+fn first_calm_spell(days: [Day], length: Positive) -> Size? {
+  var first: Size = 0
+  for index, day in days {
+    is_calm = day.census.moving == 0 and day.census.is_all_across()
+    if not is_calm { first = index + 1 }
+    if index + 1 - first == length { return first }
+  }
+
+  none
+}
+
+fn last_move(days: [Day]) -> Date? { days.last_where(day => day.census.moving > 0)?.date }

@@ -27,8 +27,8 @@ fn setback() -> List<Day> {
   ]
 }
 
-fn outcome_of(days: [Day], has_faults_left: Bool = false) -> Outcome {
-  Outcome.of(Run { days: copy days, has_faults_left })
+fn outcome_of(days: [Day], has_faults_left: Bool = false, settle_days: Positive = 20) -> Outcome {
+  Outcome.of(Run { days: copy days, has_faults_left }, settle_days)
 }
 
 test "a run's days add up to its outcome" {
@@ -43,13 +43,33 @@ test "a run's days add up to its outcome" {
   }
 }
 
-test "a run is unfinished if it ends with a desktop waiting, blocked or rolled back" {
+test "a run that hasn't settled is unfinished if it ends with a desktop waiting, blocked or rolled back" {
   expect outcome_of(setback()[..each(2, 3)]).finish is none
   expect outcome_of([day(1, Census { moving: 1, waiting: 1 })]).finish is none
 }
 
-test "faults that are left make a finish provisional, and don't undo it" {
-  finished = outcome_of(setback(), has_faults_left: true)
+test "a run that hasn't settled is unfinished if faults are left" {
+  expect outcome_of(setback(), has_faults_left: true, settle_days: 2).finish is none
+}
+
+test "calm days have to come in a row" {
+  interruption = each(
+    Census { migrated: 1, blocked: 1 },
+    Census { migrated: 1, rolled_back: 1 },
+    Census { migrated: 1, moving: 1 },
+  )
+  days = setback() + [day(8, interruption), day(9, Census { migrated: 2 })]
+  expect outcome_of(days, has_faults_left: true, settle_days: 2).finish is none
+}
+
+test "a run that has settled stays finished, and what happens later counts in its other figures" {
+  days = setback() + [day(8, Census { blocked: 2 }), day(9, Census { rolled_back: 2 })]
+  outcome = outcome_of(days, settle_days: 1)
+  expect (outcome.finish, outcome.rollbacks, outcome.minutes_lost) == (march(4), 3, 70)
+}
+
+test "faults that are left once a run has settled make it provisional, and don't undo its finish" {
+  finished = outcome_of(setback(), has_faults_left: true, settle_days: 1)
   expect finished.is_provisional and finished.finish == march(4)
   expect not outcome_of(setback()[..2], has_faults_left: true).is_provisional
 }

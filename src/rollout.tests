@@ -220,7 +220,7 @@ fn expect_model_agrees(office: Office, seed: Int, run: Int) {
     days = played.days
     expected = model.play(office, plan, luck)
     for index, day in days { expect day == expected[index] }
-    expect Outcome.of(played).finish
+    expect Outcome.of(played, office.settle_days).finish
       == model.finish(office, expected, World(office, seed, run).unfixed_faults())
 
     // If it stopped early, there was nothing more to see.

@@ -1,6 +1,7 @@
 // The report on a single run: its weeks, its faults and how it ended.
 import unicode
 import ./fleet { Census, Hold }
+import ./office { Positive }
 import ./outcome { Outcome }
 import ./pause { Pause }
 import ./rollout { Day, Run }
@@ -8,8 +9,8 @@ import ./wording
 
 const bar_width = 20
 
-pub fn report(run: Run) -> Text {
-  [week_table(run.days), fault_table(run.days), ending(Outcome.of(run))].join("\n")
+pub fn report(run: Run, settle_days: Positive) -> Text {
+  [week_table(run.days), fault_table(run.days), ending(Outcome.of(run, settle_days))].join("\n")
 }
 
 fn week_table(days: [Day]) -> Text {
