@@ -82,6 +82,8 @@ Proved, for every day that's played:
 
 The proofs are about one day at a time, and most say what can't happen. That the right days are played, and that moves do go ahead when they may, is only tested.
 
+Given a run's days, it's proved that its finish follows the rule above, and that no days added after it has settled can change that finish. That more weeks only add days, and that a run with nothing left stays calm, is only tested.
+
 In the rankings, it's proved that no plan is counted "best or tied" in more runs than it finished.
 
 Only tested:
