@@ -21,6 +21,47 @@ test "check says what's in a file" with scenarios {
   })
 }
 
+// The weeks are March 1 to 14, and the last of those days is a Sunday.
+const stray_blackouts_json = `
+  {
+    "start": "2027-03-01",
+    "weeks": 2,
+    "holidays": ["2026-12-25"],
+    "technicians": {"hours_per_day": 8},
+    "applications": [],
+    "departments": [
+      {"name": "Revenue", "desktops": 10, "applications": [], "blackouts": [
+        {"from": "2027-03-15", "to": "2027-03-19"}, {"from": "2027-03-14", "to": "2027-03-19"},
+        {"from": "2027-02-22", "to": "2027-03-01"}, {"from": "2027-02-22", "to": "2027-02-28"}]},
+      {"name": "Elections", "desktops": 999990, "applications": [],
+       "blackouts": [{"from": "2026-03-02", "to": "2026-03-12"}]}
+    ],
+    "plans": [{"name": "Steady", "wave_size": 5}]
+  }
+  `
+
+test "check warns of each blackout that's outside the weeks" with scenarios {
+  expected = """
+    1,000,000 desktops, 2 departments, 0 applications, 2 weeks from 2027-03-01
+    Warning: the blackout in Revenue from 2027-03-15 to 2027-03-19 is outside the weeks.
+    Warning: the blackout in Revenue from 2027-02-22 to 2027-02-28 is outside the weeks.
+    Warning: the blackout in Elections from 2026-03-02 to 2026-03-12 is outside the weeks.
+
+    """
+  with_tool(() => {
+    write_file("office.json", stray_blackouts_json)
+    expect run_command("check office.json") == CommandResult { stdout: expected }
+  })
+}
+
+test "compare and play don't warn of blackouts" with scenarios {
+  with_tool(() => {
+    write_file("office.json", stray_blackouts_json.replace("999990", "10"))
+    output = run_command(each("compare office.json --runs 1", "play office.json --plan Steady"))
+    expect output.exit_code == 0 and output.stderr == "" and not output.stdout.contains("Warning")
+  })
+}
+
 test "play shows a run week by week" with scenarios {
   expected = """
     Careful: run 1 of seed 1
