@@ -2,7 +2,7 @@
 import json
 import server/scenarios { CommandResult, run_command, write_file }
 import ./outcome { Outcome }
-import ./samples { any_office, faulty_town, town_json }
+import ./samples { any_office, faulty_town, march, town_json }
 
 fn with_tool(scene: fn()) {
   scenarios.run(
@@ -50,6 +50,28 @@ test "check warns of each blackout that's outside the weeks" with scenarios {
     """
   with_tool(() => {
     write_file("office.json", stray_blackouts_json)
+    expect run_command("check office.json") == CommandResult { stdout: expected }
+  })
+}
+
+test "every blackout covers some date in the weeks, or else check names it" (seed: Int, start: u8)
+    with scenarios {
+  // The blackouts are in March, and the weeks can start from four weeks before it to just after it.
+  first = march(1).plus_days(Int(start) % 64 - 28) else panic("that's in 2027")
+  office = Office { ..any_office(seed), start: first }
+  dates = List.filled_by(7 * office.weeks, index => first.plus_days(index))
+
+  var expected = overview(office)
+  for department in office.departments {
+    for each in department.blackouts {
+      if each.from.through(each.to).any(date => dates.has(date)) { continue }
+      expected.add("Warning: the blackout in {department.name} from {each.from} to {each.to} ")
+      expected.add("is outside the weeks.\n")
+    }
+  }
+
+  with_tool(() => {
+    write_file("office.json", json.encode(office))
     expect run_command("check office.json") == CommandResult { stdout: expected }
   })
 }
