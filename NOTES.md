@@ -45,5 +45,6 @@
 
 **The file**
 - Unknown fields and repeated names are refused. Names have to match exactly, and numbers have to fit in 32 bits. Only `expected_faults` and the percents can have fractions.
-- A blackout or a holiday outside the weeks is accepted, and has no effect. So is an application that no department uses.
+- A blackout outside the weeks is accepted, and has no effect. Only `check` warns of it, in the file's order, and it still exits with 0. Weekends and holidays count as dates in the weeks.
+- A holiday outside the weeks is accepted with no warning. So is an application that no department uses.
 - A department needs more desktops than counters.

@@ -9,7 +9,7 @@ Build it with `stet build`, which writes tmp/main.
     tmp/main compare examples/county.json --runs 200 --seed 1
     tmp/main play examples/county.json --plan "Big bang" --run 2
 
-`check` finds mistakes in an office file. `play` shows one of the runs week by week, with its faults. `compare` prints a typical run, a bad one (the 90th percentile), and the best plans:
+`check` finds mistakes in an office file, and warns of each blackout that shares no date with the weeks. `play` shows one of the runs week by week, with its faults. `compare` prints a typical run, a bad one (the 90th percentile), and the best plans:
 
     A typical run (the median of each column)
     Plan             Finish      Peak backlog  Hours lost  Rollbacks  Days paused  Days counters short

@@ -39,7 +39,7 @@ fn load(file: cli.File) -> Office {
 
 fn run(command: Command) -> Text {
   match command {
-    :check(file) => overview(load(file))
+    :check(file) => check(load(file))
     :compare(file, options) => compare(load(file), options)
     :play(file, options) => play(load(file), options)
   }
@@ -51,6 +51,19 @@ fn overview(office: Office) -> Text {
   applications = office.applications.size.with_noun("application", "applications")
   weeks = office.weeks.with_noun("week", "weeks")
   "{desktops}, {departments}, {applications}, {weeks} from {office.start}\n"
+}
+
+fn check(office: Office) -> Text {
+  var text = overview(office)
+  for department in office.departments {
+    for blackout in department.blackouts {
+      if not office.is_outside_weeks(blackout) { continue }
+      dates = "from {blackout.from} to {blackout.to}"
+      text.add("Warning: the blackout in {department.name} {dates} is outside the weeks.\n")
+    }
+  }
+
+  text
 }
 
 fn compare(office: Office, options: Compare) -> Text {

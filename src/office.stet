@@ -99,6 +99,12 @@ pub fn Office.desktops(self) -> Int { @departments.sum(department => Int(departm
 // Returns none if the weeks run past the end of the calendar.
 pub fn Office.last_date(self) -> Date? { @start.plus_days(@weeks * 7 - 1) }
 
+// Whether the blackout shares no calendar date with the weeks, and so protects nothing.
+pub fn Office.is_outside_weeks(self, blackout: Blackout) -> Bool {
+  last = @last_date() else panic("office_file checked the weeks")
+  blackout.to < @start or last < blackout.from
+}
+
 // Mondays to Fridays, apart from holidays. Nothing happens on any other day.
 pub fn Office.working_days(self) -> List<Date> {
   last = @last_date() else panic("office_file checked the weeks")
