@@ -104,6 +104,24 @@ test "play shows a run week by week" with scenarios {
   })
 }
 
+test "play says when counters slowed a wave" with scenarios {
+  // Tax can spare one desktop a day. On March 1 the hours run out too, and on March 16 it has no
+  // other.
+  expected = """
+    Rush: run 1 of seed 1
+
+    Week of     On the new system         Moves  Rollbacks  Peak backlog  Hours lost  Notes
+    2027-03-01  ███████████████·····  23     23          0             0          23  held 2d for blackout; limited 2d by counters
+    2027-03-08  ██████████████████··  28      5          0             0           5  limited 5d by counters
+    2027-03-15  ████████████████████  30      2          0             0           2  limited 1d by counters
+
+    """
+  with_tool(() => {
+    write_file("office.json", town_json.replace(`"counters": 4`, `"counters": 9`))
+    expect run_command("play office.json --plan Rush").stdout.starts_with(expected)
+  })
+}
+
 test "compare sets the plans side by side" with scenarios {
   table_text = """
     Plan     Finish      Peak backlog  Hours lost  Rollbacks  Days paused  Days counters short
