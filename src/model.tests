@@ -78,6 +78,9 @@ fn Model.play_day(edit self, luck: Luck) -> Day {
   }
 
   holds = due.filter_map(department => @hold(department, date))
+  is_limited_by_counters = @pause is none
+    and minutes >= @office.technicians.move_minutes
+    and @could_move_without_counters(date)
   rollbacks = @work(minutes)
   for (fault, seat) in luck.hits { @meet(fault, seat) }
 
@@ -104,6 +107,7 @@ fn Model.play_day(edit self, luck: Luck) -> Day {
     date,
     pause: if due.is_empty() { none } else { @pause },
     holds: if moves == 0 and @pause is none { holds } else { List<Hold>() },
+    is_limited_by_counters,
     census,
     backlog: @backlog(),
     rollbacks,
@@ -175,6 +179,17 @@ fn Model.move_one(edit self, department: Int, date: Date) -> Bool {
   }
 
   true
+}
+
+// Tries one more move, in a copy of the office that has no counters.
+fn Model.could_move_without_counters(self, date: Date) -> Bool {
+  var trial = copy self
+  for edit department in trial.office.departments { department.counters = 0 }
+  for department in @order() {
+    if trial.move_one(department, date) { return true }
+  }
+
+  false
 }
 
 // Returns the number of rollbacks.

@@ -6,6 +6,7 @@ fn day(date: Int, census: Census) -> Day {
     date: march(date),
     pause: none,
     holds: [],
+    is_limited_by_counters: false,
     census,
     backlog: census.slowed + census.blocked,
     rollbacks: census.rolled_back,

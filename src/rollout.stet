@@ -15,8 +15,9 @@ import ./schedule { Schedule }
 // What happened in a working day. Its counts are from closing time, before the night's fixes.
 pub data Day {
   date: Date,
-  pause: Pause?,      // This is none unless the pause held back moves that the plan wanted.
+  pause: Pause?,  // This is none unless the pause held back moves that the plan wanted.
   holds: List<Hold>,  // Why else none of the moves that it wanted could start.
+  is_limited_by_counters: Bool,  // Whether one more desktop could have moved but for its counters.
   census: Census,
   backlog: Int,
   rollbacks: Int,
@@ -180,6 +181,7 @@ fn Rollout.play_day(edit self, office: Office, date: Date) -> Day {
     date,
     pause: if due.is_empty() { none } else { @pause },
     holds,
+    is_limited_by_counters: holds.has(:counters),
     census,
     backlog,
     rollbacks,

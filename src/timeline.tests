@@ -5,6 +5,7 @@ fn quiet_day(date: Int) -> Day {
     date: march(date),
     pause: none,
     holds: [],
+    is_limited_by_counters: false,
     census: Census { waiting: 1 },
     backlog: 0,
     rollbacks: 0,
