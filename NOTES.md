@@ -38,6 +38,7 @@
 - When the weeks end, desktops are counted at the last closing time, and faults after that night's fixes. A slowed desktop doesn't stop a day from being calm.
 - A run that settled is ranked even with faults left. Both reports then warn of it, whether those faults were reported or not.
 - A day counts as paused only if the plan wanted to move something. `play` says "held" for a day on which it wanted to, wasn't paused, and couldn't move anything.
+- `play` says "limited by counters" for an unpaused day on which, once the morning's moves had started, some department could have moved one more desktop but for its counters. So a day on which the hours or the wave ran out doesn't count.
 - A median is always a real run's figure. With an even number of runs, it's the better of the middle two. Unfinished runs are among them, with their backlog and hours so far.
 - Hours lost are ranked by the minute and shown to the nearest hour, so two plans can look tied and not be.
 - The best plan has the lowest median, and ties are all listed. A plan that finishes in fewer than nine runs in ten isn't ranked, since moving nobody would otherwise win.

@@ -87,7 +87,7 @@ Given a run's days, it's proved that its finish follows the rule above, and that
 In the rankings, it's proved that no plan is counted "best or tied" in more runs than it finished.
 
 Only tested:
-- **Whole runs,** against a slow, plain model in [src/model.tests](src/model.tests), day by day, on small offices drawn at random. That covers pilots and waves, the help desk's queue, rollbacks, fixes and the finish date. The model's luck is drawn before any plan is played, so it also shows that every plan meets the same faults. It follows this page and NOTES.md, and would share a mistake in them.
+- **Whole runs,** against a slow, plain model in [src/model.tests](src/model.tests), day by day, on small offices drawn at random. That covers pilots and waves, the days that counters limit, the help desk's queue, rollbacks, fixes and the finish date. The model's luck is drawn before any plan is played, so it also shows that every plan meets the same faults. It follows this page and NOTES.md, and would share a mistake in them.
 - **Hidden faults.** One test replays runs without their unreported faults, and expects the same decisions. The build also refuses any module but src/rollout that uses them. That module starts the moves, so only tests show that moves ignore hidden faults.
 - **Too few weeks.** On offices drawn at random, a finish date stays the same with more weeks. So do other figures that come with no warning, unless a desktop that was rolled back after the run settled has yet to move again.
 - **`settle_days`** changes nothing that happens on any day, on offices drawn at random.

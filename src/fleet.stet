@@ -22,7 +22,6 @@ claim every state: State {
 pub table Hold   | reason: Str {
   blackout       | "blackout"
   blocking_fault | "blocking fault"
-  counters       | "counters"
 }
 
 // How many desktops are in each state.
@@ -128,7 +127,6 @@ pub fn Fleet.census(self) -> Census {
 pub fn Fleet.hold(self, date: Date, desk: HelpDesk) -> Hold? {
   if @department.is_blacked_out(date) { return :blackout }
   if desk.blocks(@department) { return :blocking_fault }
-  if @usable() <= @department.counters { return :counters }
   none
 }
 
@@ -161,7 +159,7 @@ pub fn Fleet.start_moves(edit self, wanted: Size, date: Date, desk: HelpDesk) ->
     }
 
   if wanted == 0 or @hold(date, desk) is not none { return 0 }
-  allowed = min(wanted, @usable() - @department.counters)
+  allowed = min(wanted, max(@usable() - @department.counters, 0))
 
   // New desktops go first, so that a pilot reaches as many as it was meant to.
   first_moves = mark_moving(edit @states, :waiting, allowed)

@@ -33,7 +33,7 @@ test "a blocking fault that's reported anywhere stops moves until it's fixed" {
 test "moves leave enough desktops for the counters, allowing for blocked ones" {
   var whole = tax(), damaged = tax_with_moved(2)
   expect whole.start_moves(10, march(1), HelpDesk()) == 6
-  expect whole.hold(march(1), HelpDesk()) == :counters
+  expect whole.start_moves(10, march(1), HelpDesk()) == 0
   expect damaged.meet_fault(0, true)
   expect damaged.start_moves(10, march(2), HelpDesk()) == 5
 }

@@ -159,11 +159,12 @@ fn Model.hold(self, index: Int, date: Date) -> Hold? {
     }
   }
 
-  if @usable(index) - 1 < department.counters { :counters } else { none }
+  none
 }
 
 fn Model.move_one(edit self, department: Int, date: Date) -> Bool {
   if @quota(department) == 0 or @hold(department, date) is not none { return false }
+  if @usable(department) - 1 < @office.departments[department].counters { return false }
   index = @next_to_move(department) else return false
   @desktops[index].is_across = true
   @desktops[index].last_moved_on = @today

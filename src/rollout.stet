@@ -149,6 +149,13 @@ fn Rollout.play_day(edit self, office: Office, date: Date) -> Day {
     List<Hold>()
   }
 
+  // If a department still has room, hours and no hold, only its counters can have stopped it.
+  is_limited_by_counters = @pause is none
+    and moves < most_moves
+    and due.any(
+      each => is_due(@fleets, @schedule, each) and @fleets[each].hold(date, @desk) is none
+    )
+
   // Moves are booked ahead, so the help desk gets the hours that they leave.
   spare_minutes = technicians.minutes_per_day() - moves * technicians.move_minutes
   rollbacks = answer_tickets(edit @fleets, edit @desk, spare_minutes)
@@ -181,7 +188,7 @@ fn Rollout.play_day(edit self, office: Office, date: Date) -> Day {
     date,
     pause: if due.is_empty() { none } else { @pause },
     holds,
-    is_limited_by_counters: holds.has(:counters),
+    is_limited_by_counters,
     census,
     backlog,
     rollbacks,
@@ -194,10 +201,12 @@ fn Rollout.play_day(edit self, office: Office, date: Date) -> Day {
 
 // The departments in which the plan would like to move desktops today.
 fn due_departments(fleets: [Fleet], schedule: Schedule) -> List<Size> {
-  schedule.order.filter(department => {
-    schedule.quota(department) > 0
-      and fleets[department].states.any(state => not state.is_on_new_system)
-  })
+  schedule.order.filter(department => is_due(fleets, schedule, department))
+}
+
+fn is_due(fleets: [Fleet], schedule: Schedule, department: Size) -> Bool {
+  schedule.quota(department) > 0
+    and fleets[department].states.any(state => not state.is_on_new_system)
 }
 
 // This decides the day's moves, so it's given the help desk's knowledge and never the World.

@@ -249,7 +249,7 @@ test "the model agrees on offices that have every kind of day between them" {
   }
 
   expect Pause.all.all(pause => days.any(day => day.pause == pause))
-  expect [Hold.blackout, :blocking_fault].all(hold => days.any(day => day.holds.has(hold)))
+  expect Hold.all.all(hold => days.any(day => day.holds.has(hold)))
   expect days.any(day => day.is_limited_by_counters)
   expect days.any(day => day.rollbacks > 0 and day.census.moving > 0 and day.census.slowed > 0)
   expect days.any(day => day.short_counters.size > 1) and days.any(day => day.fixed.size > 1)

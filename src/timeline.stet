@@ -56,6 +56,9 @@ fn notes(week: [Day]) -> Text {
     if days > 0 { remarks.push("held {days}d for {hold.reason}") }
   }
 
+  limited = week.count(day => day.is_limited_by_counters)
+  if limited > 0 { remarks.push("limited {limited}d by counters") }
+
   short = Set.of(week.flat_map(day => copy day.short_counters)).keys()
   if not short.is_empty() { remarks.push("counters short in {short.join(", ")}") }
   remarks.join("; ")

@@ -21,9 +21,11 @@ test "a week's notes count its idle days, and name each short department once" {
     Day { ..quiet_day(1), pause: :backlog, short_counters: ["Tax"] },
     Day { ..quiet_day(2), pause: :backlog, short_counters: ["Tax", "Parks"] },
     Day { ..quiet_day(3), holds: [:blackout, :blackout] },
+    Day { ..quiet_day(4), is_limited_by_counters: true },
   ]
 
-  expect notes(week) == "paused 2d for backlog; held 1d for blackout; counters short in Tax, Parks"
+  expect notes(week)
+    == "paused 2d for backlog; held 1d for blackout; limited 1d by counters; counters short in Tax, Parks"
 }
 
 test "a week shows its last day's desktops, its peak backlog and its totals" {
