@@ -27,7 +27,7 @@ const stray_blackouts_json = `
     "start": "2027-03-01",
     "weeks": 2,
     "holidays": ["2026-12-25"],
-    "technicians": {"hours_per_day": 8},
+    "technicians": {"hours_per_day": 7.5},
     "applications": [],
     "departments": [
       {"name": "Revenue", "desktops": 10, "applications": [], "blackouts": [
@@ -318,6 +318,85 @@ test "a run that settled with faults left is ranked, with a warning" with scenar
     )
     expect run_command("play office.json --plan 'Last minute'").stdout
       .ends_with("\n\nFaults were left to fix, so more weeks could change these figures.\n")
+  })
+}
+
+const short_day_json = `
+  {
+    "start": "2027-03-01",
+    "weeks": 2,
+    "technicians": {"hours_per_day": 2.5},
+    "applications": [],
+    "departments": [
+      {"name": "Licensing", "desktops": 8, "counters": 6, "applications": []},
+      {"name": "Archive", "desktops": 42, "applications": []}
+    ],
+    "plans": [
+      {"name": "Back office first", "wave_size": 100, "order": ["Archive"]},
+      {"name": "Counters first", "wave_size": 100}
+    ]
+  }
+  `
+
+test "2.5 hours make five moves, and counters aren't blamed when those run out" with scenarios {
+  expected = """
+    Counters first: run 1 of seed 1
+
+    Week of     On the new system         Moves  Rollbacks  Peak backlog  Hours lost  Notes
+    2027-03-01  ██████████··········  25     25          0             0          25
+    2027-03-08  ████████████████████  50     25          0             0          25
+
+    No faults were reported.
+
+    Finish            2027-03-12
+    Peak backlog      0
+    Staff hours lost  50
+
+    """
+  with_tool(() => {
+    write_file("office.json", short_day_json)
+    expect run_command("play office.json --plan 'Counters first'")
+      == CommandResult { stdout: expected }
+  })
+}
+
+// 1.33 hours round up to 80 minutes, which leave time for a fourth move.
+const fractions_json = `
+  {
+    "start": "2027-03-01",
+    "weeks": 8,
+    "technicians": {"hours_per_day": 1.33, "move_minutes": 20},
+    "applications": [
+      {"name": "Printing", "expected_faults": 2, "blocking_percent": 0, "daily_hit_percent": 10,
+       "fix_hours": 0.5, "fix_days": 1}
+    ],
+    "departments": [
+      {"name": "Planning", "desktops": 12, "counters": 9, "applications": ["Printing"]}
+    ],
+    "plans": [{"name": "Steady", "wave_size": 12}]
+  }
+  `
+
+test "a day's hours and a fix's are rounded to the nearest minute" with scenarios {
+  expected = """
+    Steady: run 2 of seed 1
+
+    Week of     On the new system         Moves  Rollbacks  Peak backlog  Hours lost  Notes
+    2027-03-01  ████████████████████  12     12          0             5          20  limited 3d by counters
+    2027-03-08  ████████████████████  12      0          0             2           2
+
+    Reported    Fixed       Fault  Application
+    2027-03-03  2027-03-08  minor  Printing
+
+    Finish            2027-03-04
+    Peak backlog      5
+    Staff hours lost  22
+
+    """
+  with_tool(() => {
+    write_file("office.json", fractions_json)
+    expect run_command("play office.json --plan Steady --run 2")
+      == CommandResult { stdout: expected }
   })
 }
 
