@@ -1,4 +1,5 @@
-import ./samples { faulty_town, town }
+import ./office_file
+import ./samples { as_hours, faulty_town, town, town_json }
 
 fn is_near(actual: F64, expected: F64) -> Bool { (actual - expected).abs() <= expected * 0.05 }
 
@@ -28,6 +29,20 @@ test "a fix takes from half to twice the guessed hours and days, and as often le
   expect (minutes.min(), minutes.max()) == (300, 1200)
   expect (days.min(), days.max()) == (50, 200)
   expect is_near(F64(minutes.count(each => each < 600)), F64(faults.size) / 2.0)
+}
+
+fn fix_minutes(fix_hours: Str) -> List<Int> {
+  guesses = `"expected_faults": 9, "fix_hours": ` + fix_hours
+  office = office_file.parse(town_json.replace(`"expected_faults": 0`, guesses))
+  World(office, 1, 1).faults.map(hidden => Int(hidden.fault.fix_minutes))
+}
+
+test "a fix's hours are rounded to the nearest minute before they're varied" (thousandths: u16) {
+  // With an hour for each of those minutes, the same fixes take sixty times as long.
+  long = fix_minutes("{(Int(thousandths) * 60 + 500) / 1000}")
+  short = fix_minutes(as_hours(thousandths))
+  expect short.size == long.size > 0
+  for index, minutes in short { expect (minutes * 60 - long[index]).abs() <= 30 }
 }
 
 test "each desktop that uses the application meets a fault at its rate, and no other does" {

@@ -1,5 +1,5 @@
 import ./office { Losses, PauseRules, Technicians }
-import ./samples { any_office, town_json }
+import ./samples { any_office, as_hours, town_json }
 
 // Returns the complaint about the sample file, once `from` is replaced with `to`.
 fn complaint(from: Str, to: Str) -> Text {
@@ -62,6 +62,20 @@ test "a value at its limit is accepted, and the next one is refused" {
   )
   expect complaint(field, inside) == "accepted"
   expect complaint(field, outside) != "accepted"
+}
+
+test "a day's hours are rounded to the nearest minute, and half a minute up" {
+  for thousandths in 500..4500 {
+    field = `"hours_per_day": ` + as_hours(thousandths)
+    office = parse(town_json.replace(`"hours_per_day": 8`, field))
+    expect office.technicians.minutes_per_day() == (thousandths * 60 + 500) / 1000
+  }
+}
+
+test "negative hours are refused, even if they'd round to no minutes" {
+  hours = each("-0.001", "-1")
+  expect complaint(`"hours_per_day": 8`, `"hours_per_day": ` + hours).contains("hours_per_day")
+  expect complaint(`"name": "Till"`, `"name": "Till", "fix_hours": ` + hours).contains("fix_hours")
 }
 
 test "a field or a pilot's department can't be given twice" {

@@ -38,6 +38,10 @@ pub fn town() -> Office {
 
 pub fn march(day: Int) -> Date { Date.of(2027, 3, day) else panic("that's a day in March") }
 
+pub fn as_hours(thousandths: Int) -> Text {
+  "{thousandths / 1000}.{(thousandths % 1000).zero_pad(3)}"
+}
+
 pub fn crash() -> Fault {
   Fault { id: 0, application: "Till", is_blocking: true, fix_minutes: 60, fix_days: 2 }
 }
