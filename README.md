@@ -30,7 +30,7 @@ If the weeks end before a run settles, it's `unfinished`, **even if every deskto
 Backlog and hours lost are counted only as far as the weeks go. So try more `weeks` too if a plan finished with faults left to fix, since it can look better than it is. A run that has a finish date keeps it.
 
 ## The office file
-It's JSON, so start from [examples/county.json](examples/county.json). A field with a default can be left out. Days are working days: Monday to Friday, apart from holidays.
+It's JSON, so start from [examples/county.json](examples/county.json). A field with a default can be left out. Days are working days: Monday to Friday, apart from holidays. `hours_per_day` and `fix_hours` can have fractions, and are rounded to the nearest minute.
 
 | Field | Meaning | Default |
 |-|-|-|
@@ -77,7 +77,7 @@ Proved, for every day that's played:
 - **Fixes.** A known fault stays known until its fix is released. When that happens, and that the fault is never met again, is only tested.
 - **Pauses.** The pause follows the plan's rules, from the help desk's records and the previous day's pause alone, and it stops every move. Counting the backlog and the days since a new fault is only tested. A paused day is reported as one just if the schedule had room for a desktop that was still on the old system.
 - **Counters.** If any of a department's desktops move in a day, those that were usable that morning and didn't move are enough for its counters. No counter is reported short on a day that closes with no desktop blocked. That a shut counter does get reported is only tested.
-- **Technicians.** The help desk gets exactly the minutes that the day's moves leave. It does that much of its queued work, or all of it if there's less. The length and order of its jobs are only tested.
+- **Technicians.** The help desk gets exactly the minutes that the day's moves leave. It does that much of its queued work, or all of it if there's less. The length and order of its jobs, and rounding the day's hours to minutes, are only tested.
 - **Time lost.** A day's loss is the minutes for each desktop that's moving, slowed or blocked. Counting them at closing time, and adding up the days, is only tested.
 
 The proofs are about one day at a time, and most say what can't happen. That the right days are played, and that moves do go ahead when they may, is only tested.

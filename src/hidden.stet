@@ -83,7 +83,7 @@ fn draw_fault(
     id,
     application: application.name,
     is_blocking,
-    fix_minutes: scale(application.fix_hours * 60, difficulty),
+    fix_minutes: scale(application.fix_minutes(), difficulty),
     fix_days: scale(application.fix_days, difficulty),
   }
 

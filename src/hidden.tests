@@ -19,7 +19,7 @@ test "faults follow the planners' guesses" {
 test "a fix takes from half to twice the guessed hours and days, and as often less as more" {
   var office = faulty_town()
   for edit application in office.applications {
-    application.fix_hours = 10
+    application.fix_hours = 10.0
     application.fix_days = 100
   }
 

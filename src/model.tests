@@ -67,7 +67,8 @@ fn Model.play_day(edit self, luck: Luck) -> Day {
   due = @order()
     .filter(department => @quota(department) > 0 and @next_to_move(department) is not none)
 
-  var minutes = Int(@office.technicians.hours_per_day) * 60, moves = 0
+  var minutes = (@office.technicians.hours_per_day * 60.0).round().to_int() else panic("it fits")
+  var moves = 0
   for department in due {
     while @pause is none
         and minutes >= @office.technicians.move_minutes

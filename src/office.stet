@@ -7,6 +7,8 @@ import time { Date }
 pub type Count = Int where 0 <= it <= 4_294_967_295
 pub type Positive = Int where 1 <= it <= 4_294_967_295
 pub type Amount = F64 where 0.0 <= it <= 4_294_967_295.0, "must be 0 to 4294967295"
+pub type Hours = F64 where 0.0 <= it <= 4_294_967_295.0, "must be 0 to 4294967295"
+pub type PositiveHours = Hours where it > 0.0, "must be more than 0"
 pub type Percent = F64 where 0.0 <= it <= 100.0, "must be 0 to 100"
 pub type MinutesOfDay = Int where 0 <= it <= 1440
 
@@ -32,7 +34,7 @@ pub Office is Json
 
 // One team moves desktops, answers tickets and works on fixes.
 pub data Technicians {
-  hours_per_day: Positive,
+  hours_per_day: PositiveHours,
   move_minutes: Positive = 30,
   ticket_minutes: Positive = 45,
   rollback_minutes: Positive = 90,
@@ -51,7 +53,7 @@ pub data Application {
   expected_faults: Amount,
   blocking_percent: Percent,
   daily_hit_percent: Percent,  // The chance that one desktop meets one fault on one day.
-  fix_hours: Count = 8,
+  fix_hours: Hours = 8.0,
   fix_days: Count = 5,
 }
 
@@ -92,7 +94,15 @@ pub fn Department.is_blacked_out(self, date: Date) -> Bool {
   @blackouts.any(blackout => blackout.from <= date and date <= blackout.to)
 }
 
-pub fn Technicians.minutes_per_day(self) -> Int { @hours_per_day * 60 }
+pub fn Technicians.minutes_per_day(self) -> Int { nearest_minute(@hours_per_day) }
+
+pub fn Application.fix_minutes(self) -> Int { nearest_minute(@fix_hours) }
+
+// Half a minute rounds up. That's tested in hours, since as floats 1.025 * 60 is just below 61.5.
+fn nearest_minute(hours: Hours) -> Size {
+  minutes = (hours * 60.0).to_int(low: 0, high: 60 << 32) else panic("hours fit in 32 bits")
+  if hours >= (F64(minutes) + 0.5) / 60.0 { minutes + 1 } else { minutes }
+}
 
 pub fn Office.desktops(self) -> Int { @departments.sum(department => Int(department.desktops)) }
 

@@ -11,10 +11,15 @@ test "a file is read, with defaults for what it leaves out" {
   office = parse(town_json)
   expect office.desktops() == 30 and office.settle_days == 20
   expect office.technicians.move_minutes == 30 and office.departments[1].counters == 0
-  expect office.technicians
-    == Technicians { hours_per_day: 8, move_minutes: 30, ticket_minutes: 45, rollback_minutes: 90 }
+  expect office.technicians == Technicians {
+    hours_per_day: 8.0,
+    move_minutes: 30,
+    ticket_minutes: 45,
+    rollback_minutes: 90,
+  }
+
   expect office.staff_minutes_lost == Losses { moving: 60, slowed: 45, blocked: 450 }
-  expect (office.applications[0].fix_hours, office.applications[0].fix_days) == (8, 5)
+  expect (office.applications[0].fix_hours, office.applications[0].fix_days) == (8.0, 5)
   expect office.plans[0].days_between_waves == 0
   expect office.plans[0].pause
     == PauseRules { backlog_above: none, resume_at: none, open_faults_above: none, quiet_days: 0 }
@@ -25,6 +30,8 @@ test "a bad value is refused, with its place" {
     == `"departments[1].desktops": must be 1 to 4294967295`
   expect complaint(`"blocking_percent": 50`, `"blocking_percent": 101`)
     == `"applications[1].blocking_percent": must be 0 to 100`
+  expect complaint(`"hours_per_day": 8`, `"hours_per_day": 0`)
+    == `"technicians.hours_per_day": must be more than 0`
   expect complaint(`"counters": 4`, `"counters": 10`)
     == `"departments[0]": needs more desktops than counters, or none could ever be moved`
   expect complaint(`"to": "2027-03-04"`, `"to": "2027-03-02"`)
@@ -53,6 +60,8 @@ test "a value at its limit is accepted, and the next one is refused" {
     (`"expected_faults": 0`, `"expected_faults": 4294967295`, `"expected_faults": 4294967296`),
     (`"weeks": 8`, `"weeks": 8, "settle_days": 1`, `"weeks": 8, "settle_days": 0`),
     (`"weeks": 8`, `"weeks": 8, "settle_days": 2`, `"weeks": 8, "settle_days": 2.5`),
+    (`"hours_per_day": 8`, `"hours_per_day": 0.492`, `"hours_per_day": 0.491`),
+    (`"hours_per_day": 8`, `"hours_per_day": 4294967295`, `"hours_per_day": 4294967296`),
     (`"watch_days": 3`, `"watch_days": 4294967295`, `"watch_days": 4294967296`),
     (
       `"order": ["Parks"]`,

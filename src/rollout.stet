@@ -103,7 +103,7 @@ fn Rollout.play_day(edit self, office: Office, date: Date) -> Day {
   claim HelpDesk.work.calls.size == 1
   claim every HelpDesk.work(_, minutes) returned _ {
     minutes + result.census.moving * office.technicians.move_minutes
-      == office.technicians.hours_per_day * 60
+      == office.technicians.minutes_per_day()
   }
 
   // Each desktop that's moving, slowed or blocked at closing time costs its user that state's

@@ -81,7 +81,7 @@ fn town_with_certain_crash() -> Office {
     expected_faults: 1.0,
     blocking_percent: 100.0,
     daily_hit_percent: 100.0,
-    fix_hours: 0,
+    fix_hours: 0.0,
     fix_days: 0,
   }
 
@@ -122,7 +122,7 @@ type DayOfMarch = Int where 1 <= it <= 20
 
 fn Setup.office(self) -> Office {
   var office = faulty_town()
-  office.technicians.hours_per_day = @hours
+  office.technicians.hours_per_day = F64(@hours)
   office.departments[0].counters = @tax_counters
   office.departments[1].blackouts = [
     Blackout { from: march(@blackout_start), to: march(@blackout_start + @blackout_days) },
@@ -161,7 +161,7 @@ test "every day keeps the rules" (setup: Setup) {
     }
 
     census = day.census
-    expect census.moving == moves and moves * 30 <= office.technicians.hours_per_day * 60
+    expect census.moving == moves and moves * 30 <= setup.hours * 60
     expect census.waiting
         + moves
         + census.migrated
@@ -235,8 +235,11 @@ test "every plan meets the same luck, and plays it as the plain model does" (
   office_seed: Int,
   seed: Int,
   run: u16,
+  hundredths: u8,
 ) {
-  expect_model_agrees(any_office(office_seed), seed, run)
+  var office = any_office(office_seed)
+  office.technicians.hours_per_day += F64(hundredths) / 100.0
+  expect_model_agrees(office, seed, run)
 }
 
 test "the model agrees on offices that have every kind of day between them" {

@@ -68,7 +68,7 @@ pub fn any_office(seed: Int) -> Office {
     weeks: 1 + rng.below(8),
     holidays: List.filled_by(rng.below(3), _ => march(1 + rng.below(31))),
     technicians: Technicians {
-      hours_per_day: 1 + rng.below(6),
+      hours_per_day: F64(1 + rng.below(6)),
       move_minutes: 5 + 5 * rng.below(12),
       ticket_minutes: 5 + 5 * rng.below(20),
       rollback_minutes: 5 + 5 * rng.below(30),
@@ -91,7 +91,7 @@ fn any_application(edit rng: Rng, name: Str) -> Application {
     expected_faults: F64(rng.below(4)),
     blocking_percent: F64(25 * rng.below(5)),
     daily_hit_percent: [0.0, 1.0, 5.0, 20.0, 100.0][rng.below(5)],
-    fix_hours: rng.below(4),
+    fix_hours: F64(rng.below(4)),
     fix_days: rng.below(4),
   }
 }
