@@ -469,6 +469,26 @@ test "an unknown plan exits with 2, and lists the plans" with scenarios {
   })
 }
 
+test "more than 100,000 runs exit with 2" with scenarios {
+  with_tool(() => {
+    for runs in ["100001", "4294967295"] {
+      output = run_command("compare town.json --runs {runs}")
+      expect output.exit_code == 2 and output.stdout == ""
+      expect output.stderr.contains("--runs") and output.stderr.contains("1 to 100000")
+    }
+  })
+}
+
+test "more than a million desktops exit with 2" with scenarios {
+  with_tool(() => {
+    write_file("office.json", stray_blackouts_json.replace(`"desktops": 10,`, `"desktops": 11,`))
+    expect run_command("check office.json") == CommandResult {
+      exit_code: 2,
+      stderr: "waves: office.json: the departments' desktops must add up to at most 1000000\n",
+    }
+  })
+}
+
 test "a missing or invalid file exits with 2" with scenarios {
   with_tool(() => {
     expect run_command("check x")
