@@ -1,6 +1,6 @@
 // Plays every plan against the same runs, and works out which did best.
 import parallel
-import ./office { Office, Positive }
+import ./office { Office }
 import ./outcome { Outcome }
 import ./rollout
 
@@ -17,12 +17,13 @@ pub table Measure | superlative: Str {
 // plans that finished, or tied for that.
 pub data Leader { plan: Text, unbeaten_runs: Int }
 
+pub type Runs = Int where 1 <= it <= 100_000
 pub type Rank = Int where 1 <= it <= 100
 
 pub const typical: Rank = 50
 pub const bad: Rank = 90
 
-pub fn try_plans(office: Office, seed: Int, runs: Positive) -> List<Trial> {
+pub fn try_plans(office: Office, seed: Int, runs: Runs) -> List<Trial> {
   office.plans.map(plan => {
     outcomes = parallel.filled_by(runs, index => {
       Outcome.of(rollout.play(office, plan, seed, index + 1), office.settle_days)

@@ -87,6 +87,19 @@ test "negative hours are refused, even if they'd round to no minutes" {
   expect complaint(`"name": "Till"`, `"name": "Till", "fix_hours": ` + hours).contains("fix_hours")
 }
 
+test "a size above its limit is refused, by name and with the limit" (excess: u32) {
+  // Tax has 10 desktops beside these.
+  (field, was, most, limit) = each(
+    ("weeks", 8, 2600, "2600"),
+    ("desktops", 20, 999_990, "1000000"),
+    ("expected_faults", 0, 1000, "1000"),
+  )
+  given = "\"{field}\": {was}"
+  expect complaint(given, "\"{field}\": {most}") == "accepted"
+  message = complaint(given, "\"{field}\": {most + 1 + Int(excess)}")
+  expect message.contains(field) and message.ends_with(" {limit}")
+}
+
 test "a field or a pilot's department can't be given twice" {
   expect complaint(`"counters": 4`, `"counters": 4, "blackouts": []`)
     == `"departments[0].blackouts": appears twice`
