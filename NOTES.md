@@ -45,7 +45,7 @@
 - "Best or tied" counts the runs that the plan finished, and that no other ranked plan finished with a better figure.
 
 **The file**
-- Unknown fields and repeated names are refused. Names have to match exactly, and numbers have to fit in 32 bits. Only `hours_per_day`, `fix_hours`, `expected_faults` and the percents can have fractions.
+- Unknown fields and repeated names are refused. Names have to match exactly, and numbers that README.md gives no limit for have to fit in 32 bits. Only `hours_per_day`, `fix_hours`, `expected_faults` and the percents can have fractions.
 - Hours are rounded to minutes before any other use, and half a minute rounds up. Negative hours are refused, however small.
 - A blackout outside the weeks is accepted, and has no effect. Only `check` warns of it, in the file's order, and it still exits with 0. Weekends and holidays count as dates in the weeks.
 - A holiday outside the weeks is accepted with no warning. So is an application that no department uses.

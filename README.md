@@ -20,7 +20,7 @@ Build it with `stet build`, which writes tmp/main.
     Backlog pause    2027-06-17           106       8,263        331           19                    0
     Pilot and pause  2027-04-20            37       4,784         50            6                    0
 
-The exit code is 2 for a bad file or option, and 3 if output was lost.
+The limits are 100,000 for `--runs`, 2,600 `weeks`, 1,000,000 desktops in all, and 1,000 `expected_faults` in an application. The exit code is 2 for a bad file or option, or one above its limit, and 3 if output was lost.
 
 ## The finish date
 A working day is calm if nothing moves, and it closes with no desktop waiting, rolled back or blocked. A run settles at its first `settle_days` calm days in a row, and its finish is the last move before them. Later tickets, rollbacks and second moves count in the other figures, but never change the finish.

@@ -2,7 +2,7 @@
 import cli
 import io
 import system
-import ./comparison
+import ./comparison { Runs }
 import ./office { Office, Plan, Positive }
 import ./office_file
 import ./rollout
@@ -16,8 +16,8 @@ type Command =
   | play(file: cli.File, Play)        // show one run of one plan, week by week
 
 data Compare {
-  seed: Int = 1,         // the seed for the hidden faults
-  runs: Positive = 200,  // how many times to play each plan
+  seed: Int = 1,     // the seed for the hidden faults
+  runs: Runs = 200,  // how many times to play each plan
 }
 
 data Play {

@@ -1,6 +1,7 @@
 // These tests run the real main on a simulated machine.
 import json
 import server/scenarios { CommandResult, run_command, write_file }
+import ./office { Weeks }
 import ./outcome { Outcome }
 import ./samples { any_office, faulty_town, march, town_json }
 
@@ -401,7 +402,7 @@ test "a day's hours and a fix's are rounded to the nearest minute" with scenario
 }
 
 // What compare and play say about an office's first plan.
-fn reports(office: Office, weeks: Positive, seed: Int) -> List<Text> {
+fn reports(office: Office, weeks: Weeks, seed: Int) -> List<Text> {
   alone = Office { ..office, weeks, plans: [office.plans[0]] }
   [
     scoreboard.report(comparison.try_plans(alone, seed, 1)),

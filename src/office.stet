@@ -6,11 +6,17 @@ import time { Date }
 // Numbers in the file fit in 32 bits, so that their products and totals fit in an Int.
 pub type Count = Int where 0 <= it <= 4_294_967_295
 pub type Positive = Int where 1 <= it <= 4_294_967_295
-pub type Amount = F64 where 0.0 <= it <= 4_294_967_295.0, "must be 0 to 4294967295"
 pub type Hours = F64 where 0.0 <= it <= 4_294_967_295.0, "must be 0 to 4294967295"
 pub type PositiveHours = Hours where it > 0.0, "must be more than 0"
 pub type Percent = F64 where 0.0 <= it <= 100.0, "must be 0 to 100"
 pub type MinutesOfDay = Int where 0 <= it <= 1440
+
+// This is the limit for the whole office, and so for each department too.
+pub const max_desktops = 1_000_000
+
+pub type Desktops = Int where 1 <= it <= max_desktops
+pub type Weeks = Int where 1 <= it <= 2600
+pub type ExpectedFaults = F64 where 0.0 <= it <= 1000.0, "must be 0 to 1000"
 
 pub type Name = Text where is_name(it), "can't be blank or hold control characters"
 
@@ -20,7 +26,7 @@ fn is_name(text: Str) -> Bool {
 
 pub data Office {
   start: Date,
-  weeks: Positive,
+  weeks: Weeks,
   settle_days: Positive = 20,  // How many calm working days in a row settle a run.
   holidays: List<Date> = [],
   technicians: Technicians,
@@ -50,7 +56,7 @@ pub data Losses {
 // The planners' guesses about an application on the new system.
 pub data Application {
   name: Name,
-  expected_faults: Amount,
+  expected_faults: ExpectedFaults,
   blocking_percent: Percent,
   daily_hit_percent: Percent,  // The chance that one desktop meets one fault on one day.
   fix_hours: Hours = 8.0,
@@ -59,7 +65,7 @@ pub data Application {
 
 pub data Department {
   name: Name,
-  desktops: Positive,
+  desktops: Desktops,
   counters: Count = 0,  // How many desktops have to be usable for its counters to stay open.
   applications: List<Name>,
   blackouts: List<Blackout> = [],

@@ -1,6 +1,6 @@
 // Reads the planners' file, and refuses one whose parts don't agree.
 import json
-import ./office { Office, Plan }
+import ./office { Office, Plan, max_desktops }
 
 pub data Invalid { message: Text }
 
@@ -26,6 +26,10 @@ fn check_technicians(office: Office) {
 
 fn check_departments(office: Office) {
   if office.departments.is_empty() { fail Invalid { message: "there are no departments" } }
+  if office.desktops() > max_desktops {
+    fail Invalid { message: "the departments' desktops must add up to at most {max_desktops}" }
+  }
+
   applications = distinct_names(office.applications.map(each => each.name), "application")
   for department in office.departments {
     check_list(

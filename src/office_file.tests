@@ -27,7 +27,7 @@ test "a file is read, with defaults for what it leaves out" {
 
 test "a bad value is refused, with its place" {
   expect complaint(`"desktops": 20`, `"desktops": 0`)
-    == `"departments[1].desktops": must be 1 to 4294967295`
+    == `"departments[1].desktops": must be 1 to 1000000`
   expect complaint(`"blocking_percent": 50`, `"blocking_percent": 101`)
     == `"applications[1].blocking_percent": must be 0 to 100`
   expect complaint(`"hours_per_day": 8`, `"hours_per_day": 0`)
@@ -57,7 +57,7 @@ test "a value at its limit is accepted, and the next one is refused" {
       `"weeks": 8, "staff_minutes_lost": {"slowed": 1440}`,
       `"weeks": 8, "staff_minutes_lost": {"slowed": 1441}`,
     ),
-    (`"expected_faults": 0`, `"expected_faults": 4294967295`, `"expected_faults": 4294967296`),
+    (`"expected_faults": 0`, `"expected_faults": 1000`, `"expected_faults": 1000.5`),
     (`"weeks": 8`, `"weeks": 8, "settle_days": 1`, `"weeks": 8, "settle_days": 0`),
     (`"weeks": 8`, `"weeks": 8, "settle_days": 2`, `"weeks": 8, "settle_days": 2.5`),
     (`"hours_per_day": 8`, `"hours_per_day": 0.492`, `"hours_per_day": 0.491`),
@@ -137,7 +137,7 @@ test "a pause can't resume above its own limit" {
 }
 
 test "an office in which nothing could happen is refused" {
-  expect complaint(`"weeks": 8`, `"weeks": 4294967295`) == "the weeks run past the year 9999"
+  expect complaint("2027-03-01", "9999-12-01") == "the weeks run past the year 9999"
   expect complaint(`"hours_per_day": 8`, `"hours_per_day": 1, "move_minutes": 61`)
     == "one move takes longer than the technicians have in a day"
 

@@ -22,3 +22,25 @@ grep -q '^Finish  *20' out
 
 "$PROGRAM" compare large.json --runs 20 > out
 grep -q '^Smallest backlog  *Wary' out
+
+# The rest tries each of the limits. This takes the weeks, desktops, expected faults and hit percent.
+office() {
+  cat > limit.json <<END
+{"start": "2027-01-04", "weeks": $1, "technicians": {"hours_per_day": 100000},
+ "applications": [{"name": "App", "expected_faults": $3, "blocking_percent": 30, "daily_hit_percent": $4}],
+ "departments": [{"name": "All", "desktops": $2, "applications": ["App"]}],
+ "plans": [{"name": "Rush", "wave_size": 1000000}]}
+END
+}
+
+office 2600 100 1000 0.001
+"$PROGRAM" play limit.json --plan Rush > out
+grep -q '^2076-10-26' out
+
+office 52 1000000 3 2
+"$PROGRAM" compare limit.json --runs 2 > out
+grep -q '^Soonest finish  *Rush' out
+
+office 8 10 1 5
+"$PROGRAM" compare limit.json --runs 100000 > out
+grep -q '^100,000 runs of each plan' out
