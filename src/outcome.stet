@@ -14,6 +14,16 @@ pub data Outcome {
 }
 
 pub fn Outcome.of(run: Run, settle_days: Positive) -> Outcome {
+  // A run that settles finishes with the last move before it did.
+  claim every first in 0..run.days.size {
+    if settles_at(run.days, first, settle_days) { result.finish == last_move(run.days[..first]) }
+  }
+
+  // Any other is unfinished, unless it ends with no desktop to move and no fault to fix.
+  claim if never_settles(run.days, settle_days) {
+    result.finish == if has_nothing_left(run) { last_move(run.days) } else { none }
+  }
+
   days = run.days
   finish = finish_date(run, settle_days)
   Outcome {
@@ -27,18 +37,10 @@ pub fn Outcome.of(run: Run, settle_days: Positive) -> Outcome {
   }
 }
 
-// A run finishes with its last move before it settles. If the weeks end first, it has finished only
-// if nothing is left that could bring another move.
 fn finish_date(run: Run, settle_days: Positive) -> Date? {
-  claim every first in 0..run.days.size {
-    if settles_at(run.days, first, settle_days) { result == last_move(run.days[..first]) }
-  }
-
-  claim if never_settles(run.days, settle_days) {
-    result == if has_nothing_left(run) { last_move(run.days) } else { none }
-  }
-
   if first_calm_spell(run.days, settle_days) is some(first) { return last_move(run.days[..first]) }
+
+  // The weeks ended first, so a date holds only if nothing is left that could bring another move.
   last = try run.days.last()
   if run.has_faults_left or not last.census.is_all_across() { return none }
   last_move(run.days)
