@@ -54,6 +54,8 @@ fn first_calm_spell(days: [Day], length: Positive) -> Size? {
   var first: Size = 0
   for index, day in days {
     invariant first <= index < first + length
+
+    // The days since `first` are calm, and no spell starts before them.
     invariant every each in first..index { was_calm(days[each]) }
     invariant every earlier in 0..first { not is_calm_spell(days, earlier, length) }
 
@@ -84,14 +86,7 @@ pub proof fn later_days_leave_the_finish(short: Run, long: Run, settle_days: Pos
   claim Outcome.of(long, settle_days).finish == Outcome.of(short, settle_days).finish
 
   if first_calm_spell(short.days, settle_days) is some(first) {
-    prove every index in 0..short.days.size { long.days[index] == short.days[index] }
     prove is_calm_spell(long.days, first, settle_days)
-    prove every earlier in 0..first { not is_calm_spell(long.days, earlier, settle_days) } by {
-      prove not is_calm_spell(short.days, earlier, settle_days)
-    }
-
-    prove settles_at(long.days, first, settle_days)
-    prove identical(long.days[..first], short.days[..first])
   }
 }
 
