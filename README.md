@@ -20,7 +20,7 @@ Build it with `stet build`, which writes tmp/main.
     Backlog pause    2027-06-17           106       8,263        331           19                    0
     Pilot and pause  2027-04-20            37       4,784         50            6                    0
 
-The limits are 100,000 for `--runs`, 2,600 `weeks`, 1,000,000 desktops in all, and 1,000 `expected_faults` in an application. The exit code is 2 for a bad file or option, or one above its limit, and 3 if output was lost.
+The limits are 100,000 for `--runs`, 2,600 `weeks`, 1,000,000 desktops in all, and 1,000 `expected_faults` in an application. The exit code is 2 for a bad file or option, or one above its limit, and 3 if output was lost. An office that's near several limits at once can still be slow or run out of memory: a million desktops that each meet 1,000 faults at 10% a day take 3 GB for one run.
 
 ## The finish date
 A working day is calm if nothing moves, and it closes with no desktop waiting, rolled back or blocked. A run settles at its first `settle_days` calm days in a row, and its finish is the last move before them. Later tickets, rollbacks and second moves count in the other figures, but never change the finish.
@@ -91,7 +91,7 @@ Only tested:
 - **Hidden faults.** One test replays runs without their unreported faults, and expects the same decisions. The build also refuses any module but src/rollout that uses them. That module starts the moves, so only tests show that moves ignore hidden faults.
 - **Too few weeks.** On offices drawn at random, a finish date stays the same with more weeks. So do other figures that come with no warning, unless a desktop that was rolled back after the run settled has yet to move again.
 - **`settle_days`** changes nothing that happens on any day, on offices drawn at random.
-- Reading the file, the calendar, the random faults, the rest of the rankings, and the reports. A script checks that the example still gives the table above.
+- Reading the file, its limits and warnings, the calendar, the random faults, the rest of the rankings, and the reports. A script checks that the example still gives the table above.
 
 Checked at run time: that moves stay within the pilot or the wave, that an answer or a fix goes only to a slowed or blocked desktop, and any index or arithmetic that isn't proved safe.
 
