@@ -1,7 +1,8 @@
 # Notes
 
 ## Open questions about the spec
-- **Should the reports warn of a second move that's still to come?** A run can settle, have a late rollback, and end with every fault fixed but that desktop not yet moved again. More weeks then add that move's staff time, and any days that it's paused. We assume no warning, since the only one for a finished run is about faults left to fix.
+- **Does a plan want to move a department whose turn hasn't come?** We assume that it does, whenever the morning's wave has room and the department has a desktop on the old system. So `play --department` can say "paused" or "held" for a day on which the departments before it would have used up the wave or the hours anyway.
+- **Does a second move count for "Ready by"?** We assume that it does, since it's a move in a wave. So a department that's wholly in the pilot shows a date, and not `none`, if its desktops are rolled back and moved again in more than one run in ten.
 
 ## Rules that must always hold
 1. Every desktop is in exactly one state. None is lost or counted twice.
@@ -10,8 +11,11 @@
 4. A pause is decided only from what's been reported, never from faults that are still hidden.
 5. Moves never take the desktops that a department needs to keep its counters open.
 6. Plans are compared fairly: each meets the same faults, and the same seed gives the same answer.
-7. Once a run has a finish date, more weeks never change it.
+7. Once a run or a department has a finish date, more weeks never change it.
 8. `settle_days` never changes what happens on any day.
+9. When a run has a finish, so does every department, and none is later.
+10. In every run, the departments' moves, rollbacks and minutes lost add up to the office's.
+11. Deadlines never change what happens on any day, and without them no run is late.
 
 ## Other rules
 **Faults**
@@ -36,17 +40,22 @@
 **Results**
 - Backlog, hours lost and short counters are measured at closing time, and go on being counted after the finish, to the end of the weeks.
 - When the weeks end, desktops are counted at the last closing time, and faults after that night's fixes. A slowed desktop doesn't stop a day from being calm.
-- A run that settled is ranked even with faults left. Both reports then warn of it, whether those faults were reported or not.
+- A run that settled is ranked even with faults left. The reports then warn of it, whether those faults were reported or not.
+- A run that settled gets no warning for a second move that's still to come, though more weeks would add that move's hours and paused days.
+- A department can settle while others are still moving. A later second move there can put back the run's finish and not its own, so a run can finish after all its departments.
 - A day counts as paused only if the plan wanted to move something. `play` says "held" for a day on which it wanted to, wasn't paused, and couldn't move anything.
 - `play` says "limited by counters" for an unpaused day on which, once the morning's moves had started, some department could have moved one more desktop but for its counters. So a day on which the hours or the wave ran out doesn't count.
 - A median is always a real run's figure. With an even number of runs, it's the better of the middle two. Unfinished runs are among them, with their backlog and hours so far.
 - Hours lost are ranked by the minute and shown to the nearest hour, so two plans can look tied and not be.
 - The best plan has the lowest median, and ties are all listed. A plan that finishes in fewer than nine runs in ten isn't ranked, since moving nobody would otherwise win.
-- "Best or tied" counts the runs that the plan finished, and that no other ranked plan finished with a better figure.
+- Nor is a plan that's late in more than one run in ten. The two counts are judged apart, and a run can be in either or both. A late run keeps its figures in the tables.
+- "Best or tied" counts the runs that the plan finished without being late, and that no other ranked plan finished that way with a better figure.
+- `forecast` writes the number of the first miss without commas, as `play --run` takes it.
 
 **The file**
 - Unknown fields and repeated names are refused. Names have to match exactly, and numbers that README.md gives no limit for have to fit in 32 bits. Only `hours_per_day`, `fix_hours`, `expected_faults` and the percents can have fractions.
 - Hours are rounded to minutes before any other use, and half a minute rounds up. Negative hours are refused, however small.
 - A blackout outside the weeks is accepted, and has no effect. Only `check` warns of it, in the file's order, and it still exits with 0. Weekends and holidays count as dates in the weeks.
+- A deadline can be any date from `start` on, even a day off or one after the weeks, and a department's can be later than the office's. One that `check` warns of is still judged, and `check` still exits with 0.
 - A holiday outside the weeks is accepted with no warning. So is an application that no department uses.
 - A department needs more desktops than counters.
