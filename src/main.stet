@@ -63,6 +63,14 @@ fn check(office: Office) -> Text {
     }
   }
 
+  days = office.working_days()
+  for deadline in office.deadlines() {
+    days_after = days.size - days.partition_point(date => date <= deadline.date)
+    if days_after < office.settle_days {
+      text.add("Warning: the weeks end too soon to judge the deadline for {deadline.owner}.\n")
+    }
+  }
+
   text
 }
 

@@ -85,6 +85,50 @@ test "compare and play don't warn of blackouts" with scenarios {
   })
 }
 
+// Five working days follow March 18, since the last Friday is a holiday.
+const close_deadlines_json = `
+  {
+    "start": "2027-03-01",
+    "weeks": 4,
+    "settle_days": 5,
+    "holidays": ["2027-03-26"],
+    "deadline": "2027-06-30",
+    "technicians": {"hours_per_day": 8},
+    "applications": [],
+    "departments": [
+      {"name": "Revenue", "desktops": 10, "applications": [], "deadline": "2027-03-18"},
+      {"name": "Elections", "desktops": 10, "applications": [], "deadline": "2027-03-19"},
+      {"name": "IT", "desktops": 5, "applications": [], "deadline": "2027-03-01",
+       "blackouts": [{"from": "2026-03-02", "to": "2026-03-12"}]}
+    ],
+    "plans": [{"name": "Quick", "wave_size": 25}]
+  }
+  `
+
+test "check warns of each deadline that too few working days follow" with scenarios {
+  expected = """
+    25 desktops, 3 departments, 0 applications, 4 weeks from 2027-03-01
+    Warning: the blackout in IT from 2026-03-02 to 2026-03-12 is outside the weeks.
+    Warning: the weeks end too soon to judge the deadline for Elections.
+    Warning: the weeks end too soon to judge the deadline for the office.
+
+    """
+  with_tool(() => {
+    write_file("office.json", close_deadlines_json)
+    expect run_command("check office.json") == CommandResult { stdout: expected }
+  })
+}
+
+test "a deadline before the start exits with 2" with scenarios {
+  with_tool(() => {
+    write_file("office.json", close_deadlines_json.replace("2027-03-19", "2027-02-28"))
+    expect run_command("check office.json") == CommandResult {
+      exit_code: 2,
+      stderr: "waves: office.json: \"departments[1].deadline\": can't be before start\n",
+    }
+  })
+}
+
 test "play shows a run week by week" with scenarios {
   expected = """
     Careful: run 1 of seed 1

@@ -28,6 +28,7 @@ pub data Office {
   start: Date,
   weeks: Weeks,
   settle_days: Positive = 20,  // How many calm working days in a row settle a run.
+  deadline: Date? = none,
   holidays: List<Date> = [],
   technicians: Technicians,
   staff_minutes_lost: Losses = Losses {},
@@ -69,6 +70,7 @@ pub data Department {
   counters: Count = 0,  // How many desktops have to be usable for its counters to stay open.
   applications: List<Name>,
   blackouts: List<Blackout> = [],
+  deadline: Date? = none,
 } where counters < desktops, "needs more desktops than counters, or none could ever be moved"
 
 pub data Blackout { from: Date, to: Date } where from <= to, "ends before it starts"
@@ -96,6 +98,9 @@ pub data PauseRules {
       or (resume_at is some(level) and backlog_above is some(limit) and level <= limit),
     "resume_at needs a backlog_above that's at least as large"
 
+// `department` is a position in the office's list, or none for the office's own deadline.
+pub data Deadline { owner: Text, department: Size?, date: Date }
+
 pub fn Department.is_blacked_out(self, date: Date) -> Bool {
   @blackouts.any(blackout => blackout.from <= date and date <= blackout.to)
 }
@@ -111,6 +116,21 @@ fn nearest_minute(hours: Hours) -> Size {
 }
 
 pub fn Office.desktops(self) -> Int { @departments.sum(department => Int(department.desktops)) }
+
+// The departments' deadlines in the file's order, and then the office's.
+pub fn Office.deadlines(self) -> List<Deadline> {
+  var deadlines = List<Deadline>()
+  for index, department in @departments {
+    date = department.deadline else continue
+    deadlines.push(Deadline { owner: department.name, department: index, date })
+  }
+
+  if @deadline is some(date) {
+    deadlines.push(Deadline { owner: "the office", department: none, date })
+  }
+
+  deadlines
+}
 
 // Returns none if the weeks run past the end of the calendar.
 pub fn Office.last_date(self) -> Date? { @start.plus_days(@weeks * 7 - 1) }

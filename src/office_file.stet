@@ -9,6 +9,7 @@ pub fn parse(text: Str) -> Office {
   check_calendar(office)
   check_technicians(office)
   check_departments(office)
+  check_deadlines(office)
   check_plans(office)
   office
 }
@@ -38,6 +39,14 @@ fn check_departments(office: Office) {
       "application",
       applications,
     )
+  }
+}
+
+fn check_deadlines(office: Office) {
+  for deadline in office.deadlines() {
+    if deadline.date >= office.start { continue }
+    place = if deadline.department is some(index) { "departments[{index}]." } else { "" }
+    fail Invalid { message: "\"{place}deadline\": can't be before start" }
   }
 }
 

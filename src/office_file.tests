@@ -100,6 +100,14 @@ test "a size above its limit is refused, by name and with the limit" (excess: u3
   expect message.contains(field) and message.ends_with(" {limit}")
 }
 
+test "a deadline can be on the start or long after the weeks, but not before the start" {
+  (field, place) = each((`"weeks"`, "deadline"), (`"desktops": 20`, "departments[1].deadline"))
+  expect complaint(field, `"deadline": "2027-03-01", ` + field) == "accepted"
+  expect complaint(field, `"deadline": "9999-12-31", ` + field) == "accepted"
+  expect complaint(field, `"deadline": "2027-02-28", ` + field)
+    == "\"{place}\": can't be before start"
+}
+
 test "a field or a pilot's department can't be given twice" {
   expect complaint(`"counters": 4`, `"counters": 4, "blackouts": []`)
     == `"departments[0].blackouts": appears twice`
