@@ -23,6 +23,10 @@ pub type HelpDesk {
 // What a night's fixes did.
 pub data Fixes { faults: List<Fault>, closed_tickets: List<Seat> }
 
+pub fn Fault.affects(self, department: Department) -> Bool {
+  department.applications.has(@application)
+}
+
 pub fn HelpDesk.new() -> HelpDesk { HelpDesk {} }
 
 // The number of tickets that are waiting for an answer.
@@ -50,7 +54,7 @@ spec fn holds_ticket(queue: [Job], seat: Seat, fault_id: Int) -> Bool {
 
 // Whether a known blocking fault is in an application that this department needs.
 pub fn HelpDesk.blocks(self, department: Department) -> Bool {
-  @open_faults.any(fault => fault.is_blocking and department.applications.has(fault.application))
+  @open_faults.any(fault => fault.is_blocking and fault.affects(department))
 }
 
 // Opens a ticket. If the fault is news, work on its fix joins the queue behind that ticket.

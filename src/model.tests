@@ -79,14 +79,60 @@ fn Model.play_day(edit self, luck: Luck) -> Day {
   }
 
   holds = due.filter_map(department => @hold(department, date))
-  is_limited_by_counters = @pause is none
-    and minutes >= @office.technicians.move_minutes
-    and @could_move_without_counters(date)
-  rollbacks = @work(minutes)
+  limited = @order().filter(department => {
+    @pause is none
+      and minutes >= @office.technicians.move_minutes
+      and @could_move_without_counters(department, date)
+  })
+
+  held = List.filled_by(@office.departments.size, department => {
+    if due.has(department) and @pause is none { @hold(department, date) } else { none }
+  })
+
+  rolled_back = @work(minutes)
   for (fault, seat) in luck.hits { @meet(fault, seat) }
 
+  (census, minutes_lost) = @count(@desktops)
+  var day = Day {
+    date,
+    pause: if due.is_empty() { none } else { @pause },
+    holds: if moves == 0 and @pause is none { holds } else { List<Hold>() },
+    is_limited_by_counters: not limited.is_empty(),
+    census,
+    backlog: @backlog(),
+    rollbacks: rolled_back.size,
+    minutes_lost,
+    short_counters: @short_counters(),
+    discovered: @reports.filter(report => report.reported_on == @today).map(report => report.fault),
+    fixed: @reports.filter(report => report.released_on == @today).map(report => report.fault),
+  }
+
+  for index, department in @office.departments {
+    (own_census, own_minutes) = @count(@desktops.filter(each => each.seat.department == index))
+    day.departments.push(Day {
+      date,
+      pause: if due.has(index) { @pause } else { none },
+      holds: Hold.all.filter(hold => held[index] == hold),
+      is_limited_by_counters: limited.has(index),
+      census: own_census,
+      backlog: @jobs.count(job => job.seat?.department == index),
+      rollbacks: rolled_back.count(seat => seat.department == index),
+      minutes_lost: own_minutes,
+      short_counters: day.short_counters.filter(name => name == department.name),
+      discovered: day.discovered.filter(fault => department.applications.has(fault.application)),
+      fixed: day.fixed.filter(fault => department.applications.has(fault.application)),
+    })
+  }
+
+  @jobs.retain(job => not day.fixed.has(job.fault))
+  @today += 1
+  day
+}
+
+// Returns these desktops' states at closing time, and the minutes that their users lost.
+fn Model.count(self, desktops: [Desktop]) -> (Census, Int) {
   var census = Census {}, minutes_lost = 0
-  for desktop in @desktops {
+  for desktop in desktops {
     losses = @office.staff_minutes_lost
     if not desktop.is_across {
       if desktop.last_moved_on is none { census.waiting += 1 } else { census.rolled_back += 1 }
@@ -104,23 +150,7 @@ fn Model.play_day(edit self, luck: Luck) -> Day {
     }
   }
 
-  day = Day {
-    date,
-    pause: if due.is_empty() { none } else { @pause },
-    holds: if moves == 0 and @pause is none { holds } else { List<Hold>() },
-    is_limited_by_counters,
-    census,
-    backlog: @backlog(),
-    rollbacks,
-    minutes_lost,
-    short_counters: @short_counters(),
-    discovered: @reports.filter(report => report.reported_on == @today).map(report => report.fault),
-    fixed: @reports.filter(report => report.released_on == @today).map(report => report.fault),
-  }
-
-  @jobs.retain(job => not day.fixed.has(job.fault))
-  @today += 1
-  day
+  (census, minutes_lost)
 }
 
 fn Model.pause_reason(self) -> Pause? {
@@ -183,20 +213,16 @@ fn Model.move_one(edit self, department: Int, date: Date) -> Bool {
   true
 }
 
-// Tries one more move, in a copy of the office that has no counters.
-fn Model.could_move_without_counters(self, date: Date) -> Bool {
+// Tries one more move, in a copy of the office where the department has no counters.
+fn Model.could_move_without_counters(self, department: Int, date: Date) -> Bool {
   var trial = copy self
-  for edit department in trial.office.departments { department.counters = 0 }
-  for department in @order() {
-    if trial.move_one(department, date) { return true }
-  }
-
-  false
+  trial.office.departments[department].counters = 0
+  trial.move_one(department, date)
 }
 
-// Returns the number of rollbacks.
-fn Model.work(edit self, minutes: Int) -> Int {
-  var minutes_left = minutes, rollbacks = 0
+// Returns the desktops that were rolled back.
+fn Model.work(edit self, minutes: Int) -> List<Seat> {
+  var minutes_left = minutes, rolled_back = List<Seat>()
   while not @jobs.is_empty() {
     next = @jobs.find_where(job => job.fault.is_blocking) else 0
     spent = min(minutes_left, @jobs[next].minutes_left)
@@ -214,12 +240,12 @@ fn Model.work(edit self, minutes: Int) -> Int {
     for edit desktop in @desktops {
       if job.seat == desktop.seat and job.fault.is_blocking {
         desktop.is_across = false
-        rollbacks += 1
+        rolled_back.push(desktop.seat)
       }
     }
   }
 
-  rollbacks
+  rolled_back
 }
 
 fn Model.meet(edit self, fault: Fault, seat: Seat) {

@@ -25,7 +25,11 @@ pub data Day {
   short_counters: List<Text>,  // The departments with too few usable desktops for their counters.
   discovered: List<Fault>,
   fixed: List<Fault>,
+  departments: List<Day> = [],  // The same day for each department that's followed, by itself.
 }
+
+// What kept a department from making moves that the plan wanted.
+type Delay = paused(Pause) | held(Hold) | counters
 
 pub data Run {
   days: List<Day>,
@@ -65,7 +69,8 @@ fn Rollout.new(office: Office, plan: Plan, take world: World) -> Rollout {
   Rollout { fleets, desk: HelpDesk(), schedule: Schedule(office, plan), world }
 }
 
-fn Rollout.play_day(edit self, office: Office, date: Date) -> Day {
+// `followed` has the positions of the departments whose own days are wanted.
+fn Rollout.play_day(edit self, office: Office, date: Date, followed: [Size] = []) -> Day {
   proved require is_set_in(@fleets, @world, office)
   claim is_set_in(@fleets, @world, office)
   claim same_departments(old @fleets, @fleets) and @schedule.plan == old @schedule.plan
@@ -128,6 +133,7 @@ fn Rollout.play_day(edit self, office: Office, date: Date) -> Day {
 
   @pause = pause.decide(@schedule.plan.pause, @desk, @pause)
   due = due_departments(@fleets, @schedule)
+  was_due = followed.map(each => is_due(@fleets, @schedule, each))
 
   technicians = office.technicians
   most_moves = technicians.minutes_per_day() / technicians.move_minutes
@@ -156,6 +162,12 @@ fn Rollout.play_day(edit self, office: Office, date: Date) -> Day {
       each => is_due(@fleets, @schedule, each) and @fleets[each].hold(date, @desk) is none
     )
 
+  delays = List.filled_by(followed.size, i => {
+    if not was_due[i] { return none }
+    has_room = moves < most_moves and is_due(@fleets, @schedule, followed[i])
+    find_delay(@pause, @fleets[followed[i]].hold(date, @desk), has_room)
+  })
+
   // Moves are booked ahead, so the help desk gets the hours that they leave.
   spare_minutes = technicians.minutes_per_day() - moves * technicians.move_minutes
   rollbacks = answer_tickets(edit @fleets, edit @desk, spare_minutes)
@@ -164,7 +176,7 @@ fn Rollout.play_day(edit self, office: Office, date: Date) -> Day {
   use_desktops(edit @fleets, edit @desk, edit @world, office)
   discovered = copy @desk.open_faults[known_before..]
 
-  census = total_census(@fleets)
+  (census, censuses) = take_census(@fleets)
   prove same_moves(started, @fleets)
   prove moving(@fleets) == moving(started)
   prove if census.blocked == 0 {
@@ -184,18 +196,57 @@ fn Rollout.play_day(edit self, office: Office, date: Date) -> Day {
   }
 
   minutes_lost = time_lost(census, office.staff_minutes_lost)
-  Day {
+  var day = Day {
     date,
     pause: if due.is_empty() { none } else { @pause },
     holds,
     is_limited_by_counters,
     census,
     backlog,
-    rollbacks,
+    rollbacks: rollbacks.sum(),
     minutes_lost,
     short_counters,
     discovered,
     fixed,
+  }
+
+  day.departments = List.filled_by(followed.size, i => {
+    each = followed[i]
+    day.for_department(office, each, delays[i], censuses[each], rollbacks[each])
+  })
+
+  day
+}
+
+// `has_room` says whether the schedule and the hours would still allow the department a move.
+fn find_delay(paused: Pause?, hold: Hold?, has_room: Bool) -> Delay? {
+  if paused is some(reason) { return :paused(reason) }
+  if hold is some(reason) { return :held(reason) }
+  if has_room { :counters } else { none }
+}
+
+fn Day.for_department(
+  self,
+  office: Office,
+  index: Size,
+  delay: Delay?,
+  census: Census,
+  rollbacks: Int,
+) -> Day {
+  department = office.departments[index]
+  is_short = department.desktops - census.moving - census.blocked < department.counters
+  Day {
+    date: @date,
+    pause: if delay is some(:paused(reason)) { reason } else { none },
+    holds: if delay is some(:held(reason)) { [reason] } else { [] },
+    is_limited_by_counters: delay == :counters,
+    census,
+    backlog: census.slowed + census.blocked,  // Each of those desktops has one ticket.
+    rollbacks,
+    minutes_lost: time_lost(census, office.staff_minutes_lost),
+    short_counters: if is_short { [department.name] } else { [] },
+    discovered: @discovered.filter(fault => fault.affects(department)),
+    fixed: @fixed.filter(fault => fault.affects(department)),
   }
 }
 
@@ -239,8 +290,8 @@ fn start_moves(
   moves
 }
 
-// Returns the number of desktops that were rolled back.
-fn answer_tickets(edit fleets: List<Fleet>, edit desk: HelpDesk, minutes: Size) -> Int {
+// Returns the number of desktops that were rolled back in each department.
+fn answer_tickets(edit fleets: List<Fleet>, edit desk: HelpDesk, minutes: Size) -> List<Int> {
   proved require all_reported(fleets, desk)
   claim all_reported(fleets, desk)
   claim no_migrations(old fleets, fleets) and desk.open_faults == old desk.open_faults
@@ -248,13 +299,15 @@ fn answer_tickets(edit fleets: List<Fleet>, edit desk: HelpDesk, minutes: Size) 
   claim HelpDesk.work.calls.size == 1
   claim every HelpDesk.work(_, given) returned _ { given == minutes }
 
-  var rollbacks = 0
+  var rollbacks = List.filled(fleets.size, 0)
   answered = desk.work(minutes)
   for done, seat in answered {
     invariant all_reported_except(fleets, desk, answered[done..])
 
     fleets[seat.department].answer_ticket(seat.desktop)
-    if fleets[seat.department].states[seat.desktop] == :rolled_back { rollbacks += 1 }
+    if fleets[seat.department].states[seat.desktop] == :rolled_back {
+      rollbacks[seat.department] += 1
+    }
   }
 
   rollbacks
@@ -327,16 +380,22 @@ fn pass_night(edit fleets: List<Fleet>, edit desk: HelpDesk, edit world: World) 
   fixes.faults
 }
 
-fn total_census(fleets: [Fleet]) -> Census {
-  claim result.total() == fleets.sum(fleet => Int(fleet.department.desktops))
-  claim result.moving == moving(fleets)
-  claim result.slowed == fleets.sum(fleet => fleet.count(:slowed))
-  claim result.blocked == fleets.sum(fleet => fleet.count(:blocked))
-  claim every fleet in fleets { fleet.count(:blocked) <= result.blocked }
+// Returns the office's census, and each department's.
+fn take_census(fleets: [Fleet]) -> (Census, List<Census>) {
+  claim result.0.total() == fleets.sum(fleet => Int(fleet.department.desktops))
+  claim result.0.moving == moving(fleets)
+  claim result.0.slowed == fleets.sum(fleet => fleet.count(:slowed))
+  claim result.0.blocked == fleets.sum(fleet => fleet.count(:blocked))
+  claim every fleet in fleets { fleet.count(:blocked) <= result.0.blocked }
 
-  var total = Census {}
-  for fleet in fleets { total = total.plus(fleet.census()) }
-  total
+  var total = Census {}, censuses = List<Census>()
+  for fleet in fleets {
+    census = fleet.census()
+    total = total.plus(census)
+    censuses.push(census)
+  }
+
+  (total, censuses)
 }
 
 fn departments_short(fleets: [Fleet]) -> List<Text> {

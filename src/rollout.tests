@@ -213,13 +213,21 @@ fn luck_of(office: Office, seed: Int, run: Int) -> List<Luck> {
   })
 }
 
+// Every day of the weeks, with all the departments followed.
+fn days_by_department(office: Office, plan: Plan, seed: Int, run: Int) -> List<Day> {
+  followed = List.filled_by(office.departments.size, index => Size(index))
+  var rollout = Rollout(office, plan, World(office, seed, run))
+  office.working_days().map(date => rollout.play_day(office, date, followed))
+}
+
 fn expect_model_agrees(office: Office, seed: Int, run: Int) {
   luck = luck_of(office, seed, run)
   for plan in office.plans {
     played = play(office, plan, seed, run)
     days = played.days
     expected = model.play(office, plan, luck)
-    for index, day in days { expect day == expected[index] }
+    for index, day in days { expect day == Day { ..expected[index], departments: [] } }
+    expect days_by_department(office, plan, seed, run) == expected
     expect Outcome.of(played, office.settle_days).finish
       == model.finish(office, expected, World(office, seed, run).unfixed_faults())
 
@@ -256,6 +264,22 @@ test "the model agrees on offices that have every kind of day between them" {
   expect days.any(day => day.is_limited_by_counters)
   expect days.any(day => day.rollbacks > 0 and day.census.moving > 0 and day.census.slowed > 0)
   expect days.any(day => day.short_counters.size > 1) and days.any(day => day.fixed.size > 1)
+}
+
+test "the departments' moves, rollbacks and minutes lost add up to the office's" (seed: Int) {
+  office = any_office(seed)
+  for day in days_by_department(office, office.plans[0], seed, 1) {
+    expect day.departments.sum(each => each.census.moving) == day.census.moving
+    expect day.departments.sum(each => each.rollbacks) == day.rollbacks
+    expect day.departments.sum(each => each.minutes_lost) == day.minutes_lost
+  }
+}
+
+test "a department is held by its blackout even while another moves" {
+  office = Office { ..town(), start: march(2) }
+  day = days_by_department(office, office.plans[0], 1, 1)[1]
+  expect day.holds.is_empty() and day.census.moving == 10
+  expect day.departments.map(each => each.holds.has(:blackout)) == [true, false]
 }
 
 test "settle_days never changes what happens on any day" (seed: Int, settle_days: Positive) {
