@@ -5,7 +5,7 @@
 // not, so every plan faces the same faults and the same luck.
 import random { Rng }
 import ./help_desk { Fault, Seat }
-import ./office { Application, Office }
+import ./office { Application, Department, Office }
 
 type HiddenFault {
   fault: Fault,
@@ -102,6 +102,11 @@ pub fn World.fix(edit self, id: Int) {
 }
 
 pub fn World.unfixed_faults(self) -> Int { @faults.count(hidden => not hidden.is_fixed) }
+
+// Whether any of this department's applications has an unfixed fault.
+pub fn World.has_faults_for(self, department: Department) -> Bool {
+  @faults.any(hidden => not hidden.is_fixed and hidden.fault.affects(department))
+}
 
 // Returns who meets which fault in the next working day, if their desktop is on the new system.
 // It skips from hit to hit, so quiet desktops cost nothing.

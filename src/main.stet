@@ -24,11 +24,12 @@ data Play {
   plan: Text,         // the plan's name
   seed: Int = 1,      // the seed for the hidden faults
   run: Positive = 1,  // which of that seed's runs to show
+  department: Text?,  // show only this department
 }
 
 Command is cli.Cli
 Compare is cli.Cli
-Play is cli.Cli { plan as "--plan NAME" }
+Play is cli.Cli { plan as "--plan NAME", department as "--department NAME" }
 
 data BadInput { message: Text }
 
@@ -82,15 +83,28 @@ fn compare(office: Office, options: Compare) -> Text {
 
 fn play(office: Office, options: Play) -> Text {
   plan = find_plan(office, options.plan)
-  played = rollout.play(office, plan, options.seed, options.run)
-  report = timeline.report(played, office.settle_days)
-  "{plan.name}: run {options.run} of seed {options.seed}\n\n{report}"
+  var title = "{plan.name}: run {options.run} of seed {options.seed}"
+  played = if options.department is some(name) {
+    title.add(", {name} only")
+    rollout.play_department(office, plan, options.seed, options.run, find_department(office, name))
+  } else {
+    rollout.play(office, plan, options.seed, options.run)
+  }
+
+  "{title}\n\n{timeline.report(played, office.settle_days)}"
 }
 
 fn find_plan(office: Office, name: Str) -> read Plan {
   office.plans.first_where(plan => plan.name == name) else {
     names = office.plans.map(plan => "\"{plan.name}\"").join(", ")
     fail BadInput { message: "there's no plan \"{name}\". The plans are {names}" }
+  }
+}
+
+fn find_department(office: Office, name: Str) -> Size {
+  office.departments.find_where(department => department.name == name) else {
+    names = office.departments.map(department => "\"{department.name}\"").join(", ")
+    fail BadInput { message: "there's no department \"{name}\". The departments are {names}" }
   }
 }
 

@@ -445,6 +445,64 @@ test "a day's hours and a fix's are rounded to the nearest minute" with scenario
   })
 }
 
+// Only Revenue uses Tax, and its counters make it move more slowly than Elections.
+const two_counters_json = `
+  {
+    "start": "2027-03-01",
+    "weeks": 20,
+    "settle_days": 10,
+    "deadline": "2027-04-16",
+    "technicians": {"hours_per_day": 16},
+    "applications": [
+      {"name": "Mail", "expected_faults": 1, "blocking_percent": 0, "daily_hit_percent": 10,
+       "fix_hours": 4, "fix_days": 3},
+      {"name": "Register", "expected_faults": 1, "blocking_percent": 60, "daily_hit_percent": 15,
+       "fix_hours": 4, "fix_days": 4},
+      {"name": "Tax", "expected_faults": 1, "blocking_percent": 0, "daily_hit_percent": 5}
+    ],
+    "departments": [
+      {"name": "Revenue", "desktops": 60, "counters": 55, "applications": ["Mail", "Tax"]},
+      {"name": "Elections", "desktops": 30, "counters": 24, "applications": ["Mail", "Register"],
+       "deadline": "2027-03-31"}
+    ],
+    "plans": [{"name": "Steady", "wave_size": 100, "pause": {"quiet_days": 1}}]
+  }
+  `
+
+test "play shows one department over the whole run's weeks" with scenarios {
+  expected = """
+    Steady: run 1 of seed 1, Elections only
+
+    Week of     On the new system         Moves  Rollbacks  Peak backlog  Hours lost  Notes
+    2027-03-01  ██··················   4     12          8             4          74  paused 2d for new fault; held 1d for blocking fault; limited 2d by counters; counters short in Elections
+    2027-03-08  ████████████████████  30     26          0             0          26  limited 4d by counters
+    2027-03-15  ████████████████████  30      0          0             0           0
+
+    Reported    Fixed       Fault     Application
+    2027-03-02  2027-03-05  minor     Mail
+    2027-03-02  2027-03-05  blocking  Register
+
+    Finish            2027-03-12
+    Peak backlog      4
+    Staff hours lost  100
+
+    """
+  with_tool(() => {
+    write_file("office.json", two_counters_json)
+    expect run_command("play office.json --plan Steady --run 1 --department Elections")
+      == CommandResult { stdout: expected }
+  })
+}
+
+test "play warns a department only of the faults left in its own applications" with scenarios {
+  (name, has_faults) = each(("IT", false), ("Tax", true))
+  with_tool(() => {
+    write_file("office.json", deadline_json.replace(`"weeks": 8`, `"weeks": 9, "settle_days": 5`))
+    output = run_command("play office.json --plan 'Last minute' --department {name}")
+    expect output.exit_code == 0 and output.stdout.contains("Faults were left") == has_faults
+  })
+}
+
 // What compare and play say about an office's first plan.
 fn reports(office: Office, weeks: Weeks, seed: Int) -> List<Text> {
   alone = Office { ..office, weeks, plans: [office.plans[0]] }
@@ -510,6 +568,15 @@ test "an unknown plan exits with 2, and lists the plans" with scenarios {
     expect run_command("play town.json --plan Slow") == CommandResult {
       exit_code: 2,
       stderr: "waves: there's no plan \"Slow\". The plans are \"Rush\", \"Careful\"\n",
+    }
+  })
+}
+
+test "an unknown department exits with 2, and lists the departments" with scenarios {
+  with_tool(() => {
+    expect run_command("play town.json --plan Rush --department Zoo") == CommandResult {
+      exit_code: 2,
+      stderr: "waves: there's no department \"Zoo\". The departments are \"Tax\", \"Parks\"\n",
     }
   })
 }

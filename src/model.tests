@@ -61,6 +61,11 @@ pub fn finish(office: Office, days: [Day], faults: Int) -> Date? {
   days[try moves.find_last_where(count => count > 0)].date
 }
 
+// The same for a department, whose applications had this many.
+pub fn department_finish(office: Office, days: [Day], department: Size, faults: Int) -> Date? {
+  finish(office, days.map(day => day.departments[department]), faults)
+}
+
 fn Model.play_day(edit self, luck: Luck) -> Day {
   date = luck.date
   @pause = @pause_reason()

@@ -36,6 +36,9 @@ pub data Run {
   has_faults_left: Bool,  // Whether any fault, reported or not, was unfixed after the last night.
 }
 
+// A run's `has_faults_left`, for the office and for each department that was followed.
+pub data FaultsLeft { in_office: Bool, in_departments: List<Bool> }
+
 type Rollout {
   fleets: List<Fleet>,
   desk: HelpDesk,
@@ -48,16 +51,43 @@ type Rollout {
   // Whoever is slowed or blocked has a ticket open for a fault that the help desk knows about.
   claim all_reported(@fleets, @desk)
 
-// Plays the days up to the end of the office's weeks, or until nothing more can happen.
 pub fn play(office: Office, plan: Plan, seed: Int, run: Int) -> Run {
-  var rollout = Rollout(office, plan, World(office, seed, run)), days = List<Day>()
+  var days = List<Day>()
+  faults_left = play_days(office, plan, seed, run, [], day => days.push(day))
+  Run { days, has_faults_left: faults_left.in_office }
+}
+
+// The whole run's days, as one department saw them.
+pub fn play_department(office: Office, plan: Plan, seed: Int, run: Int, department: Size) -> Run {
+  var days = List<Day>()
+  faults_left =
+    play_days(office, plan, seed, run, [department], day => { days.push(day.departments[0]) })
+
+  Run { days, has_faults_left: faults_left.in_departments[0] }
+}
+
+// Plays the days up to the end of the office's weeks, or until nothing more can happen. It keeps
+// none of them, since many departments over many weeks wouldn't fit in memory.
+pub fn play_days(
+  office: Office,
+  plan: Plan,
+  seed: Int,
+  run: Int,
+  followed: [Size],
+  record: fn(Day),
+) -> FaultsLeft {
+  var rollout = Rollout(office, plan, World(office, seed, run))
   for date in office.working_days() {
     had_faults = rollout.world.unfixed_faults() > 0
-    days.push(rollout.play_day(office, date))
-    if not had_faults and days[days.size - 1].census.is_all_across() { break }
+    day = rollout.play_day(office, date, followed)
+    record(day)
+    if not had_faults and day.census.is_all_across() { break }
   }
 
-  Run { days, has_faults_left: rollout.world.unfixed_faults() > 0 }
+  FaultsLeft {
+    in_office: rollout.world.unfixed_faults() > 0,
+    in_departments: followed.map(each => rollout.world.has_faults_for(office.departments[each])),
+  }
 }
 
 fn Rollout.new(office: Office, plan: Plan, take world: World) -> Rollout {

@@ -213,6 +213,12 @@ fn luck_of(office: Office, seed: Int, run: Int) -> List<Luck> {
   })
 }
 
+// An application has the same faults in any office that uses it, and none in one that doesn't.
+fn faults_of(office: Office, department: Size, seed: Int, run: Int) -> Int {
+  alone = Office { ..office, departments: [office.departments[department]] }
+  World(alone, seed, run).unfixed_faults()
+}
+
 // Every day of the weeks, with all the departments followed.
 fn days_by_department(office: Office, plan: Plan, seed: Int, run: Int) -> List<Day> {
   followed = List.filled_by(office.departments.size, index => Size(index))
@@ -230,6 +236,15 @@ fn expect_model_agrees(office: Office, seed: Int, run: Int) {
     expect days_by_department(office, plan, seed, run) == expected
     expect Outcome.of(played, office.settle_days).finish
       == model.finish(office, expected, World(office, seed, run).unfixed_faults())
+
+    for index in 0..office.departments.size {
+      own = play_department(office, plan, seed, run, index)
+      faults = faults_of(office, index, seed, run)
+      expect own.days == expected[..days.size].map(day => day.departments[index])
+      expect own.has_faults_left == (own.days.sum(day => day.fixed.size) < faults)
+      expect Outcome.of(own, office.settle_days).finish
+        == model.department_finish(office, expected, index, faults)
+    }
 
     // If it stopped early, there was nothing more to see.
     for day in expected[days.size..] {
@@ -280,6 +295,33 @@ test "a department is held by its blackout even while another moves" {
   day = days_by_department(office, office.plans[0], 1, 1)[1]
   expect day.holds.is_empty() and day.census.moving == 10
   expect day.departments.map(each => each.holds.has(:blackout)) == [true, false]
+}
+
+fn department_finishes(office: Office, seed: Int) -> List<Date?> {
+  List.filled_by(office.departments.size, index => {
+    Outcome.of(play_department(office, office.plans[0], seed, 1, index), office.settle_days).finish
+  })
+}
+
+test "when a run has a finish, so does every department, and none is later" (seed: Int) {
+  for weeks in [2, 5, 12, 40] {
+    office = Office { ..any_office(seed), weeks }
+    run = play(office, office.plans[0], seed, 1)
+    finish = Outcome.of(run, office.settle_days).finish else continue
+    expect department_finishes(office, seed).all(each => each is some(date) and date <= finish)
+  }
+}
+
+test "once a department has a finish, more weeks never change it" (seed: Int) {
+  by_weeks = [1, 2, 3, 4, 6, 9, 15, 40, 200].map(weeks => {
+    department_finishes(Office { ..any_office(seed), weeks }, seed)
+  })
+
+  for index, longer in by_weeks[1..] {
+    for department, shorter in by_weeks[index] {
+      expect shorter is none or longer[department] == shorter
+    }
+  }
 }
 
 test "settle_days never changes what happens on any day" (seed: Int, settle_days: Positive) {
