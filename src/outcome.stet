@@ -4,79 +4,85 @@ import ./office { Positive }
 import ./rollout { Day, Run }
 
 pub data Outcome {
-  finish: Date?,         // This is none if the weeks ran out first.
-  is_provisional: Bool,  // It finished with faults left to fix, so its other figures may grow.
-  peak_backlog: Int,
-  minutes_lost: Int,
-  rollbacks: Int,
-  paused_days: Int,
-  short_days: Int,  // Days on which some department couldn't keep all its counters open.
+  finish: Date? = none,  // This is none if the weeks ran out first.
+  // It finished with faults left to fix, so its other figures may grow.
+  is_provisional: Bool = false,
+  peak_backlog: Int = 0,
+  minutes_lost: Int = 0,
+  rollbacks: Int = 0,
+  paused_days: Int = 0,
+  short_days: Int = 0,  // Days on which some department couldn't keep all its counters open.
 }
 
 pub fn Outcome.of(run: Run, settle_days: Positive) -> Outcome {
-  // A run that settles finishes with the last move before it did.
-  claim every first in 0..run.days.size {
-    if settles_at(run.days, first, settle_days) { result.finish == last_move(run.days[..first]) }
+  claim is_finish(result.finish, run.days, run.has_faults_left, settle_days)
+
+  var tally = Tally(settle_days)
+  for done, day in run.days {
+    invariant tally.settle_days == settle_days and identical(tally.days, run.days[..done])
+
+    tally.add(day)
   }
 
-  // Any other is unfinished, unless it ends with no desktop to move and no fault to fix.
-  claim if never_settles(run.days, settle_days) {
-    result.finish == if has_nothing_left(run) { last_move(run.days) } else { none }
-  }
-
-  days = run.days
-  finish = finish_date(run, settle_days)
-  Outcome {
-    finish,
-    is_provisional: finish is not none and run.has_faults_left,
-    peak_backlog: days.map(day => day.backlog).max() else 0,
-    minutes_lost: days.sum(day => day.minutes_lost),
-    rollbacks: days.sum(day => day.rollbacks),
-    paused_days: days.count(day => day.pause is not none),
-    short_days: days.count(day => not day.short_counters.is_empty()),
-  }
+  tally.outcome(run.has_faults_left)
 }
 
-fn finish_date(run: Run, settle_days: Positive) -> Date? {
-  if first_calm_spell(run.days, settle_days) is some(first) { return last_move(run.days[..first]) }
+// Works out an outcome a day at a time, without keeping the days.
+type Tally {
+  settle_days: Positive,
+  totals: Outcome = Outcome {},
+  day_count: Size = 0,
+  is_all_across: Bool = false,
 
-  // The weeks ended first, so a date holds only if nothing is left that could bring another move.
-  last = try run.days.last()
-  if run.has_faults_left or not last.census.is_all_across() { return none }
-  last_move(run.days)
+  // These two stop changing once the run has settled.
+  first_calm: Size = 0,  // The position after the last day that wasn't calm.
+  last_move: Date? = none,
+
+  days: ProofOnly<List<Day>> = proof_only([]),
 }
+  claim @first_calm <= @day_count and @day_count == @days.size
+  claim @is_all_across == ends_across(@days)
+  claim @last_move == last_move(@days[..@first_calm])
+  claim if @day_count - @first_calm >= @settle_days {
+    settles_at(@days, @first_calm, @settle_days)
+  } else {
+    (every index in @first_calm..@day_count { was_calm(@days[index]) })
+      and (@first_calm == 0 or not was_calm(@days[@first_calm - 1]))
+      and never_settles(@days, @settle_days)
+      and @last_move == last_move(@days)
+  }
 
-// Returns the position of the day that starts the first `length` calm days in a row.
-fn first_calm_spell(days: [Day], length: Positive) -> Size? {
-  claim if result is some(first) { settles_at(days, first, length) }
-  claim if result is none { never_settles(days, length) }
+fn Tally.new(settle_days: Positive) -> Tally { Tally { settle_days } }
 
-  var first: Size = 0
-  for index, day in days {
-    invariant first <= index < first + length
+fn Tally.has_settled(self) -> Bool { @day_count - @first_calm >= @settle_days }
 
-    // The days since `first` are calm, and no spell starts before them.
-    invariant every each in first..index { was_calm(days[each]) }
-    invariant every earlier in 0..first { not is_calm_spell(days, earlier, length) }
+fn Tally.add(edit self, day: Day) {
+  claim @settle_days == old @settle_days and identical(@days, old @days + [day])
 
+  if not @has_settled() {
     is_calm = day.census.moving == 0 and day.census.is_all_across()
-    if not is_calm { first = index + 1 }
-    if index + 1 - first == length { return first }
+    if not is_calm { @first_calm = @day_count + 1 }
+    if day.census.moving > 0 { @last_move = day.date }
   }
 
-  none
+  @day_count += 1
+  @is_all_across = day.census.is_all_across()
+  @days = proof_only(@days + [day])
+
+  @totals.peak_backlog = max(@totals.peak_backlog, day.backlog)
+  @totals.minutes_lost += day.minutes_lost
+  @totals.rollbacks += day.rollbacks
+  if day.pause is not none { @totals.paused_days += 1 }
+  if not day.short_counters.is_empty() { @totals.short_days += 1 }
 }
 
-fn last_move(days: [Day]) -> Date? {
-  claim (result is none) == every day in days { day.census.moving <= 0 }
-  claim every index, day in days {
-    if day.census.moving > 0
-        and every later in index + 1..days.size { days[later].census.moving <= 0 } {
-      result == day.date
-    }
-  }
+fn Tally.outcome(self, has_faults_left: Bool) -> Outcome {
+  claim is_finish(result.finish, @days, has_faults_left, @settle_days)
 
-  days.last_where(day => day.census.moving > 0)?.date
+  // If the weeks ended first, a date holds only if nothing is left that could bring another move.
+  is_final = @has_settled() or (@is_all_across and not has_faults_left)
+  finish = if is_final { @last_move } else { none }
+  Outcome { ..@totals, finish, is_provisional: finish is not none and has_faults_left }
 }
 
 // Nothing that happens after a run has settled changes its finish, or makes it unfinished.
@@ -85,9 +91,34 @@ pub proof fn later_days_leave_the_finish(short: Run, long: Run, settle_days: Pos
   require short.days.size <= long.days.size and identical(long.days[..short.days.size], short.days)
   claim Outcome.of(long, settle_days).finish == Outcome.of(short, settle_days).finish
 
-  if first_calm_spell(short.days, settle_days) is some(first) {
-    prove is_calm_spell(long.days, first, settle_days)
+  prove every first in 0..short.days.size {
+    if settles_at(short.days, first, settle_days) { settles_at(long.days, first, settle_days) }
   }
+}
+
+// A run that settles finishes with the last move before it did. Any other is unfinished, unless it
+// ends with no desktop to move and no fault to fix.
+spec fn is_finish(finish: Date?, days: [Day], has_faults_left: Bool, settle_days: Int) -> Bool {
+  if never_settles(days, settle_days) {
+    finish == if ends_across(days) and not has_faults_left { last_move(days) } else { none }
+  } else {
+    any first in 0..days.size {
+      settles_at(days, first, settle_days) and finish == last_move(days[..first])
+    }
+  }
+}
+
+spec fn last_move(days: [Day]) -> Date? {
+  claim (result is none) == every day in days { day.census.moving <= 0 }
+  claim every index, day in days {
+    if day.census.moving > 0
+        and every later in index + 1..days.size { days[later].census.moving <= 0 } {
+      result == day.date
+    }
+  }
+
+  last = days.last() else return none
+  if last.census.moving > 0 { last.date } else { last_move(days[..days.size - 1]) }
 }
 
 spec fn is_across(day: Day) -> Bool {
@@ -111,6 +142,4 @@ spec fn never_settles(days: [Day], length: Int) -> Bool {
   every first in 0..days.size { not is_calm_spell(days, first, length) }
 }
 
-spec fn has_nothing_left(run: Run) -> Bool {
-  not run.has_faults_left and run.days.last() is some(last) and is_across(last)
-}
+spec fn ends_across(days: [Day]) -> Bool { days.last() is some(last) and is_across(last) }
