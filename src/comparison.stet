@@ -2,7 +2,6 @@
 import parallel
 import ./office { Office }
 import ./outcome { Outcome }
-import ./rollout
 
 // A plan's outcomes. Those at the same position in different plans had the same hidden faults.
 pub data Trial { plan: Text, outcomes: List<Outcome> } where outcomes.size > 0
@@ -25,10 +24,7 @@ pub const bad: Rank = 90
 
 pub fn try_plans(office: Office, seed: Int, runs: Runs) -> List<Trial> {
   office.plans.map(plan => {
-    outcomes = parallel.filled_by(runs, index => {
-      Outcome.of(rollout.play(office, plan, seed, index + 1), office.settle_days)
-    })
-
+    outcomes = parallel.filled_by(runs, index => outcome.play(office, plan, seed, index + 1).office)
     Trial { plan: plan.name, outcomes }
   })
 }
@@ -50,8 +46,18 @@ pub fn Trial.percentile(self, rank: Rank, score: fn(Outcome) -> Int) -> Outcome 
 
 pub fn Trial.finished_runs(self) -> Int { @outcomes.count(outcome => outcome.finish is not none) }
 
+pub fn Trial.unfinished_runs(self) -> Int { @outcomes.size - @finished_runs() }
+
+pub fn Trial.late_runs(self) -> Int { @outcomes.count(outcome => outcome.is_late) }
+
+// Whether that's more than one of its runs in ten.
+pub fn Trial.is_too_many(self, runs: Int) -> Bool { runs * 100 > @outcomes.size * (100 - bad) }
+
 // A plan that moves nobody loses no hours, so only those that finish nine times in ten are ranked.
-pub fn Trial.is_ranked(self) -> Bool { @finished_runs() * 100 >= @outcomes.size * bad }
+// They have to meet their deadlines as often.
+pub fn Trial.is_ranked(self) -> Bool {
+  not @is_too_many(@unfinished_runs()) and not @is_too_many(@late_runs())
+}
 
 fn Trial.typical_score(self, measure: Measure) -> Int {
   measure.score(@percentile(typical, outcome => measure.score(outcome)))
@@ -73,13 +79,14 @@ fn unbeaten_runs(trial: Trial, rivals: [Trial], measure: Measure) -> Int {
   var count = 0
   for run, outcome in trial.outcomes {
     is_beaten = rivals.any(rival => measure.beats(rival.outcomes[run], outcome))
-    if outcome.finish is not none and not is_beaten { count += 1 }
+    if outcome.is_on_time() and not is_beaten { count += 1 }
   }
 
   count
 }
 
 // An unfinished run beats nothing, since it hasn't paid for the moves that it has yet to make.
+// Nor does a late one.
 fn Measure.beats(self, outcome: Outcome, other: Outcome) -> Bool {
-  outcome.finish is not none and @score(outcome) < @score(other)
+  outcome.is_on_time() and @score(outcome) < @score(other)
 }

@@ -1,4 +1,5 @@
 import random
+import ./rollout
 import ./samples { any_office, faulty_town, march, trial }
 
 test "a percentile is the lowest score that covers its share of the runs" (
@@ -43,6 +44,17 @@ test "ranking takes nine finishes in ten, with no rounding up" {
   expect trial("Any", runs).is_ranked() == (finished == 900)
 }
 
+test "a plan that's late in more than one run in ten isn't ranked" {
+  late = List.filled_by(each(100, 101), run => run)
+  expect trial("Any", List.filled_by(1000, _ => (1, 0)), late).is_ranked() == (late.size == 100)
+}
+
+test "a late run is never the best, and beats no other" {
+  cheap = trial("Cheap", List.filled_by(10, _ => (1, 5)), late: [0])
+  dear = trial("Dear", List.filled_by(10, run => (1, if run == 1 { 0 } else { 6 })), late: [1])
+  expect leaders([cheap, dear], :time_lost) == [Leader { plan: "Cheap", unbeaten_runs: 9 }]
+}
+
 // Scores are small, so that plans often tie.
 test "the leaders are just the ranked plans with the lowest median" (seed: Int, measure: Measure) {
   var rng = random.new(seed)
@@ -54,21 +66,25 @@ test "the leaders are just the ranked plans with the lowest median" (seed: Int, 
         runs,
         _ => (if rng.chance(0.1) { none } else { 1 + rng.below(3) }, rng.below(3)),
       ),
+      late: List.filled_by(rng.below(3), _ => rng.below(runs)),
     )
   })
 
-  ranked = trials.filter(each => 10 * each.outcomes.count(run => run.finish is none) <= runs)
+  ranked = trials
+    .filter(each => 10 * each.outcomes.count(run => run.finish is none) <= runs)
+    .filter(each => 10 * each.outcomes.count(run => run.is_late) <= runs)
   scores = ranked.map(each => each.outcomes.map(run => match measure {
     :finish => (run.finish else march(31)).day_number()
     :peak_backlog => run.peak_backlog
     :time_lost => run.minutes_lost
   }))
 
-  // Each run is won by the best of the plans that finished it, or by nobody.
+  // Each run is won by the best of the plans that finished it on time, or by nobody.
   winners = List.filled_by(runs, run => {
     finishers = List
       .filled_by(ranked.size, index => index)
       .filter(index => ranked[index].outcomes[run].finish is not none)
+      .filter(index => not ranked[index].outcomes[run].is_late)
     best = finishers.map(index => scores[index][run]).min()
     finishers.filter(index => scores[index][run] == best)
   })

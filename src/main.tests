@@ -503,6 +503,65 @@ test "play warns a department only of the faults left in its own applications" w
   })
 }
 
+const promises_json = `
+  {
+    "start": "2027-03-01",
+    "weeks": 20,
+    "settle_days": 10,
+    "deadline": "2027-04-16",
+    "technicians": {"hours_per_day": 16},
+    "applications": [
+      {"name": "Mail", "expected_faults": 1, "blocking_percent": 0, "daily_hit_percent": 10,
+       "fix_hours": 4, "fix_days": 3},
+      {"name": "Register", "expected_faults": 1, "blocking_percent": 60, "daily_hit_percent": 15,
+       "fix_hours": 4, "fix_days": 4}
+    ],
+    "departments": [
+      {"name": "Revenue", "desktops": 40, "counters": 30, "applications": ["Mail"]},
+      {"name": "Elections", "desktops": 30, "applications": ["Mail", "Register"],
+       "deadline": "2027-03-31"}
+    ],
+    "plans": [
+      {"name": "Quick", "wave_size": 70},
+      {"name": "Pilot", "pilot": {"desktops": {"Elections": 5}, "watch_days": 6},
+       "wave_size": 35, "days_between_waves": 1, "pause": {"open_faults_above": 0}},
+      {"name": "Long pilot", "pilot": {"desktops": {"Elections": 3}, "watch_days": 14},
+       "wave_size": 20, "days_between_waves": 1, "pause": {"open_faults_above": 0}}
+    ]
+  }
+  `
+
+test "compare doesn't recommend a plan that's too often late" with scenarios {
+  expected = """
+    70 desktops, 2 departments, 2 applications, 20 weeks from 2027-03-01
+    10 runs of each plan, with seed 367
+
+    A typical run (the median of each column)
+    Plan        Finish      Peak backlog  Hours lost  Rollbacks  Days paused  Days counters short
+    Quick       2027-03-10            11         154          4            0                    0
+    Pilot       2027-03-22             2          87          1            3                    0
+    Long pilot  2027-03-31             2          79          1            0                    0
+
+    A bad run (at most one in ten is worse, in each column)
+    Plan        Finish      Peak backlog  Hours lost  Rollbacks  Days paused  Days counters short
+    Quick       2027-03-15            25         454         30            0                    0
+    Pilot       2027-03-30             6         114          5            9                    0
+    Long pilot  2027-04-07             3         110          3            5                    0
+
+    Soonest finish     Quick  best or tied in 10 of 10 runs
+    Smallest backlog   Pilot  best or tied in 8 of 10 runs
+    Fewest hours lost  Pilot  best or tied in 9 of 10 runs
+    Pilot was late in 1 of 10 runs.
+    Long pilot was late in 2 of 10 runs, so it isn't ranked.
+
+    """
+  with_tool(() => {
+    write_file("office.json", promises_json)
+    expect run_command("compare office.json --runs 10 --seed 367")
+      == CommandResult { stdout: expected }
+  })
+}
+
 // What compare and play say about an office's first plan.
 fn reports(office: Office, weeks: Weeks, seed: Int) -> List<Text> {
   alone = Office { ..office, weeks, plans: [office.plans[0]] }

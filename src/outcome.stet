@@ -1,18 +1,59 @@
 // The few numbers by which one plan's run is judged.
 import time { Date }
-import ./office { Positive }
+import ./office { Deadline, Office, Plan, Positive }
 import ./rollout { Day, Run }
 
 pub data Outcome {
   finish: Date? = none,  // This is none if the weeks ran out first.
   // It finished with faults left to fix, so its other figures may grow.
   is_provisional: Bool = false,
+  is_late: Bool = false,  // The run missed a deadline. `play` sets this, for the office alone.
   peak_backlog: Int = 0,
   minutes_lost: Int = 0,
   rollbacks: Int = 0,
   paused_days: Int = 0,
   short_days: Int = 0,  // Days on which some department couldn't keep all its counters open.
 }
+
+// One run's outcome for the whole office, and for each department or else for none.
+pub data Outcomes { office: Outcome, departments: List<Outcome> }
+
+// Judges the departments too if `by_department` is true, or if any of them has a deadline.
+pub fn play(
+  office: Office,
+  plan: Plan,
+  seed: Int,
+  run: Int,
+  by_department: Bool = false,
+) -> Outcomes {
+  needs_departments = by_department or office.departments.any(each => each.deadline is not none)
+  followed = List.filled_by(
+    if needs_departments { office.departments.size } else { 0 },
+    index => Size(index),
+  )
+
+  var whole = Tally(office.settle_days), parts = followed.map(_ => Tally(office.settle_days))
+  faults_left = rollout.play_days(office, plan, seed, run, followed, day => {
+    whole.add(day)
+    for index, own in day.departments { parts[index].add(own) }
+  })
+
+  var outcomes = Outcomes {
+    office: whole.outcome(faults_left.in_office),
+    departments: followed.map(index => parts[index].outcome(faults_left.in_departments[index])),
+  }
+
+  outcomes.office.is_late = office.deadlines().any(deadline => not outcomes.meets(deadline))
+  outcomes
+}
+
+pub fn Outcomes.meets(self, deadline: Deadline) -> Bool {
+  outcome = if deadline.department is some(index) { @departments[index] } else { @office }
+  outcome.finish is some(finish) and finish <= deadline.date
+}
+
+// Whether the run finished, and missed no deadline.
+pub fn Outcome.is_on_time(self) -> Bool { @finish is not none and not @is_late }
 
 pub fn Outcome.of(run: Run, settle_days: Positive) -> Outcome {
   claim is_finish(result.finish, run.days, run.has_faults_left, settle_days)

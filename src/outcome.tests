@@ -1,5 +1,5 @@
 import ./fleet { Census }
-import ./samples { march }
+import ./samples { any_office, any_office_with_deadlines, march, town }
 
 fn day(date: Int, census: Census) -> Day {
   Day {
@@ -73,4 +73,40 @@ test "faults that are left once a run has settled make it provisional, and don't
   finished = outcome_of(setback(), has_faults_left: true, settle_days: 1)
   expect finished.is_provisional and finished.finish == march(4)
   expect not outcome_of(setback()[..2], has_faults_left: true).is_provisional
+}
+
+test "a deadline is met on the day of the finish, and not before it" {
+  // The careful plan finishes Parks on March 9 and Tax on March 11.
+  (department, finish) = each((none, 11), (0, 11), (1, 9))
+  slack = each(-1, 0, 1)
+  var office = town()
+  edit deadline = if department is some(index) {
+    office.departments[index].deadline
+  } else {
+    office.deadline
+  }
+
+  deadline = march(finish + slack)
+  expect play(office, office.plans[1], 1, 1).office.is_late == (slack < 0)
+}
+
+test "a run is late just if a finish that play shows misses its deadline" (seed: Int) {
+  office = any_office_with_deadlines(seed)
+  plan = office.plans[0]
+  whole = Outcome.of(rollout.play(office, plan, seed, 1), office.settle_days)
+  var promises: List<(Date?, Date?)> = [(office.deadline, whole.finish)]
+  var departments = List<Outcome>()
+  for index, department in office.departments {
+    own = Outcome.of(rollout.play_department(office, plan, seed, 1, index), office.settle_days)
+    departments.push(own)
+    promises.push((department.deadline, own.finish))
+  }
+
+  is_late = promises.any(((deadline, finish)) => {
+    deadline is some(last) and not office.start.through(last).any(date => finish == date)
+  })
+
+  expected = Outcomes { office: Outcome { ..whole, is_late }, departments }
+  expect play(office, plan, seed, 1, by_department: true) == expected
+  expect play(office, plan, seed, 1).office == expected.office
 }

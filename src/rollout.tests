@@ -1,7 +1,7 @@
 import ./model { Luck }
 import ./office { Application, Blackout, PauseRules, Positive }
 import ./outcome { Outcome }
-import ./samples { any_office, faulty_town, march, town }
+import ./samples { any_office, any_office_with_deadlines, faulty_town, march, town }
 
 test "with no faults, only hours, counters and blackouts hold the moves back" {
   // The technicians can move 16 desktops a day, Tax can spare 6, and its blackout is March 3 and 4.
@@ -328,5 +328,14 @@ test "settle_days never changes what happens on any day" (seed: Int, settle_days
   office = any_office(seed)
   for plan in office.plans {
     expect play(Office { ..office, settle_days }, plan, seed, 1) == play(office, plan, seed, 1)
+  }
+}
+
+test "deadlines never change what happens on any day" (seed: Int) {
+  office = any_office(seed)
+  for plan in office.plans {
+    expect play(any_office_with_deadlines(seed), plan, seed, 1) == play(office, plan, seed, 1)
+    expect days_by_department(any_office_with_deadlines(seed), plan, seed, 1)
+      == days_by_department(office, plan, seed, 1)
   }
 }

@@ -85,6 +85,18 @@ pub fn any_office(seed: Int) -> Office {
   }
 }
 
+// The same office, but it and each of its departments may have a deadline in March.
+pub fn any_office_with_deadlines(seed: Int) -> Office {
+  var office = any_office(seed), rng = random.stream(seed, 1)
+  office.deadline = any_deadline(edit rng)
+  for edit department in office.departments { department.deadline = any_deadline(edit rng) }
+  office
+}
+
+fn any_deadline(edit rng: Rng) -> Date? {
+  if rng.chance(0.5) { march(7 + rng.below(25)) } else { none }
+}
+
 fn any_application(edit rng: Rng, name: Str) -> Application {
   Application {
     name,
@@ -138,9 +150,10 @@ fn any_plan(edit rng: Rng, name: Str, departments: [Department]) -> Plan {
   plan
 }
 
-// Each run is its finishing day in March, if it finished, and the hours that it lost.
-pub fn trial(plan: Str, runs: [(Int?, Int)]) -> Trial {
-  outcomes = runs.map(((day, hours)) => {
+// Each run is its finishing day in March, if it finished, and the hours that it lost. `late` has
+// the positions of those that missed a deadline.
+pub fn trial(plan: Str, runs: [(Int?, Int)], late: [Int] = []) -> Trial {
+  var outcomes = runs.map(((day, hours)) => {
     Outcome {
       finish: day.map(each => march(each)),
       is_provisional: false,
@@ -152,5 +165,6 @@ pub fn trial(plan: Str, runs: [(Int?, Int)]) -> Trial {
     }
   })
 
+  for run in late { outcomes[run].is_late = true }
   Trial { plan, outcomes }
 }

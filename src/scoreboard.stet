@@ -61,14 +61,10 @@ fn verdict(trials: [Trial]) -> Text {
   text
 }
 
-// Says in how many of a plan's runs the weeks ended too soon.
+// Says how many of a plan's runs were late, and in how many the weeks ended too soon.
 fn warnings(trial: Trial) -> Text {
-  var text = ""
-  unfinished = trial.outcomes.size - trial.finished_runs()
-  if unfinished > 0 {
-    consequence = if trial.is_ranked() { "" } else { ", so it isn't ranked" }
-    text.add("{trial.plan} didn't finish in {share(unfinished, trial)}{consequence}.\n")
-  }
+  var text = failures(trial, "didn't finish", trial.unfinished_runs())
+  text.add(failures(trial, "was late", trial.late_runs()))
 
   provisional = trial.outcomes.count(outcome => outcome.is_provisional)
   if provisional > 0 {
@@ -77,6 +73,12 @@ fn warnings(trial: Trial) -> Text {
   }
 
   text
+}
+
+fn failures(trial: Trial, failure: Str, runs: Int) -> Text {
+  if runs == 0 { return "" }
+  consequence = if trial.is_too_many(runs) { ", so it isn't ranked" } else { "" }
+  "{trial.plan} {failure} in {share(runs, trial)}{consequence}.\n"
 }
 
 fn share(runs: Int, trial: Trial) -> Text {

@@ -29,3 +29,18 @@ test "every plan that sometimes doesn't finish is named, even if it's ranked" {
   likely = trial("Likely", List.filled_by(10, run => (if run == 0 { none } else { 3 }, 2)))
   expect verdict([sure, likely]).ends_with("runs\nLikely didn't finish in 1 of 10 runs.\n")
 }
+
+test "a warning says that a plan isn't ranked only if its own count is too high" {
+  (unfinished, first_end) = each((1, ""), (2, ", so it isn't ranked"))
+  (late, second_end) = each((1, ""), (2, ", so it isn't ranked"))
+  runs = List.filled_by(10, run => (if run < unfinished { none } else { 3 }, 2))
+  var shaky = trial("Shaky", runs, late: [9, 8][..late])
+  shaky.outcomes[5].is_provisional = true
+  expect shaky.is_ranked() == (unfinished == 1 and late == 1)
+  expect warnings(shaky) == """
+    Shaky didn't finish in {unfinished} of 10 runs{first_end}.
+    Shaky was late in {late} of 10 runs{second_end}.
+    Shaky finished with faults left to fix in 1 of 10 runs, so more weeks could change its figures.
+
+    """
+}
