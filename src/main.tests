@@ -599,12 +599,17 @@ fn expect_figures_hold(seed: Int) -> Int {
   moves_left
 }
 
-// More weeks add only the time that these moves take, and any days on which they're paused.
+// More weeks add only the time that these moves take, and any days on which they're paused. If the
+// pilot made all the others, they're the first in a wave.
 fn expect_only_moves_added(office: Office, seed: Int, so_far: Outcome, moves: Int) {
   run = rollout.play(Office { ..office, weeks: 2500 }, office.plans[0], seed, 1)
   in_full = Outcome.of(run, office.settle_days)
   expect in_full == Outcome {
     ..so_far,
+    first_wave_move: so_far.first_wave_move
+      else run.days.first_where(day => {
+        day.census.moving > 0 and office.last_date() is some(last) and day.date > last
+      })?.date,
     minutes_lost: so_far.minutes_lost + moves * office.staff_minutes_lost.moving,
     paused_days: so_far.paused_days + run.days.count(day => {
       day.pause is not none and office.last_date() is some(last) and day.date > last

@@ -68,6 +68,7 @@ pub fn department_finish(office: Office, days: [Day], department: Size, faults: 
 
 fn Model.play_day(edit self, luck: Luck) -> Day {
   date = luck.date
+  is_pilot = @pilot_left.sum() > 0
   @pause = @pause_reason()
   due = @order()
     .filter(department => @quota(department) > 0 and @next_to_move(department) is not none)
@@ -100,6 +101,7 @@ fn Model.play_day(edit self, luck: Luck) -> Day {
   (census, minutes_lost) = @count(@desktops)
   var day = Day {
     date,
+    is_pilot,
     pause: if due.is_empty() { none } else { @pause },
     holds: if moves == 0 and @pause is none { holds } else { List<Hold>() },
     is_limited_by_counters: not limited.is_empty(),
@@ -116,6 +118,7 @@ fn Model.play_day(edit self, luck: Luck) -> Day {
     (own_census, own_minutes) = @count(@desktops.filter(each => each.seat.department == index))
     day.departments.push(Day {
       date,
+      is_pilot,
       pause: if due.has(index) { @pause } else { none },
       holds: Hold.all.filter(hold => held[index] == hold),
       is_limited_by_counters: limited.has(index),

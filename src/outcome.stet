@@ -4,6 +4,7 @@ import ./office { Deadline, Office, Plan, Positive }
 import ./rollout { Day, Run }
 
 pub data Outcome {
+  first_wave_move: Date? = none,
   finish: Date? = none,  // This is none if the weeks ran out first.
   // It finished with faults left to fix, so its other figures may grow.
   is_provisional: Bool = false,
@@ -109,6 +110,10 @@ fn Tally.add(edit self, day: Day) {
   @day_count += 1
   @is_all_across = day.census.is_all_across()
   @days = proof_only(@days + [day])
+
+  if @totals.first_wave_move is none and day.census.moving > 0 and not day.is_pilot {
+    @totals.first_wave_move = day.date
+  }
 
   @totals.peak_backlog = max(@totals.peak_backlog, day.backlog)
   @totals.minutes_lost += day.minutes_lost

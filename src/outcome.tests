@@ -34,6 +34,7 @@ fn outcome_of(days: [Day], has_faults_left: Bool = false, settle_days: Positive 
 
 test "a run's days add up to its outcome" {
   expect outcome_of(setback()) == Outcome {
+    first_wave_move: march(1),
     finish: march(4),
     is_provisional: false,
     peak_backlog: 2,
@@ -51,6 +52,13 @@ test "a run that hasn't settled is unfinished if it ends with a desktop waiting,
 
 test "a run that hasn't settled is unfinished if faults are left" {
   expect outcome_of(setback(), has_faults_left: true, settle_days: 2).finish is none
+}
+
+test "the first move in a wave is never the pilot's, and can be a desktop's second" {
+  var days = setback()
+  days[0].is_pilot = true
+  expect outcome_of(days).first_wave_move == march(4)
+  expect outcome_of(days[..3]).first_wave_move is none
 }
 
 test "calm days have to come in a row" {

@@ -15,6 +15,7 @@ import ./schedule { Schedule }
 // What happened in a working day. Its counts are from closing time, before the night's fixes.
 pub data Day {
   date: Date,
+  is_pilot: Bool = false,  // Whether its moves belong to the pilot, and not to a wave.
   pause: Pause?,  // This is none unless the pause held back moves that the plan wanted.
   holds: List<Hold>,  // Why else none of the moves that it wanted could start.
   is_limited_by_counters: Bool,  // Whether one more desktop could have moved but for its counters.
@@ -162,6 +163,7 @@ fn Rollout.play_day(edit self, office: Office, date: Date, followed: [Size] = []
   }
 
   @pause = pause.decide(@schedule.plan.pause, @desk, @pause)
+  is_pilot = @schedule.is_in_pilot()
   due = due_departments(@fleets, @schedule)
   was_due = followed.map(each => is_due(@fleets, @schedule, each))
 
@@ -228,6 +230,7 @@ fn Rollout.play_day(edit self, office: Office, date: Date, followed: [Size] = []
   minutes_lost = time_lost(census, office.staff_minutes_lost)
   var day = Day {
     date,
+    is_pilot,
     pause: if due.is_empty() { none } else { @pause },
     holds,
     is_limited_by_counters,
@@ -267,6 +270,7 @@ fn Day.for_department(
   is_short = department.desktops - census.moving - census.blocked < department.counters
   Day {
     date: @date,
+    is_pilot: @is_pilot,
     pause: if delay is some(:paused(reason)) { reason } else { none },
     holds: if delay is some(:held(reason)) { [reason] } else { [] },
     is_limited_by_counters: delay == :counters,

@@ -23,6 +23,8 @@ pub fn Schedule.new(office: Office, plan: Plan) -> Schedule {
   Schedule { plan, order, stage }
 }
 
+pub fn Schedule.is_in_pilot(self) -> Bool { @stage is :pilot(_) }
+
 // The most that this department may still move today.
 pub fn Schedule.quota(self, department: Size) -> Size {
   match @stage {
