@@ -1,5 +1,6 @@
 // Plays every plan against the same runs, and works out which did best.
 import parallel
+import time { Date }
 import ./office { Office }
 import ./outcome { Outcome }
 
@@ -42,6 +43,10 @@ pub fn Measure.score(self, outcome: Outcome) -> Int {
 // real run and not an average, so that an unfinished one can be the answer.
 pub fn Trial.percentile(self, rank: Rank, score: fn(Outcome) -> Int) -> Outcome {
   @outcomes.sorted_by(outcome => score(outcome))[(@outcomes.size * rank).ceil_div(100) - 1]
+}
+
+pub fn Trial.finish(self, rank: Rank) -> Date? {
+  @percentile(rank, outcome => Measure.finish.score(outcome)).finish
 }
 
 pub fn Trial.finished_runs(self) -> Int { @outcomes.count(outcome => outcome.finish is not none) }

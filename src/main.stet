@@ -3,6 +3,7 @@ import cli
 import io
 import system
 import ./comparison { Runs }
+import ./forecast
 import ./office { Office, Plan, Positive }
 import ./office_file
 import ./rollout
@@ -11,13 +12,20 @@ import ./timeline
 
 // Simulates moving an office's desktops to a new system, and compares rollout plans.
 type Command =
-  | check(file: cli.File)             // check an office file, and say what's in it
-  | compare(file: cli.File, Compare)  // compare the plans over many seeded runs
-  | play(file: cli.File, Play)        // show one run of one plan, week by week
+  | check(file: cli.File)               // check an office file, and say what's in it
+  | compare(file: cli.File, Compare)    // compare the plans over many seeded runs
+  | forecast(file: cli.File, Forecast)  // forecast each department's dates under one plan
+  | play(file: cli.File, Play)          // show one run of one plan, week by week
 
 data Compare {
   seed: Int = 1,     // the seed for the hidden faults
   runs: Runs = 200,  // how many times to play each plan
+}
+
+data Forecast {
+  plan: Text,        // the plan's name
+  seed: Int = 1,     // the seed for the hidden faults
+  runs: Runs = 200,  // how many times to play the plan
 }
 
 data Play {
@@ -29,6 +37,7 @@ data Play {
 
 Command is cli.Cli
 Compare is cli.Cli
+Forecast is cli.Cli { plan as "--plan NAME" }
 Play is cli.Cli { plan as "--plan NAME", department as "--department NAME" }
 
 data BadInput { message: Text }
@@ -42,6 +51,7 @@ fn run(command: Command) -> Text {
   match command {
     :check(file) => check(load(file))
     :compare(file, options) => compare(load(file), options)
+    :forecast(file, options) => forecast_plan(load(file), options)
     :play(file, options) => play(load(file), options)
   }
 }
@@ -79,6 +89,12 @@ fn compare(office: Office, options: Compare) -> Text {
   trials = comparison.try_plans(office, options.seed, options.runs)
   runs = options.runs.with_noun("run", "runs")
   "{overview(office)}{runs} of each plan, with seed {options.seed}\n\n{scoreboard.report(trials)}"
+}
+
+fn forecast_plan(office: Office, options: Forecast) -> Text {
+  plan = find_plan(office, options.plan)
+  report = forecast.report(office, plan, options.seed, options.runs)
+  "{plan.name}: {options.runs.with_noun("run", "runs")} of seed {options.seed}\n\n{report}"
 }
 
 fn play(office: Office, options: Play) -> Text {

@@ -562,6 +562,150 @@ test "compare doesn't recommend a plan that's too often late" with scenarios {
   })
 }
 
+fn expect_forecast(office: Str, options: Str, expected: Str) {
+  with_tool(() => {
+    write_file("office.json", office)
+    expect run_command("forecast office.json {options}") == CommandResult { stdout: expected }
+  })
+}
+
+test "forecast gives each department's dates, and the first run to miss a deadline" with scenarios {
+  expected = """
+    Pilot: 10 runs of seed 367
+
+    Department    Ready by    Typical finish  Bad finish  Hours lost
+    Revenue       2027-03-11  2027-03-22      2027-03-30          40
+    Elections     2027-03-11  2027-03-18      2027-03-26          47
+    Whole office  2027-03-11  2027-03-22      2027-03-30          87
+
+    The deadline for Elections, 2027-03-31, is met in 9 of 10 runs. The first miss is run 3.
+    The deadline for the office, 2027-04-16, is met in 10 of 10 runs.
+    Pilot was late in 1 of 10 runs.
+
+    """
+  expect_forecast(promises_json, "--plan Pilot --runs 10 --seed 367", expected)
+}
+
+test "a department that's wholly in the pilot has no date to be ready by" with scenarios {
+  office = `
+    {
+      "start": "2027-03-01",
+      "weeks": 8,
+      "deadline": "2027-03-22",
+      "technicians": {"hours_per_day": 8},
+      "applications": [],
+      "departments": [
+        {"name": "IT", "desktops": 4, "applications": []},
+        {"name": "Revenue", "desktops": 12, "applications": [],
+         "blackouts": [{"from": "2027-03-04", "to": "2027-03-16"}]},
+        {"name": "Elections", "desktops": 12, "applications": [], "deadline": "2027-03-08"}
+      ],
+      "plans": [
+        {"name": "Steady", "pilot": {"desktops": {"IT": 4, "Elections": 2}, "watch_days": 2},
+         "wave_size": 6, "days_between_waves": 1}
+      ]
+    }
+    `
+  expected = """
+    Steady: 1 run of seed 1
+
+    Department    Ready by    Typical finish  Bad finish  Hours lost
+    IT            none        2027-03-01      2027-03-01           4
+    Revenue       2027-03-17  2027-03-23      2027-03-23          12
+    Elections     2027-03-04  2027-03-08      2027-03-08          12
+    Whole office  2027-03-04  2027-03-23      2027-03-23          28
+
+    The deadline for Elections, 2027-03-08, is met in 1 of 1 run.
+    The deadline for the office, 2027-03-22, is met in 0 of 1 run. The first miss is run 1.
+    Steady was late in 1 of 1 run, so it isn't ranked.
+
+    """
+  expect_forecast(office, "--plan Steady --runs 1", expected)
+}
+
+test "a late rollback can put back the office's finish and not its department's" with scenarios {
+  office = `
+    {
+      "start": "2027-03-01",
+      "weeks": 12,
+      "settle_days": 5,
+      "technicians": {"hours_per_day": 8},
+      "applications": [
+        {"name": "Register", "expected_faults": 1, "blocking_percent": 100,
+         "daily_hit_percent": 0.3, "fix_hours": 2, "fix_days": 4}
+      ],
+      "departments": [
+        {"name": "Elections", "desktops": 10, "applications": ["Register"],
+         "deadline": "2027-03-05"},
+        {"name": "Revenue", "desktops": 30, "applications": []}
+      ],
+      "plans": [{"name": "Steady", "wave_size": 10, "days_between_waves": 4}]
+    }
+    `
+  expected = """
+    Steady: 1 run of seed 17
+
+    Department    Ready by    Typical finish  Bad finish  Hours lost
+    Elections     2027-03-01  2027-03-01      2027-03-01          27
+    Revenue       2027-03-08  2027-03-22      2027-03-22          30
+    Whole office  2027-03-01  2027-03-30      2027-03-30          57
+
+    The deadline for Elections, 2027-03-05, is met in 1 of 1 run.
+
+    """
+  expect_forecast(office, "--plan Steady --runs 1 --seed 17", expected)
+}
+
+test "only a department's own faults leave it unfinished, and that's a miss" with scenarios {
+  office = `
+    {
+      "start": "2027-03-01",
+      "weeks": 2,
+      "technicians": {"hours_per_day": 8},
+      "applications": [
+        {"name": "Register", "expected_faults": 3, "blocking_percent": 0, "daily_hit_percent": 0.01}
+      ],
+      "departments": [
+        {"name": "Elections", "desktops": 10, "applications": ["Register"],
+         "deadline": "2027-03-05"},
+        {"name": "Revenue", "desktops": 10, "applications": [], "deadline": "2027-03-05"}
+      ],
+      "plans": [{"name": "Quick", "wave_size": 20}]
+    }
+    `
+  expected = """
+    Quick: 2 runs of seed 1
+
+    Department    Ready by    Typical finish  Bad finish  Hours lost
+    Elections     2027-03-01  unfinished      unfinished          10
+    Revenue       2027-03-01  2027-03-02      2027-03-02          10
+    Whole office  2027-03-01  unfinished      unfinished          20
+
+    The deadline for Elections, 2027-03-05, is met in 0 of 2 runs. The first miss is run 1.
+    The deadline for Revenue, 2027-03-05, is met in 2 of 2 runs.
+    Quick didn't finish in 2 of 2 runs, so it isn't ranked.
+    Quick was late in 2 of 2 runs, so it isn't ranked.
+
+    """
+  expect_forecast(office, "--plan Quick --runs 2", expected)
+}
+
+test "forecast has compare's defaults and limits, and needs one of the plans" with scenarios {
+  with_tool(() => {
+    expect run_command("forecast town.json --plan Rush").stdout
+      .starts_with("Rush: 200 runs of seed 1\n")
+    for options in [
+      "--runs 1",
+      "--plan Slow",
+      "--plan Rush --runs 0",
+      "--plan Rush --runs 100001",
+    ] {
+      output = run_command("forecast town.json {options}")
+      expect output.exit_code == 2 and output.stdout == ""
+    }
+  })
+}
+
 // What compare and play say about an office's first plan.
 fn reports(office: Office, weeks: Weeks, seed: Int) -> List<Text> {
   alone = Office { ..office, weeks, plans: [office.plans[0]] }

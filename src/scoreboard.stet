@@ -28,7 +28,7 @@ fn plan_table(trials: [Trial], rank: Rank) -> Text {
   for trial in trials {
     rows.push([
       trial.plan,
-      wording.finish(trial.percentile(rank, run => Measure.finish.score(run)).finish),
+      wording.finish(trial.finish(rank)),
       figure(trial, rank, run => run.peak_backlog).with_commas(),
       wording.hours(figure(trial, rank, run => run.minutes_lost)),
       figure(trial, rank, run => run.rollbacks).with_commas(),
@@ -62,7 +62,7 @@ fn verdict(trials: [Trial]) -> Text {
 }
 
 // Says how many of a plan's runs were late, and in how many the weeks ended too soon.
-fn warnings(trial: Trial) -> Text {
+pub fn warnings(trial: Trial) -> Text {
   var text = failures(trial, "didn't finish", trial.unfinished_runs())
   text.add(failures(trial, "was late", trial.late_runs()))
 
@@ -81,6 +81,4 @@ fn failures(trial: Trial, failure: Str, runs: Int) -> Text {
   "{trial.plan} {failure} in {share(runs, trial)}{consequence}.\n"
 }
 
-fn share(runs: Int, trial: Trial) -> Text {
-  "{runs.with_commas()} of {trial.outcomes.size.with_noun("run", "runs")}"
-}
+fn share(runs: Int, trial: Trial) -> Text { wording.share(runs, trial.outcomes.size) }

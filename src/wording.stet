@@ -8,4 +8,8 @@ pub fn finish(date: Date?) -> Text {
   if date is some(known) { "{known}" } else { "unfinished" }
 }
 
+pub fn share(runs: Int, all_runs: Int) -> Text {
+  "{runs.with_commas()} of {all_runs.with_noun("run", "runs")}"
+}
+
 expect [29, 30, 60_000].map(minutes => hours(minutes)) == ["0", "1", "1,000"]
