@@ -149,6 +149,13 @@ fn Rollout.play_day(edit self, office: Office, date: Date, followed: [Size] = []
       + result.census.slowed * office.staff_minutes_lost.slowed
       + result.census.blocked * office.staff_minutes_lost.blocked
 
+  // The departments' moves, rollbacks and minutes lost add up to the office's.
+  claim if follows_all(followed, office) {
+    result.departments.sum(own => own.census.moving) == result.census.moving
+      and result.departments.sum(own => own.rollbacks) == result.rollbacks
+      and result.departments.sum(own => own.minutes_lost) == result.minutes_lost
+  }
+
   // A known fault is only ever forgotten by being fixed.
   claim every fault in old @desk.open_faults {
     @desk.open_faults.has(fault) or result.fixed.has(fault)
@@ -248,6 +255,10 @@ fn Rollout.play_day(edit self, office: Office, date: Date, followed: [Size] = []
     day.for_department(office, each, delays[i], censuses[each], rollbacks[each])
   })
 
+  proof if follows_all(followed, office) {
+    shares_add_up(day.departments, censuses, rollbacks, office.staff_minutes_lost)
+  }
+
   day
 }
 
@@ -332,6 +343,7 @@ fn answer_tickets(edit fleets: List<Fleet>, edit desk: HelpDesk, minutes: Size) 
   claim same_moves(old fleets, fleets)
   claim HelpDesk.work.calls.size == 1
   claim every HelpDesk.work(_, given) returned _ { given == minutes }
+  claim result.size == fleets.size
 
   var rollbacks = List.filled(fleets.size, 0)
   answered = desk.work(minutes)
@@ -421,8 +433,10 @@ fn take_census(fleets: [Fleet]) -> (Census, List<Census>) {
   claim result.0.slowed == fleets.sum(fleet => fleet.count(:slowed))
   claim result.0.blocked == fleets.sum(fleet => fleet.count(:blocked))
   claim every fleet in fleets { fleet.count(:blocked) <= result.0.blocked }
+  claim result.1.size == fleets.size and is_sum(result.0, result.1)
 
   var total = Census {}, censuses = List<Census>()
+  censuses.reserve(fleets.size)
   for fleet in fleets {
     census = fleet.census()
     total = total.plus(census)

@@ -1,4 +1,4 @@
-// The terms in which rollout's claims are worded, and a lemma about them. None of this is built.
+// The terms in which rollout's claims are worded, and lemmas about them. None of this is built.
 part of rollout
 
 spec fn must_stay(fleet: Fleet, date: Date, desk: HelpDesk) -> Bool {
@@ -91,5 +91,39 @@ spec fn is_heard(hit: Hit, hits: [Hit], fleets: [Fleet], desk: HelpDesk, world: 
 spec fn was_met(fault: Fault, hits: [Hit], fleets: [Fleet], world: World) -> Bool {
   any hit in hits {
     world.fault(hit.fault_id) == fault and notices(state_at(fleets, hit.seat), fault)
+  }
+}
+
+spec fn follows_all(followed: [Size], office: Office) -> Bool {
+  followed.size == office.departments.size and every i, each in followed { each == i }
+}
+
+spec fn is_sum(total: Census, censuses: [Census]) -> Bool {
+  total.moving == censuses.sum(each => each.moving)
+    and total.slowed == censuses.sum(each => each.slowed)
+    and total.blocked == censuses.sum(each => each.blocked)
+}
+
+proof fn shares_add_up(days: [Day], censuses: [Census], rollbacks: [Int], losses: Losses) {
+  require days.size == censuses.size, days.size == rollbacks.size
+  require every i, day in days {
+    day.census == censuses[i]
+      and day.rollbacks == rollbacks[i]
+      and day.minutes_lost
+        == day.census.moving * losses.moving
+          + day.census.slowed * losses.slowed
+          + day.census.blocked * losses.blocked
+  }
+
+  claim days.sum(own => own.census.moving) == censuses.sum(each => each.moving)
+  claim days.sum(own => own.rollbacks) == rollbacks.sum()
+  claim days.sum(own => own.minutes_lost)
+    == censuses.sum(each => each.moving) * losses.moving
+      + censuses.sum(each => each.slowed) * losses.slowed
+      + censuses.sum(each => each.blocked) * losses.blocked
+
+  if days.size > 0 {
+    last = days.size - 1
+    shares_add_up(days[..last], censuses[..last], rollbacks[..last], losses)
   }
 }
