@@ -70,6 +70,15 @@ fn Trial.typical_score(self, measure: Measure) -> Int {
 
 // Returns several plans if they tie, and none if no plan is ranked.
 pub fn leaders(trials: [Trial], measure: Measure) -> List<Leader> {
+  // No plan is recommended that's late, or unfinished, in more than one run in ten.
+  claim every leader in result {
+    any trial in trials {
+      trial.plan == leader.plan
+        and 10 * trial.outcomes.count(run => run.is_late) <= trial.outcomes.size
+        and 10 * trial.outcomes.count(run => run.finish is not none) >= 9 * trial.outcomes.size
+    }
+  }
+
   ranked = trials.filter(trial => trial.is_ranked())
   best = ranked.map(trial => trial.typical_score(measure)).min() else return []
   ranked.filter(trial => trial.typical_score(measure) == best).map(trial => {
@@ -78,8 +87,9 @@ pub fn leaders(trials: [Trial], measure: Measure) -> List<Leader> {
 }
 
 fn unbeaten_runs(trial: Trial, rivals: [Trial], measure: Measure) -> Int {
-  // A plan is never called the best in more runs than it finished.
+  // A plan is never called the best in more runs than it finished, or than it finished on time.
   claim result <= trial.finished_runs()
+  claim result <= trial.outcomes.count(run => run.finish is not none and not run.is_late)
 
   var count = 0
   for run, outcome in trial.outcomes {

@@ -119,6 +119,15 @@ pub fn Office.desktops(self) -> Int { @departments.sum(department => Int(departm
 
 // The departments' deadlines in the file's order, and then the office's.
 pub fn Office.deadlines(self) -> List<Deadline> {
+  claim every each in result {
+    each.date == if each.department is some(i) { @departments.get(i)?.deadline } else { @deadline }
+  }
+
+  claim @deadline is none or any each in result { each.department is none }
+  claim every i, department in @departments {
+    department.deadline is none or any each in result { each.department == i }
+  }
+
   var deadlines = List<Deadline>()
   for index, department in @departments {
     date = department.deadline else continue

@@ -27,6 +27,12 @@ pub fn play(
   run: Int,
   by_department: Bool = false,
 ) -> Outcomes {
+  // A run is late just if the office or a department misses its own deadline.
+  claim result.office.is_late
+    == (misses(office.deadline, result.office.finish) or any i, department in office.departments {
+      misses(department.deadline, result.departments.get(i)?.finish)
+    })
+
   needs_departments = by_department or office.departments.any(each => each.deadline is not none)
   followed = List.filled_by(
     if needs_departments { office.departments.size } else { 0 },
@@ -165,6 +171,10 @@ spec fn last_move(days: [Day]) -> Date? {
 
   last = days.last() else return none
   if last.census.moving > 0 { last.date } else { last_move(days[..days.size - 1]) }
+}
+
+spec fn misses(deadline: Date?, finish: Date?) -> Bool {
+  deadline is some(last) and (finish is none or (finish is some(date) and date > last))
 }
 
 spec fn is_across(day: Day) -> Bool {
