@@ -148,6 +148,51 @@ pub proof fn later_days_leave_the_finish(short: Run, long: Run, settle_days: Pos
   }
 }
 
+// When a run has a finish, so does each of its departments, and none is later.
+pub proof fn departments_finish_no_later(own: Run, whole: Run, settle_days: Positive) {
+  require is_share_of(own.days, whole.days)
+  require whole.has_faults_left or not own.has_faults_left
+  claim not misses(Outcome.of(whole, settle_days).finish, Outcome.of(own, settle_days).finish)
+
+  prove every first in 0..whole.days.size {
+    if is_calm_spell(whole.days, first, settle_days) { is_calm_spell(own.days, first, settle_days) }
+  }
+
+  prove every end in 0..=whole.days.size {
+    every own_end in 0..=end {
+      last_move(own.days[..own_end]) is none
+        or not misses(last_move(whole.days[..end]), last_move(own.days[..own_end]))
+    }
+  } by {
+    last_move_is_no_later(own.days, whole.days, own_end, end)
+  }
+}
+
+proof fn last_move_is_no_later(own: [Day], whole: [Day], own_end: Int, end: Int) {
+  require is_share_of(own, whole), 0 <= own_end <= end <= whole.size
+  decreases own_end + end
+  claim last_move(own[..own_end]) is none
+    or not misses(last_move(whole[..end]), last_move(own[..own_end]))
+
+  if own_end == 0 { return }
+  if own[own_end - 1].census.moving <= 0 {
+    last_move_is_no_later(own, whole, own_end - 1, end)
+  } else if whole[end - 1].census.moving <= 0 {
+    last_move_is_no_later(own, whole, own_end, end - 1)
+  }
+}
+
+// The days are in order. The department's moves are among the office's, and it's across whenever
+// the office is, but never before it has made a move.
+spec fn is_share_of(own: [Day], whole: [Day]) -> Bool {
+  own.size == whole.size and every index, day in own {
+    (every later in index..whole.size { day.date <= whole[later].date })
+      and 0 <= day.census.moving <= whole[index].census.moving
+      and (is_across(day) or not is_across(whole[index]))
+      and (not is_across(day) or any earlier in 0..=index { own[earlier].census.moving > 0 })
+  }
+}
+
 // A run that settles finishes with the last move before it did. Any other is unfinished, unless it
 // ends with no desktop to move and no fault to fix.
 spec fn is_finish(finish: Date?, days: [Day], has_faults_left: Bool, settle_days: Int) -> Bool {
