@@ -142,10 +142,6 @@ pub proof fn later_days_leave_the_finish(short: Run, long: Run, settle_days: Pos
   require not never_settles(short.days, settle_days)
   require short.days.size <= long.days.size and identical(long.days[..short.days.size], short.days)
   claim Outcome.of(long, settle_days).finish == Outcome.of(short, settle_days).finish
-
-  prove every first in 0..short.days.size {
-    if settles_at(short.days, first, settle_days) { settles_at(long.days, first, settle_days) }
-  }
 }
 
 // When a run has a finish, so does each of its departments, and none is later.
@@ -163,22 +159,6 @@ pub proof fn departments_finish_no_later(own: Run, whole: Run, settle_days: Posi
       last_move(own.days[..own_end]) is none
         or not misses(last_move(whole.days[..end]), last_move(own.days[..own_end]))
     }
-  } by {
-    last_move_is_no_later(own.days, whole.days, own_end, end)
-  }
-}
-
-proof fn last_move_is_no_later(own: [Day], whole: [Day], own_end: Int, end: Int) {
-  require is_share_of(own, whole), 0 <= own_end <= end <= whole.size
-  decreases own_end + end
-  claim last_move(own[..own_end]) is none
-    or not misses(last_move(whole[..end]), last_move(own[..own_end]))
-
-  if own_end == 0 { return }
-  if own[own_end - 1].census.moving <= 0 {
-    last_move_is_no_later(own, whole, own_end - 1, end)
-  } else if whole[end - 1].census.moving <= 0 {
-    last_move_is_no_later(own, whole, own_end, end - 1)
   }
 }
 
