@@ -215,7 +215,9 @@ fn Rollout.play_day(edit self, office: Office, date: Date, followed: [Size] = []
   use_desktops(edit @fleets, edit @desk, edit @world, office)
   discovered = copy @desk.open_faults[known_before..]
 
-  (census, censuses) = take_census(@fleets)
+  census = total_census(@fleets)
+  censuses = followed.map(each => @fleets[each].census())
+  proof if follows_all(followed, office) { censuses_add_up(censuses, @fleets) }
   prove same_moves(started, @fleets)
   prove moving(@fleets) == moving(started)
   prove if census.blocked == 0 {
@@ -252,7 +254,7 @@ fn Rollout.play_day(edit self, office: Office, date: Date, followed: [Size] = []
 
   day.departments = List.filled_by(followed.size, i => {
     each = followed[i]
-    day.for_department(office, each, delays[i], censuses[each], rollbacks[each])
+    day.for_department(office, each, delays[i], censuses[i], rollbacks[each])
   })
 
   proof if follows_all(followed, office) {
@@ -426,24 +428,16 @@ fn pass_night(edit fleets: List<Fleet>, edit desk: HelpDesk, edit world: World) 
   fixes.faults
 }
 
-// Returns the office's census, and each department's.
-fn take_census(fleets: [Fleet]) -> (Census, List<Census>) {
-  claim result.0.total() == fleets.sum(fleet => Int(fleet.department.desktops))
-  claim result.0.moving == moving(fleets)
-  claim result.0.slowed == fleets.sum(fleet => fleet.count(:slowed))
-  claim result.0.blocked == fleets.sum(fleet => fleet.count(:blocked))
-  claim every fleet in fleets { fleet.count(:blocked) <= result.0.blocked }
-  claim result.1.size == fleets.size and is_sum(result.0, result.1)
+fn total_census(fleets: [Fleet]) -> Census {
+  claim result.total() == fleets.sum(fleet => Int(fleet.department.desktops))
+  claim result.moving == moving(fleets)
+  claim result.slowed == fleets.sum(fleet => fleet.count(:slowed))
+  claim result.blocked == fleets.sum(fleet => fleet.count(:blocked))
+  claim every fleet in fleets { fleet.count(:blocked) <= result.blocked }
 
-  var total = Census {}, censuses = List<Census>()
-  censuses.reserve(fleets.size)
-  for fleet in fleets {
-    census = fleet.census()
-    total = total.plus(census)
-    censuses.push(census)
-  }
-
-  (total, censuses)
+  var total = Census {}
+  for fleet in fleets { total = total.plus(fleet.census()) }
+  total
 }
 
 fn departments_short(fleets: [Fleet]) -> List<Text> {

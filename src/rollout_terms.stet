@@ -98,10 +98,21 @@ spec fn follows_all(followed: [Size], office: Office) -> Bool {
   followed.size == office.departments.size and every i, each in followed { each == i }
 }
 
-spec fn is_sum(total: Census, censuses: [Census]) -> Bool {
-  total.moving == censuses.sum(each => each.moving)
-    and total.slowed == censuses.sum(each => each.slowed)
-    and total.blocked == censuses.sum(each => each.blocked)
+proof fn censuses_add_up(censuses: [Census], fleets: [Fleet]) {
+  require censuses.size == fleets.size
+  require every i, each in censuses {
+    each.moving == fleets[i].count(:moving)
+      and each.slowed == fleets[i].count(:slowed)
+      and each.blocked == fleets[i].count(:blocked)
+  }
+
+  claim censuses.sum(each => each.moving) == moving(fleets)
+  claim censuses.sum(each => each.slowed) == fleets.sum(fleet => fleet.count(:slowed))
+  claim censuses.sum(each => each.blocked) == fleets.sum(fleet => fleet.count(:blocked))
+
+  if fleets.size > 0 {
+    censuses_add_up(censuses[..fleets.size - 1], fleets[..fleets.size - 1])
+  }
 }
 
 proof fn shares_add_up(days: [Day], censuses: [Census], rollbacks: [Int], losses: Losses) {
