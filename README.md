@@ -1,15 +1,17 @@
 # Desktop Rollout Waves
 
-`waves` simulates moving an office's desktops to a new system. Use reveals hidden application faults, tickets pile up, fixes help everyone and some machines are rolled back. It plays each of your plans against the same seeded faults, and compares them by finish date, peak backlog and staff hours lost.
+`waves` simulates moving an office's desktops to a new system. Use reveals hidden application faults, tickets pile up, fixes help everyone and some machines are rolled back. It plays each of your plans against the same seeded faults, and compares them by finish date, peak backlog and staff hours lost. It also forecasts each department's dates, and holds the plans to your deadlines.
 
 ## Running it
 Build it with `stet build`, which writes tmp/main.
 
     tmp/main check examples/county.json
     tmp/main compare examples/county.json --runs 200 --seed 1
+    tmp/main forecast examples/county.json --plan "Pilot and pause"
     tmp/main play examples/county.json --plan "Big bang" --run 2
+    tmp/main play examples/county.json --plan "Big bang" --run 2 --department Elections
 
-`check` finds mistakes in an office file, and warns of each blackout that shares no date with the weeks. `play` shows one of the runs week by week, with its faults. `compare` prints a typical run, a bad one (the 90th percentile), and the best plans:
+`check` finds mistakes in an office file, and warns of each blackout that shares no date with the weeks, and then of each deadline that they end too soon to judge. `play` shows one of the runs week by week, with its faults. `compare` prints a typical run, a bad one (the 90th percentile), and the best plans:
 
     A typical run (the median of each column)
     Plan             Finish      Peak backlog  Hours lost  Rollbacks  Days paused  Days counters short
@@ -20,14 +22,49 @@ Build it with `stet build`, which writes tmp/main.
     Backlog pause    2027-06-17           106       8,263        331           19                    0
     Pilot and pause  2027-04-20            37       4,784         50            6                    0
 
-The limits are 100,000 for `--runs`, 2,600 `weeks`, 1,000,000 desktops in all, and 1,000 `expected_faults` in an application. The exit code is 2 for a bad file or option, or one above its limit, and 3 if output was lost. An office that's near several limits at once can still be slow or run out of memory: a million desktops that each meet 1,000 faults at 10% a day take 3 GB for one run.
+The limits are 100,000 for `--runs`, 2,600 `weeks`, 1,000,000 desktops in all, and 1,000 `expected_faults` in an application. The exit code is 2 for a bad file or option, or one above its limit, and 3 if output was lost. An office that's near several limits at once can still be slow or run out of memory: a million desktops that each meet 1,000 faults at 10% a day take 3 GB for one run. `forecast` keeps about 110 bytes for each department in each run, so 100,000 runs of 100 departments take 1.1 GB.
 
 ## The finish date
 A working day is calm if nothing moves, and it closes with no desktop waiting, rolled back or blocked. A run settles at its first `settle_days` calm days in a row, and its finish is the last move before them. Later tickets, rollbacks and second moves count in the other figures, but never change the finish.
 
 If the weeks end before a run settles, it's `unfinished`, **even if every desktop has moved**: its faults may not have had time to show. Give it more `weeks`, enough for `settle_days` working days after the last move, and for any rollbacks. Lower `settle_days` only if you'd really call the rollout done after fewer calm days. The one exception is a run that ends with no desktop waiting, rolled back or blocked, and no fault unfixed, reported or not. Its finish is its last move.
 
-Backlog and hours lost are counted only as far as the weeks go. So try more `weeks` too if a plan finished with faults left to fix, since it can look better than it is. A run that has a finish date keeps it.
+Backlog and hours lost are counted only as far as the weeks go. So try more `weeks` too if a plan finished with faults left to fix, since it can look better than it is. A run that has a finish date keeps it. There's no warning if a settled run ends with every fault fixed and a rolled-back desktop still to move again, though more weeks would add that move's hours.
+
+A department's finish follows the same rule, with the same `settle_days`, for its desktops alone. In the exception, only faults in its applications count. When a run has a finish, so does every department, and none is later.
+
+## Deadlines
+The office and each department can have a `deadline`. The office's is met if the run's finish is on or before it, and a department's if its own finish is. Unfinished is a miss, and a run that misses any deadline is late. Deadlines never change what happens on any day.
+
+`compare` warns of a plan that's ever late, and doesn't rank one that's late in more than one run in ten. The same goes, by a separate count, for a plan that doesn't finish. In "best or tied", a late or unfinished run never wins, and beats no other.
+
+    Long pilot was late in 2 of 10 runs, so it isn't ranked.
+
+`check` warns of a deadline that's followed by fewer than `settle_days` working days in the weeks. A run could make its last move in time and still miss it, for want of days in which to settle, so give it more `weeks`.
+
+## Each department's dates
+`forecast FILE --plan NAME` takes `--runs` and `--seed` as `compare` does, and plays the same runs. It has a row for each department, and one for the whole office:
+
+    Department      Ready by    Typical finish  Bad finish  Hours lost
+    ...
+    Elections       2027-02-24  2027-03-04      2027-03-12         110
+    ...
+    Social care     2027-04-05  2027-04-20      2027-04-29         775
+    Whole office    2027-02-24  2027-04-20      2027-04-29       4,784
+
+- **Ready by** is when to expect its first move in a wave, not counting the pilot. It's the latest of the runs' dates that at most one run in ten precedes. A run with no such move gives `none`, which is later than any date.
+- **Typical finish** and **Bad finish** are the median and the 90th percentile.
+- **Hours lost** is the median. Each row has its own, so they needn't add up to the office's.
+
+Below the table is a line for each deadline, and then the plan's warnings as `compare` prints them:
+
+    The deadline for Elections, 2027-03-31, is met in 9 of 10 runs. The first miss is run 3.
+
+To see why, `play` that plan and seed with `--run 3 --department Elections`. It's the usual report, over the whole run's weeks, but for that department:
+- The bar and the figures count only its desktops and tickets, and the finish is its own.
+- A day is paused or held only if the plan wanted to move one of its desktops that morning. It's held if it wasn't paused, and the department had a blackout, or else a known blocking fault, even if others moved.
+- "Limited" and "counters short" are about its counters alone.
+- The list of faults, and the warning that some were left, cover its applications, whoever met the faults.
 
 ## The office file
 It's JSON, so start from [examples/county.json](examples/county.json). A field with a default can be left out. Days are working days: Monday to Friday, apart from holidays. `hours_per_day` and `fix_hours` can have fractions, and are rounded to the nearest minute.
@@ -36,6 +73,7 @@ It's JSON, so start from [examples/county.json](examples/county.json). A field w
 |-|-|-|
 | `start`, `weeks` | The first date, and how many weeks to play | |
 | `settle_days` | How many calm days in a row settle a run, at least 1 | 20 |
+| `deadline` | The date by which the run has to finish, no earlier than `start` | none |
 | `holidays` | Dates when the office is closed | none |
 | **`technicians`** | | |
 | `hours_per_day` | The whole team's hours, for moves, tickets and fixes | |
@@ -51,6 +89,7 @@ It's JSON, so start from [examples/county.json](examples/county.json). A field w
 | `desktops`, `applications` | Its size, and the names of what all its desktops use | |
 | `counters` | How many usable desktops keep its counters open | 0 |
 | `blackouts` | A list of `from` and `to` dates, both included | none |
+| `deadline` | The date by which it has to finish, no earlier than `start` | none |
 | **`plans`**, each with a `name` | | |
 | `pilot` | `desktops` to move first, by department, and `watch_days` to wait afterward | none |
 | `wave_size`, `days_between_waves` | A wave's moves, and the rest after its last one | required, 0 |
@@ -79,19 +118,24 @@ Proved, for every day that's played:
 - **Counters.** If any of a department's desktops move in a day, those that were usable that morning and didn't move are enough for its counters. No counter is reported short on a day that closes with no desktop blocked. That a shut counter does get reported is only tested.
 - **Technicians.** The help desk gets exactly the minutes that the day's moves leave. It does that much of its queued work, or all of it if there's less. The length and order of its jobs, and rounding the day's hours to minutes, are only tested.
 - **Time lost.** A day's loss is the minutes for each desktop that's moving, slowed or blocked. Counting them at closing time, and adding up the days, is only tested.
+- **Departments.** Their moves, rollbacks and minutes lost add up to the office's. That each goes to the right department is only tested.
 
 The proofs are about one day at a time, and most say what can't happen. That the right days are played, and that moves do go ahead when they may, is only tested.
 
-Given a run's days, it's proved that its finish follows the rule above, and that no days added after it has settled can change that finish. That more weeks only add days, and that a run with nothing left stays calm, is only tested.
+Given a run's days, or a department's, it's proved that its finish follows the rule above, and that no days added after it has settled can change that finish. That each is judged on the right days and faults, that more weeks only add days, and that a run with nothing left stays calm, is only tested.
 
-In the rankings, it's proved that no plan is counted "best or tied" in more runs than it finished.
+It's proved that when a run has a finish, each department has one that's no later, so long as the days are in order, the department's moves, unmoved or blocked desktops and faults are among the office's, and it's never all across before its first move. That the played days are like that is only tested.
+
+Given the finishes, it's proved that a run is late just if the office or a department misses its own deadline.
+
+In the rankings, it's proved that no plan is counted "best or tied" in more runs than it finished without being late, and that none is picked as the best if it's late, or unfinished, in more than one run in ten.
 
 Only tested:
-- **Whole runs,** against a slow, plain model in [src/model.tests](src/model.tests), day by day, on small offices drawn at random. That covers pilots and waves, the days that counters limit, the help desk's queue, rollbacks, fixes and the finish date. The model's luck is drawn before any plan is played, so it also shows that every plan meets the same faults. It follows this page and NOTES.md, and would share a mistake in them.
+- **Whole runs,** against a slow, plain model in [src/model.tests](src/model.tests), day by day, on small offices drawn at random. That covers pilots and waves, the days that counters limit, the help desk's queue, rollbacks, fixes and the finish date, for the office and for each department. The model's luck is drawn before any plan is played, so it also shows that every plan meets the same faults. It follows this page and NOTES.md, and would share a mistake in them.
 - **Hidden faults.** One test replays runs without their unreported faults, and expects the same decisions. The build also refuses any module but src/rollout that uses them. That module starts the moves, so only tests show that moves ignore hidden faults.
-- **Too few weeks.** On offices drawn at random, a finish date stays the same with more weeks. So do other figures that come with no warning, unless a desktop that was rolled back after the run settled has yet to move again.
-- **`settle_days`** changes nothing that happens on any day, on offices drawn at random.
-- Reading the file, its limits and warnings, the calendar, the random faults, the rest of the rankings, and the reports. A script checks that the example still gives the table above.
+- **Too few weeks.** On offices drawn at random, a run's or a department's finish date stays the same with more weeks. So do a run's other figures that come with no warning, unless a desktop that was rolled back after the run settled has yet to move again.
+- **`settle_days` and deadlines** change nothing that happens on any day, on offices drawn at random.
+- Reading the file, its limits and warnings, the calendar, the random faults, the rest of the rankings, the forecast's columns, and the reports. A script checks that the example still gives the tables above.
 
 Checked at run time: that moves stay within the pilot or the wave, that an answer or a fix goes only to a slowed or blocked desktop, and any index or arithmetic that isn't proved safe.
 

@@ -23,6 +23,12 @@ grep -q '^Finish  *20' out
 "$PROGRAM" compare large.json --runs 20 > out
 grep -q '^Smallest backlog  *Wary' out
 
+"$PROGRAM" play large.json --plan Rush --department 'Unit 99' > out
+grep -q '^Finish  *20' out
+
+"$PROGRAM" forecast large.json --plan Wary --runs 20 > out
+grep -q '^Unit 99  *20' out
+
 # The rest tries each of the limits. This takes the weeks, desktops, expected faults and hit percent.
 office() {
   cat > limit.json <<END
@@ -40,7 +46,11 @@ grep -q '^2076-10-26' out
 office 52 1000000 3 2
 "$PROGRAM" compare limit.json --runs 2 > out
 grep -q '^Soonest finish  *Rush' out
+"$PROGRAM" forecast limit.json --plan Rush --runs 2 > out
+grep -q '^All  *2027-01-04  20' out
 
 office 8 10 1 5
 "$PROGRAM" compare limit.json --runs 100000 > out
 grep -q '^100,000 runs of each plan' out
+"$PROGRAM" forecast limit.json --plan Rush --runs 100000 > out
+grep -q '^Rush: 100,000 runs' out

@@ -40,6 +40,12 @@ expect_text out 'Pilot and pause  2027-04-20            37       4,784         5
 expect_exit 0 "$PROGRAM" play "$county" --plan 'Big bang' --run 2
 expect_text out 'for blocking fault'
 
+# These rows are in README.md too.
+expect_exit 0 "$PROGRAM" forecast "$county" --plan 'Pilot and pause'
+expect_text out 'Elections       2027-02-24  2027-03-04      2027-03-12         110'
+expect_text out 'Social care     2027-04-05  2027-04-20      2027-04-29         775'
+expect_text out 'Whole office    2027-02-24  2027-04-20      2027-04-29       4,784'
+
 expect_exit 2 "$PROGRAM" check missing
 expect_text err 'no such file or folder'
 
