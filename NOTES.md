@@ -1,8 +1,7 @@
 # Notes
 
 ## Open questions about the spec
-- **Does a plan want to move a department whose turn hasn't come?** We assume that it does, whenever the morning's wave has room and the department has a desktop on the old system. So `play --department` can say "paused" or "held" for a day on which the departments before it would have used up the wave or the hours anyway.
-- **Does a second move count for "Ready by"?** We assume that it does, since it's a move in a wave. So a department that's wholly in the pilot shows a date, and not `none`, if its desktops are rolled back and moved again in more than one run in ten.
+- **Does a rush still wait for blackouts, known blocking faults and counters?** We assume that it does. It's meant to move as many desktops as the technicians' hours allow, but rules 2, 3 and 5 below must always hold, and they aren't among the things that it was asked to stop waiting for. So a rush can leave hours unused, and `play` can still say "held" or "limited" during one.
 
 ## Rules that must always hold
 1. Every desktop is in exactly one state. None is lost or counted twice.
@@ -16,6 +15,8 @@
 9. When a run has a finish, so does every department, and none is later.
 10. In every run, the departments' moves, rollbacks and minutes lost add up to the office's.
 11. Deadlines never change what happens on any day, and without them no run is late.
+12. Every day before a plan's `rush_from` goes just as it would without it.
+13. No day from `rush_from` on is paused.
 
 ## Other rules
 **Faults**
@@ -32,9 +33,10 @@
 - A ticket is answered no sooner than the next day. A half-done job carries over, and idle hours don't.
 
 **Plans**
-- A pilot or a wave stays open until all its moves are made. A wave skips departments that can't move, but a pilot waits for them, and the waves wait for the pilot.
+- A pilot or a wave stays open until all its moves are made, or a rush begins. A wave skips departments that can't move, but a pilot waits for them, and the waves wait for the pilot.
 - Pauses apply to the pilot too. Watch days and rests run on during a pause.
 - A rolled-back desktop moves again in whichever wave is open, even the one that first moved it. It goes after its department's other desktops, and counts toward that wave's size.
+- A rush never ends, so a desktop that's rolled back long afterward is rushed too. It still goes after its department's other desktops, and a dropped pilot's departments get no head start.
 - A department's counters are a minimum of usable desktops. A desktop is unusable on the day of its move, and while it's blocked. Faults can take a department below that minimum, and those days are counted.
 
 **Results**
@@ -44,6 +46,9 @@
 - A run that settled gets no warning for a second move that's still to come, though more weeks would add that move's hours and paused days.
 - A department can settle while others are still moving. A later second move there can put back the run's finish and not its own, so a run can finish after all its departments.
 - A day counts as paused only if the plan wanted to move something. `play` says "held" for a day on which it wanted to, wasn't paused, and couldn't move anything.
+- A plan wants to move a department whenever the morning's pilot, wave or rush has room for one of its desktops, even if its turn hasn't come. So `play --department` can say "paused" or "held" for a day on which the departments before it would have used up the wave or the hours anyway.
+- A rushed move and a second move both count for "Ready by". So a department that's wholly in the pilot shows a date, and not `none`, if it has such a move in more than one run in ten.
+- `play` says "rushed" for a day from `rush_from` on which a desktop moved, even one that the plan's waves would have moved anyway.
 - `play` says "limited by counters" for an unpaused day on which, once the morning's moves had started, some department could have moved one more desktop but for its counters. So a day on which the hours or the wave ran out doesn't count.
 - A median is always a real run's figure. With an even number of runs, it's the better of the middle two. Unfinished runs are among them, with their backlog and hours so far.
 - Hours lost are ranked by the minute and shown to the nearest hour, so two plans can look tied and not be.
@@ -57,5 +62,6 @@
 - Hours are rounded to minutes before any other use, and half a minute rounds up. Negative hours are refused, however small.
 - A blackout outside the weeks is accepted, and has no effect. Only `check` warns of it, in the file's order, and it still exits with 0. Weekends and holidays count as dates in the weeks.
 - A deadline can be any date from `start` on, even a day off or one after the weeks, and a department's can be later than the office's. One that `check` warns of is still judged, and `check` still exits with 0.
+- `rush_from` can be any date from `start` on. If it's a day off, the rush begins on the next working day. One after the weeks has no effect, and no warning.
 - A holiday outside the weeks is accepted with no warning. So is an application that no department uses.
 - A department needs more desktops than counters.
