@@ -82,6 +82,7 @@ pub data Plan {
   days_between_waves: Count = 0,
   order: List<Name> = [],  // These departments go first, and the rest follow as they're listed.
   pause: PauseRules = PauseRules {},
+  rush_from: Date? = none,  // The date on which it gives up its pilot, its waves and its pauses.
 }
 
 // How many of each department's desktops go first, and for how long they're watched.

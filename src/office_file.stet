@@ -54,7 +54,12 @@ fn check_plans(office: Office) {
   departments = distinct_names(office.departments.map(each => each.name), "department")
   if office.plans.is_empty() { fail Invalid { message: "there are no plans" } }
   _ = distinct_names(office.plans.map(each => each.name), "plan")
-  for plan in office.plans { check_plan(plan, office, departments) }
+  for index, plan in office.plans {
+    check_plan(plan, office, departments)
+    if plan.rush_from is some(date) and date < office.start {
+      fail Invalid { message: "\"plans[{index}].rush_from\": can't be before start" }
+    }
+  }
 }
 
 fn check_plan(plan: Plan, office: Office, departments: Set<Text>) {

@@ -20,7 +20,7 @@ test "a file is read, with defaults for what it leaves out" {
 
   expect office.staff_minutes_lost == Losses { moving: 60, slowed: 45, blocked: 450 }
   expect (office.applications[0].fix_hours, office.applications[0].fix_days) == (8.0, 5)
-  expect office.plans[0].days_between_waves == 0
+  expect office.plans[0].days_between_waves == 0 and office.plans[0].rush_from is none
   expect office.plans[0].pause
     == PauseRules { backlog_above: none, resume_at: none, open_faults_above: none, quiet_days: 0 }
 }
@@ -106,6 +106,14 @@ test "a deadline can be on the start or long after the weeks, but not before the
   expect complaint(field, `"deadline": "9999-12-31", ` + field) == "accepted"
   expect complaint(field, `"deadline": "2027-02-28", ` + field)
     == "\"{place}\": can't be before start"
+}
+
+test "a rush can begin on the start or long after the weeks, but not before the start" {
+  (field, index) = each((`"wave_size": 30`, 0), (`"wave_size": 12`, 1))
+  expect complaint(field, `"rush_from": "2027-03-01", ` + field) == "accepted"
+  expect complaint(field, `"rush_from": "9999-12-31", ` + field) == "accepted"
+  expect complaint(field, `"rush_from": "2027-02-28", ` + field)
+    == "\"plans[{index}].rush_from\": can't be before start"
 }
 
 test "a field or a pilot's department can't be given twice" {
