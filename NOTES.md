@@ -48,7 +48,7 @@
 - A day counts as paused only if the plan wanted to move something. `play` says "held" for a day on which it wanted to, wasn't paused, and couldn't move anything.
 - A plan wants to move a department whenever the morning's pilot, wave or rush has room for one of its desktops, even if its turn hasn't come. So `play --department` can say "paused" or "held" for a day on which the departments before it would have used up the wave or the hours anyway.
 - A rushed move and a second move both count for "Ready by". So a department that's wholly in the pilot shows a date, and not `none`, if it has such a move in more than one run in ten.
-- `play` says "rushed" for a day from `rush_from` on which a desktop moved, even one that the plan's waves would have moved anyway.
+- `play` says "rushed" for each day of a rush on which a desktop moved, even one that the plan's waves would have moved anyway.
 - `play` says "limited by counters" for an unpaused day on which, once the morning's moves had started, some department could have moved one more desktop but for its counters. So a day on which the hours or the wave ran out doesn't count.
 - A median is always a real run's figure. With an even number of runs, it's the better of the middle two. Unfinished runs are among them, with their backlog and hours so far.
 - Hours lost are ranked by the minute and shown to the nearest hour, so two plans can look tied and not be.

@@ -29,6 +29,7 @@ type Model {
   jobs: List<Job> = [],
   reports: List<Report> = [],
   pause: Pause? = none,
+  is_rush: Bool = false,
   today: Int = 0,
 }
 
@@ -68,7 +69,8 @@ pub fn department_finish(office: Office, days: [Day], department: Size, faults: 
 
 fn Model.play_day(edit self, luck: Luck) -> Day {
   date = luck.date
-  is_pilot = @pilot_left.sum() > 0
+  @is_rush = @plan.rush_from is some(first) and not (date < first)
+  is_pilot = @pilot_left.sum() > 0 and not @is_rush
   @pause = @pause_reason()
   due = @order()
     .filter(department => @quota(department) > 0 and @next_to_move(department) is not none)
@@ -102,6 +104,7 @@ fn Model.play_day(edit self, luck: Luck) -> Day {
   var day = Day {
     date,
     is_pilot,
+    is_rush: @is_rush,
     pause: if due.is_empty() { none } else { @pause },
     holds: if moves == 0 and @pause is none { holds } else { List<Hold>() },
     is_limited_by_counters: not limited.is_empty(),
@@ -119,6 +122,7 @@ fn Model.play_day(edit self, luck: Luck) -> Day {
     day.departments.push(Day {
       date,
       is_pilot,
+      is_rush: @is_rush,
       pause: if due.has(index) { @pause } else { none },
       holds: Hold.all.filter(hold => held[index] == hold),
       is_limited_by_counters: limited.has(index),
@@ -162,6 +166,7 @@ fn Model.count(self, desktops: [Desktop]) -> (Census, Int) {
 }
 
 fn Model.pause_reason(self) -> Pause? {
+  if @is_rush { return none }
   rules = @plan.pause
   if rules.backlog_above is some(limit) and @backlog() > limit { return :backlog }
   if @pause == :backlog and rules.resume_at is some(level) and @backlog() > level {
@@ -180,6 +185,7 @@ fn Model.order(self) -> List<Int> {
 }
 
 fn Model.quota(self, department: Int) -> Int {
+  if @is_rush { return @desktops.size }
   if @pilot_left.sum() > 0 { return @pilot_left[department] }
   if @today < @next_wave_on { 0 } else { @wave_left }
 }
@@ -207,6 +213,7 @@ fn Model.move_one(edit self, department: Int, date: Date) -> Bool {
   index = @next_to_move(department) else return false
   @desktops[index].is_across = true
   @desktops[index].last_moved_on = @today
+  if @is_rush { return true }
 
   if @pilot_left.sum() > 0 {
     @pilot_left[department] -= 1

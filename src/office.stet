@@ -106,6 +106,8 @@ pub fn Department.is_blacked_out(self, date: Date) -> Bool {
   @blackouts.any(blackout => blackout.from <= date and date <= blackout.to)
 }
 
+pub fn Plan.is_rushing(self, date: Date) -> Bool { @rush_from is some(first) and first <= date }
+
 pub fn Technicians.minutes_per_day(self) -> Int { nearest_minute(@hours_per_day) }
 
 pub fn Application.fix_minutes(self) -> Int { nearest_minute(@fix_hours) }

@@ -16,6 +16,7 @@ import ./schedule { Schedule }
 pub data Day {
   date: Date,
   is_pilot: Bool = false,  // Whether its moves belong to the pilot, and not to a wave.
+  is_rush: Bool = false,  // Whether the plan was rushing, even if nothing moved.
   pause: Pause?,  // This is none unless the pause held back moves that the plan wanted.
   holds: List<Hold>,  // Why else none of the moves that it wanted could start.
   is_limited_by_counters: Bool,  // Whether one more desktop could have moved but for its counters.
@@ -128,8 +129,16 @@ fn Rollout.play_day(edit self, office: Office, date: Date, followed: [Size] = []
   // So moves alone never shut a counter. That takes a blocked desktop.
   claim if result.census.blocked == 0 { result.short_counters.is_empty() }
 
-  // The pause is decided from last night's help desk records alone, and it stops every move.
-  claim @pause == pause.decide(old @schedule.plan.pause, old @desk, old @pause)
+  // The plan rushes on every day from its `rush_from` on, and on no other.
+  claim result.is_rush == (old @schedule.plan.rush_from is some(first) and date >= first)
+
+  // Until then, the pause is decided from last night's help desk records alone, and it stops every
+  // move.
+  claim if not result.is_rush {
+    @pause == pause.decide(old @schedule.plan.pause, old @desk, old @pause)
+  }
+
+  claim if result.is_rush { @pause is none }
   claim if @pause is not none { no_migrations(old @fleets, @fleets) }
 
   // A day is reported as paused just if the pause held back a move that the plan wanted.
@@ -169,7 +178,9 @@ fn Rollout.play_day(edit self, office: Office, date: Date, followed: [Size] = []
     blocked_must_stay(@fleets, @desk, i, date)
   }
 
-  @pause = pause.decide(@schedule.plan.pause, @desk, @pause)
+  is_rush = @schedule.plan.is_rushing(date)
+  if is_rush { @schedule.rush() }
+  @pause = if is_rush { none } else { pause.decide(@schedule.plan.pause, @desk, @pause) }
   is_pilot = @schedule.is_in_pilot()
   due = due_departments(@fleets, @schedule)
   was_due = followed.map(each => is_due(@fleets, @schedule, each))
@@ -240,6 +251,7 @@ fn Rollout.play_day(edit self, office: Office, date: Date, followed: [Size] = []
   var day = Day {
     date,
     is_pilot,
+    is_rush,
     pause: if due.is_empty() { none } else { @pause },
     holds,
     is_limited_by_counters,
@@ -284,6 +296,7 @@ fn Day.for_department(
   Day {
     date: @date,
     is_pilot: @is_pilot,
+    is_rush: @is_rush,
     pause: if delay is some(:paused(reason)) { reason } else { none },
     holds: if delay is some(:held(reason)) { [reason] } else { [] },
     is_limited_by_counters: delay == :counters,

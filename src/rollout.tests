@@ -1,7 +1,9 @@
 import ./model { Luck }
-import ./office { Application, Blackout, PauseRules, Positive }
+import ./office { Application, Blackout, Department, PauseRules, Positive }
 import ./outcome { Outcome }
-import ./samples { any_office, any_office_with_deadlines, faulty_town, march, town }
+import ./samples {
+  any_office, any_office_with_deadlines, any_rushed_office, faulty_town, march, town,
+}
 
 test "with no faults, only hours, counters and blackouts hold the moves back" {
   // The technicians can move 16 desktops a day, Tax can spare 6, and its blackout is March 3 and 4.
@@ -74,6 +76,38 @@ test "a day isn't counted as paused if the plan had nothing to move" {
   expect days.map(day => day.pause is not none) == [false, false, false, false]
 }
 
+test "a rush drops the pilot, but still waits for blackouts and leaves the counters open" {
+  // The pilot is waiting for Tax's blackout, March 3 and 4. Tax can spare 6 desktops a day.
+  plan = Plan { ..town().plans[1], rush_from: march(4) }
+  days = play(Office { ..town(), start: march(3) }, plan, 1, 1).days
+  expect days.map(day => day.census.moving) == [0, 16, 10, 4]
+  expect days.map(day => day.is_pilot) == [true, false, false, false]
+  expect days.map(day => day.is_limited_by_counters) == [false, false, true, false]
+}
+
+test "a rush ends a pause, but waits for a known blocking fault before it moves desktops again" {
+  var office = town_with_certain_crash()
+  office.applications[1].fix_days = 5  // This run's fault is an easy one, and waits for 3.
+  pause = PauseRules { quiet_days: 9 }
+  plan = Plan { name: "Wary", wave_size: 6, pause, rush_from: march(11) }
+
+  // The fault is reported on day two, and fixed after day six. The rush begins on day four, with
+  // the 18 left in Parks. Tax was wholly rolled back, and can spare 6 desktops a day.
+  days = play(office, plan, 1, run_with_one_certain_fault(office)).days
+  expect days.filter(day => not day.fixed.is_empty()).map(day => day.date) == [march(15)]
+  expect days.map(day => day.census.moving) == [6, 6, 0, 16, 2, 0, 6, 4]
+  expect days.filter(day => day.pause is not none).map(day => day.date) == [march(10)]
+  expect days.filter(day => day.holds.has(:blocking_fault)).map(day => day.date) == [march(15)]
+}
+
+test "a rush has room for the largest department in one day" {
+  var office = town()
+  office.technicians.hours_per_day = 4_294_967_295.0
+  office.departments = [Department { name: "All", desktops: 1_000_000, applications: [] }]
+  plan = Plan { name: "Slow", wave_size: 1, rush_from: march(1) }
+  expect play(office, plan, 1, 1).days.map(day => day.census.moving) == [1_000_000]
+}
+
 fn town_with_certain_crash() -> Office {
   var office = Office { ..town(), start: march(8) }
   office.applications[1] = Application {
@@ -107,6 +141,7 @@ data Setup {
   tax_counters: Counters,
   blackout_start: DayOfMarch,
   blackout_days: Counters,
+  rush_day: DayOfMarch?,
 }
 
 table Pauses | rules: PauseRules {
@@ -131,7 +166,8 @@ fn Setup.office(self) -> Office {
 }
 
 fn Setup.plan(self) -> Plan {
-  Plan { ..town().plans[if @is_careful { 1 } else { 0 }], pause: @pauses.rules }
+  rush_from = @rush_day.map(day => march(day))
+  Plan { ..town().plans[if @is_careful { 1 } else { 0 }], pause: @pauses.rules, rush_from }
 }
 
 test "every day keeps the rules" (setup: Setup) {
@@ -279,6 +315,25 @@ test "the model agrees on offices that have every kind of day between them" {
   expect days.any(day => day.is_limited_by_counters)
   expect days.any(day => day.rollbacks > 0 and day.census.moving > 0 and day.census.slowed > 0)
   expect days.any(day => day.short_counters.size > 1) and days.any(day => day.fixed.size > 1)
+}
+
+test "the model agrees on rushes that begin in a pilot, a pause, a wave or a rest" {
+  set_time_limit(120s)
+  var eves = List<Day>(), rushed = List<Day>()
+  for seed in 0..150 {
+    office = any_rushed_office(seed)
+    expect_model_agrees(office, 1, seed)
+    days = play(office, office.plans[0], 1, seed).days
+    first = days.find_where(day => day.is_rush) else continue
+    if first > 0 and days[first].census.moving > 0 { eves.push(days[first - 1]) }
+    rushed.extend(days[first..])
+  }
+
+  expect eves.any(day => day.is_pilot) and eves.any(day => day.pause is not none)
+  expect eves.any(day => not day.is_pilot and day.census.moving > 0)
+  expect eves.any(day => day.census.moving == 0 and day.pause is none and day.holds.is_empty())
+  expect Hold.all.all(hold => rushed.any(day => day.holds.has(hold)))
+  expect rushed.any(day => day.is_limited_by_counters) and rushed.any(day => day.rollbacks > 0)
 }
 
 test "the departments' moves, rollbacks and minutes lost add up to the office's" (seed: Int) {

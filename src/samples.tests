@@ -93,6 +93,13 @@ pub fn any_office_with_deadlines(seed: Int) -> Office {
   office
 }
 
+// The same office, but each plan rushes from some date within four weeks of the start.
+pub fn any_rushed_office(seed: Int) -> Office {
+  var office = any_office(seed), rng = random.stream(seed, 2)
+  for edit plan in office.plans { plan.rush_from = office.start.plus_days(rng.below(28)) }
+  office
+}
+
 fn any_deadline(edit rng: Rng) -> Date? {
   if rng.chance(0.5) { march(7 + rng.below(25)) } else { none }
 }
