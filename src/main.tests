@@ -706,6 +706,271 @@ test "forecast has compare's defaults and limits, and needs one of the plans" wi
   })
 }
 
+// The rush is dated a Saturday, and the Monday after it is a holiday.
+const weekend_rush_json = `
+  {
+    "start": "2027-03-01",
+    "weeks": 10,
+    "technicians": {"hours_per_day": 4},
+    "applications": [],
+    "holidays": ["2027-03-08"],
+    "departments": [
+      {"name": "Revenue", "desktops": 20, "applications": []},
+      {"name": "Planning", "desktops": 14, "applications": []}
+    ],
+    "plans": [
+      {"name": "Steady", "wave_size": 5, "days_between_waves": 9, "order": ["Planning"],
+       "rush_from": "2027-03-06"}
+    ]
+  }
+  `
+
+test "a rush ends a rest on its first working day, and fills the hours" with scenarios {
+  expected = """
+    Steady: run 1 of seed 1
+
+    Week of     On the new system         Moves  Rollbacks  Peak backlog  Hours lost  Notes
+    2027-03-01  ██··················   5      5          0             0           5
+    2027-03-08  ████████████████████  34     29          0             0          29  rushed 4d
+
+    No faults were reported.
+
+    Finish            2027-03-12
+    Peak backlog      0
+    Staff hours lost  34
+
+    """
+  with_tool(() => {
+    write_file("office.json", weekend_rush_json)
+    expect run_command("play office.json --plan Steady") == CommandResult { stdout: expected }
+  })
+}
+
+test "a department's rushed days are those on which its own desktops moved" with scenarios {
+  expected = """
+    Steady: run 1 of seed 1, Planning only
+
+    Week of     On the new system         Moves  Rollbacks  Peak backlog  Hours lost  Notes
+    2027-03-01  ███████·············   5      5          0             0           5
+    2027-03-08  ████████████████████  14      9          0             0           9  rushed 2d
+
+    No faults were reported.
+
+    Finish            2027-03-10
+    Peak backlog      0
+    Staff hours lost  14
+
+    """
+  with_tool(() => {
+    write_file("office.json", weekend_rush_json)
+    expect run_command("play office.json --plan Steady --department Planning")
+      == CommandResult { stdout: expected }
+  })
+}
+
+test "a rush drops an unfinished pilot, and its moves count for Ready by" with scenarios {
+  office = `
+    {
+      "start": "2027-03-01",
+      "weeks": 10,
+      "technicians": {"hours_per_day": 4},
+      "applications": [],
+      "departments": [
+        {"name": "IT", "desktops": 20, "applications": []},
+        {"name": "Revenue", "desktops": 10, "applications": []},
+        {"name": "Elections", "desktops": 6, "applications": []}
+      ],
+      "plans": [
+        {"name": "Long pilot", "pilot": {"desktops": {"IT": 20}, "watch_days": 15},
+         "wave_size": 2, "order": ["Elections", "Revenue"], "rush_from": "2027-03-02"}
+      ]
+    }
+    `
+  expected = """
+    Long pilot: 1 run of seed 1
+
+    Department    Ready by    Typical finish  Bad finish  Hours lost
+    IT            2027-03-04  2027-03-05      2027-03-05          20
+    Revenue       2027-03-02  2027-03-03      2027-03-03          10
+    Elections     2027-03-02  2027-03-02      2027-03-02           6
+    Whole office  2027-03-02  2027-03-05      2027-03-05          36
+
+    """
+  expect_forecast(office, `--plan "Long pilot" --runs 1`, expected)
+}
+
+test "a rush goes ahead though the plan was paused the day before" with scenarios {
+  office = `
+    {
+      "start": "2027-03-01",
+      "weeks": 10,
+      "technicians": {"hours_per_day": 4},
+      "applications": [
+        {"name": "Printing", "expected_faults": 2, "blocking_percent": 0, "daily_hit_percent": 40,
+         "fix_hours": 2, "fix_days": 6}
+      ],
+      "departments": [{"name": "Revenue", "desktops": 30, "applications": ["Printing"]}],
+      "plans": [
+        {"name": "Careful", "wave_size": 4, "pause": {"backlog_above": 2, "resume_at": 0},
+         "rush_from": "2027-03-11"}
+      ]
+    }
+    `
+  expected = """
+    Careful: run 1 of seed 1
+
+    Week of     On the new system         Moves  Rollbacks  Peak backlog  Hours lost  Notes
+    2027-03-01  █████···············   8      8          0             8          29  paused 3d for backlog
+    2027-03-08  ████████████████····  24     16          0            16          52  rushed 2d; paused 3d for backlog
+    2027-03-15  ████████████████████  30      6          0            30         114  rushed 1d
+    2027-03-22  ████████████████████  30      0          0            30         113
+    2027-03-29  ████████████████████  30      0          0            30         113
+    2027-04-05  ████████████████████  30      0          0            30          90
+
+    Reported    Fixed       Fault  Application
+    2027-03-02  2027-03-17  minor  Printing
+    2027-03-18  2027-03-29  minor  Printing
+    2027-03-18  2027-04-08  minor  Printing
+
+    Finish            2027-03-15
+    Peak backlog      30
+    Staff hours lost  510
+
+    """
+  with_tool(() => {
+    write_file("office.json", office)
+    expect run_command("play office.json --plan Careful --run 1")
+      == CommandResult { stdout: expected }
+  })
+}
+
+test "a rush ends a watch, and takes rolled-back desktops with the rest" with scenarios {
+  office = `
+    {
+      "start": "2027-03-01",
+      "weeks": 10,
+      "technicians": {"hours_per_day": 4},
+      "applications": [
+        {"name": "Casework", "expected_faults": 1, "blocking_percent": 100,
+         "daily_hit_percent": 100, "fix_hours": 1, "fix_days": 3}
+      ],
+      "departments": [{"name": "Benefits", "desktops": 12, "applications": ["Casework"]}],
+      "plans": [
+        {"name": "Pilot", "pilot": {"desktops": {"Benefits": 2}, "watch_days": 30},
+         "wave_size": 3, "days_between_waves": 4, "rush_from": "2027-03-17"}
+      ]
+    }
+    `
+  expected = """
+    Pilot: run 1 of seed 1
+
+    Week of     On the new system         Moves  Rollbacks  Peak backlog  Hours lost  Notes
+    2027-03-01  ····················   0      2          2             1          17
+    2027-03-08  ····················   0      0          0             0           0
+    2027-03-15  ████████████████████  12     12          0             0          12  rushed 2d
+
+    Reported    Fixed       Fault     Application
+    2027-03-02  2027-03-05  blocking  Casework
+
+    Finish            2027-03-18
+    Peak backlog      1
+    Staff hours lost  29
+
+    """
+  with_tool(() => {
+    write_file("office.json", office)
+    expect run_command("play office.json --plan Pilot --run 1")
+      == CommandResult { stdout: expected }
+  })
+}
+
+const rushes_json = `
+  {
+    "start": "2027-03-01",
+    "weeks": 20,
+    "technicians": {"hours_per_day": 4},
+    "applications": [
+      {"name": "Printing", "expected_faults": 2, "blocking_percent": 0, "daily_hit_percent": 40,
+       "fix_hours": 2, "fix_days": 6}
+    ],
+    "settle_days": 10,
+    "deadline": "2027-04-02",
+    "departments": [
+      {"name": "Revenue", "desktops": 24, "applications": ["Printing"]},
+      {"name": "Planning", "desktops": 16, "applications": []}
+    ],
+    "plans": [
+      {"name": "Careful", "wave_size": 6, "days_between_waves": 3, "pause": {"quiet_days": 3}},
+      {"name": "Rush at once", "wave_size": 6, "days_between_waves": 3,
+       "pause": {"quiet_days": 3}, "rush_from": "2027-03-01"},
+      {"name": "Rush late", "wave_size": 6, "days_between_waves": 3, "pause": {"quiet_days": 3},
+       "rush_from": "2027-03-29"},
+      {"name": "Never rush", "wave_size": 6, "days_between_waves": 3, "pause": {"quiet_days": 3},
+       "rush_from": "2028-01-03"}
+    ]
+  }
+  `
+
+test "compare shows what a rush saves and costs" with scenarios {
+  expected = """
+    40 desktops, 2 departments, 1 application, 20 weeks from 2027-03-01
+    10 runs of each plan, with seed 1
+
+    A typical run (the median of each column)
+    Plan          Finish      Peak backlog  Hours lost  Rollbacks  Days paused  Days counters short
+    Careful       2027-04-05            11          69          0            1                    0
+    Rush at once  2027-03-05            24         189          0            0                    0
+    Rush late     2027-03-30            11          69          0            1                    0
+    Never rush    2027-04-05            11          69          0            1                    0
+
+    A bad run (at most one in ten is worse, in each column)
+    Plan          Finish      Peak backlog  Hours lost  Rollbacks  Days paused  Days counters short
+    Careful       2027-04-07            18         179          0            3                    0
+    Rush at once  2027-03-05            24         321          0            0                    0
+    Rush late     2027-03-30            18         179          0            3                    0
+    Never rush    2027-04-07            18         179          0            3                    0
+
+    Soonest finish     Rush at once  best or tied in 10 of 10 runs
+    Smallest backlog   Rush late     best or tied in 10 of 10 runs
+    Fewest hours lost  Rush late     best or tied in 10 of 10 runs
+    Careful was late in 10 of 10 runs, so it isn't ranked.
+    Never rush was late in 10 of 10 runs, so it isn't ranked.
+
+    """
+  with_tool(() => {
+    write_file("office.json", rushes_json)
+    expect run_command("compare office.json --runs 10") == CommandResult { stdout: expected }
+  })
+}
+
+test "check doesn't warn of a rush that's after the weeks" with scenarios {
+  expected = "40 desktops, 2 departments, 1 application, 20 weeks from 2027-03-01\n"
+  with_tool(() => {
+    write_file("office.json", rushes_json)
+    expect run_command("check office.json") == CommandResult { stdout: expected }
+  })
+}
+
+test "a rush before the start exits with 2" with scenarios {
+  office = `
+    {
+      "start": "2027-03-01",
+      "weeks": 10,
+      "technicians": {"hours_per_day": 4},
+      "applications": [],
+      "departments": [{"name": "Revenue", "desktops": 20, "applications": []}],
+      "plans": [{"name": "Steady", "wave_size": 5, "rush_from": "2027-02-28"}]
+    }
+    `
+  with_tool(() => {
+    write_file("office.json", office)
+    expect run_command("check office.json") == CommandResult {
+      exit_code: 2,
+      stderr: "waves: office.json: \"plans[0].rush_from\": can't be before start\n",
+    }
+  })
+}
+
 // What compare and play say about an office's first plan.
 fn reports(office: Office, weeks: Weeks, seed: Int) -> List<Text> {
   alone = Office { ..office, weeks, plans: [office.plans[0]] }

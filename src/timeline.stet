@@ -46,6 +46,9 @@ fn progress_bar(census: Census) -> Text {
 
 fn notes(week: [Day]) -> Text {
   var remarks = List<Text>()
+  rushed = week.count(day => day.is_rush and day.census.moving > 0)
+  if rushed > 0 { remarks.push("rushed {rushed}d") }
+
   for pause in Pause.all {
     days = week.count(day => day.pause == pause)
     if days > 0 { remarks.push("paused {days}d for {pause.reason}") }

@@ -28,6 +28,18 @@ test "a week's notes count its idle days, and name each short department once" {
     == "paused 2d for backlog; held 1d for blackout; limited 1d by counters; counters short in Tax, Parks"
 }
 
+test "a week's notes begin with the days on which a rush moved a desktop" {
+  week = [
+    Day { ..quiet_day(1), census: Census { moving: 1 } },
+    Day { ..quiet_day(2), pause: :backlog },
+    Day { ..quiet_day(3), is_rush: true, holds: [:blackout] },
+    Day { ..quiet_day(4), is_rush: true, census: Census { moving: 3 } },
+  ]
+
+  expect notes(week) == "rushed 1d; paused 1d for backlog; held 1d for blackout"
+  expect notes(week[..3]) == "paused 1d for backlog; held 1d for blackout"
+}
+
 test "a week shows its last day's desktops, its peak backlog and its totals" {
   census = Census { waiting: 3, moving: 1, migrated: 4, slowed: 2, blocked: 8, rolled_back: 2 }
   days = [
