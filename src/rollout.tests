@@ -337,7 +337,7 @@ test "the model agrees on rushes that begin in a pilot, a pause, a wave or a res
 }
 
 test "the departments' moves, rollbacks and minutes lost add up to the office's" (seed: Int) {
-  office = any_office(seed)
+  office = each(any_office(seed), any_rushed_office(seed))
   for day in days_by_department(office, office.plans[0], seed, 1) {
     expect day.departments.sum(each => each.census.moving) == day.census.moving
     expect day.departments.sum(each => each.rollbacks) == day.rollbacks
@@ -359,8 +359,9 @@ fn department_finishes(office: Office, seed: Int) -> List<Date?> {
 }
 
 test "when a run has a finish, so does every department, and none is later" (seed: Int) {
+  drawn = each(any_office(seed), any_rushed_office(seed))
   for weeks in [2, 5, 12, 40] {
-    office = Office { ..any_office(seed), weeks }
+    office = Office { ..drawn, weeks }
     run = play(office, office.plans[0], seed, 1)
     finish = Outcome.of(run, office.settle_days).finish else continue
     expect department_finishes(office, seed).all(each => each is some(date) and date <= finish)
@@ -368,8 +369,9 @@ test "when a run has a finish, so does every department, and none is later" (see
 }
 
 test "once a department has a finish, more weeks never change it" (seed: Int) {
+  office = each(any_office(seed), any_rushed_office(seed))
   by_weeks = [1, 2, 3, 4, 6, 9, 15, 40, 200].map(weeks => {
-    department_finishes(Office { ..any_office(seed), weeks }, seed)
+    department_finishes(Office { ..office, weeks }, seed)
   })
 
   for index, longer in by_weeks[1..] {
@@ -380,7 +382,7 @@ test "once a department has a finish, more weeks never change it" (seed: Int) {
 }
 
 test "settle_days never changes what happens on any day" (seed: Int, settle_days: Positive) {
-  office = any_office(seed)
+  office = each(any_office(seed), any_rushed_office(seed))
   for plan in office.plans {
     expect play(Office { ..office, settle_days }, plan, seed, 1) == play(office, plan, seed, 1)
   }
@@ -392,5 +394,58 @@ test "deadlines never change what happens on any day" (seed: Int) {
     expect play(any_office_with_deadlines(seed), plan, seed, 1) == play(office, plan, seed, 1)
     expect days_by_department(any_office_with_deadlines(seed), plan, seed, 1)
       == days_by_department(office, plan, seed, 1)
+  }
+}
+
+test "every day before a rush goes just as it would without it" (seed: Int) {
+  office = any_rushed_office(seed)
+  for plan in office.plans {
+    first = plan.rush_from else panic("every plan rushes")
+    patient = Plan { ..plan, rush_from: none }
+    expect days_by_department(office, plan, seed, 1).filter(day => day.date < first)
+      == days_by_department(office, patient, seed, 1).filter(day => day.date < first)
+  }
+}
+
+test "a rush after the weeks has no effect" (seed: Int) {
+  office = any_office(seed)
+  plan = office.plans[0]
+  late = Plan { ..plan, rush_from: office.start.plus_days(7 * office.weeks) }
+  expect play(office, late, seed, 1) == play(office, plan, seed, 1)
+}
+
+test "a plan that rushes from the start moves as one endless wave with no pilot or pause does" (
+  seed: Int,
+) {
+  office = any_office(seed)
+  plan = Plan { ..office.plans[0], rush_from: office.start }
+  endless = Plan { name: "Endless", wave_size: 4_294_967_295, order: plan.order }
+  expect play(office, plan, seed, 1).days
+    == play(office, endless, seed, 1).days.map(day => Day { ..day, is_rush: true })
+}
+
+test "a rush is never paused, and leaves hours unused only if no desktop may move" (seed: Int) {
+  office = any_rushed_office(seed)
+  plan = office.plans[0]
+  first = plan.rush_from else panic("every plan rushes")
+  var rollout = Rollout(office, plan, World(office, seed, 1))
+  for date in office.working_days() {
+    held = rollout.fleets.map(fleet => fleet.hold(date, rollout.desk) is not none)
+    morning = rollout.fleets.map(fleet => fleet.census())
+    day = rollout.play_day(office, date, [0, 1, 2])
+    if date < first { continue }
+    expect day.pause is none and day.departments.all(own => own.pause is none)
+
+    technicians = office.technicians
+    if (day.census.moving + 1) * technicians.move_minutes > technicians.minutes_per_day() {
+      continue
+    }
+
+    for i, department in office.departments {
+      moves = day.departments[i].census.moving
+      expect held[i]
+        or moves == morning[i].waiting + morning[i].rolled_back
+        or moves == department.desktops - department.counters
+    }
   }
 }
