@@ -132,13 +132,20 @@ fn Rollout.play_day(edit self, office: Office, date: Date, followed: [Size] = []
   // The plan rushes on every day from its `rush_from` on, and on no other.
   claim result.is_rush == (old @schedule.plan.rush_from is some(first) and date >= first)
 
-  // Until then, the pause is decided from last night's help desk records alone, and it stops every
-  // move.
+  // No day of a rush is paused or belongs to the pilot, for the office or for any department.
+  claim if result.is_rush {
+    @pause is none
+      and result.pause is none
+      and not result.is_pilot
+      and every own in result.departments { own.pause is none and not own.is_pilot }
+  }
+
+  // On other days the pause is decided from last night's help desk records alone, and it stops
+  // every move.
   claim if not result.is_rush {
     @pause == pause.decide(old @schedule.plan.pause, old @desk, old @pause)
   }
 
-  claim if result.is_rush { @pause is none }
   claim if @pause is not none { no_migrations(old @fleets, @fleets) }
 
   // A day is reported as paused just if the pause held back a move that the plan wanted.
