@@ -42,6 +42,19 @@ The office and each department can have a `deadline`. The office's is met if the
 
 `check` warns of a deadline that's followed by fewer than `settle_days` working days in the weeks. A run could make its last move in time and still miss it, for want of days in which to settle, so give it more `weeks`.
 
+## Rushing what's left
+A careful plan can be the cheapest and still be late. Give it a `rush_from` date, and on every working day from then on it moves as many desktops as the technicians' hours allow, taking the departments in its usual order. To see what that saves and costs, `compare` it with a copy that has no such date. Their days are the same until the rush.
+
+- An unfinished pilot is dropped, and a watch or a rest ends at once.
+- `wave_size`, `days_between_waves` and the pause rules no longer apply, even if it was paused the day before.
+- Rolled-back desktops are rushed with the rest.
+- **Blackouts, known blocking faults and counters still hold moves back.**
+- Moves get the hours first, as ever, so tickets and fixes wait while a rush fills the day.
+
+Rushed moves count as moves in a wave, for "Ready by" too. A date after the weeks has no effect, and no warning. In `play`, a week's notes begin with the number of days on which the rush moved a desktop, or with `--department`, one of that department's:
+
+    rushed 2d; paused 3d for backlog
+
 ## Each department's dates
 `forecast FILE --plan NAME` takes `--runs` and `--seed` as `compare` does, and plays the same runs. It has a row for each department, and one for the whole office:
 
@@ -97,9 +110,10 @@ It's JSON, so start from [examples/county.json](examples/county.json). A field w
 | `pause.backlog_above`, `pause.resume_at` | Pause above this many open tickets, until they're down to that many | no limit, the same number |
 | `pause.open_faults_above` | Pause while more reported faults than this are unfixed | no limit |
 | `pause.quiet_days` | Pause for this many days after each new fault is reported | 0 |
+| `rush_from` | The date from which to rush whatever is left, no earlier than `start` | none |
 
 ## A working day
-1. Unless the plan is paused, moves start, as far as the wave, the technicians' hours, blackouts, known blocking faults and counters allow.
+1. Unless the plan is paused, moves start, as far as the wave, the technicians' hours, blackouts, known blocking faults and counters allow. A rush has no pause, and no wave to limit it.
 2. Technicians spend their remaining hours on tickets and fixes. They clear a minor problem, and roll a blocked desktop back.
 3. Staff use the desktops that were moved earlier. Whoever meets a fault is slowed or blocked, and opens a ticket.
 4. Overnight, the fixes that are due reach everyone, and close their faults' tickets.
@@ -114,7 +128,8 @@ Proved, for every day that's played:
 - **Reports.** When staff use their desktops, a fault that's met on a healthy migrated desktop opens a ticket, and so does a blocking fault on a slowed one. If a desktop meets several that day, the ticket is for one of the worst, and the others can go unreported. The help desk learns of a fault in that step only if someone met it. Who meets what is only tested.
 - **Tickets.** Every slowed or blocked desktop has a ticket open for a known, unfixed fault of that kind, in an application that it needs. That it has no second ticket, and that other desktops have none, is only tested.
 - **Fixes.** A known fault stays known until its fix is released. When that happens, and that the fault is never met again, is only tested.
-- **Pauses.** The pause follows the plan's rules, from the help desk's records and the previous day's pause alone, and it stops every move. Counting the backlog and the days since a new fault is only tested. A paused day is reported as one just if the schedule had room for a desktop that was still on the old system.
+- **Pauses.** Until a rush, the pause follows the plan's rules, from the help desk's records and the previous day's pause alone, and it stops every move. Counting the backlog and the days since a new fault is only tested. A paused day is reported as one just if the schedule had room for a desktop that was still on the old system.
+- **Rushes.** A plan rushes on every day from its `rush_from` on, and on no other. No such day is paused or counted as the pilot's, for the office or for any department. The other rules here hold during a rush too. That it uses all the hours that it may, in the plan's order, is only tested.
 - **Counters.** If any of a department's desktops move in a day, those that were usable that morning and didn't move are enough for its counters. No counter is reported short on a day that closes with no desktop blocked. That a shut counter does get reported is only tested.
 - **Technicians.** The help desk gets exactly the minutes that the day's moves leave. It does that much of its queued work, or all of it if there's less. The length and order of its jobs, and rounding the day's hours to minutes, are only tested.
 - **Time lost.** A day's loss is the minutes for each desktop that's moving, slowed or blocked. Counting them at closing time, and adding up the days, is only tested.
@@ -131,10 +146,11 @@ Given the finishes, it's proved that a run is late just if the office or a depar
 In the rankings, it's proved that no plan is counted "best or tied" in more runs than it finished without being late, and that none is picked as the best if it's late, or unfinished, in more than one run in ten.
 
 Only tested:
-- **Whole runs,** against a slow, plain model in [src/model.tests](src/model.tests), day by day, on small offices drawn at random. That covers pilots and waves, the days that counters limit, the help desk's queue, rollbacks, fixes and the finish date, for the office and for each department. The model's luck is drawn before any plan is played, so it also shows that every plan meets the same faults. It follows this page and NOTES.md, and would share a mistake in them.
+- **Whole runs,** against a slow, plain model in [src/model.tests](src/model.tests), day by day, on small offices drawn at random. That covers pilots, waves and rushes, the days that counters limit, the help desk's queue, rollbacks, fixes and the finish date, for the office and for each department. The model's luck is drawn before any plan is played, so it also shows that every plan meets the same faults. It follows this page and NOTES.md, and would share a mistake in them.
 - **Hidden faults.** One test replays runs without their unreported faults, and expects the same decisions. The build also refuses any module but src/rollout that uses them. That module starts the moves, so only tests show that moves ignore hidden faults.
 - **Too few weeks.** On offices drawn at random, a run's or a department's finish date stays the same with more weeks. So do a run's other figures that come with no warning, unless a desktop that was rolled back after the run settled has yet to move again.
 - **`settle_days` and deadlines** change nothing that happens on any day, on offices drawn at random.
+- **`rush_from`** changes nothing on any day before it, on offices drawn at random.
 - Reading the file, its limits and warnings, the calendar, the random faults, the rest of the rankings, the forecast's columns, and the reports. A script checks that the example still gives the tables above.
 
 Checked at run time: that moves stay within the pilot or the wave, that an answer or a fix goes only to a slowed or blocked desktop, and any index or arithmetic that isn't proved safe.

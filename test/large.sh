@@ -11,6 +11,7 @@ awk 'BEGIN {
   for (i = 0; i < 100; i++)
     printf "%s{\"name\": \"Unit %d\", \"desktops\": 1000, \"counters\": 500, \"applications\": [\"App 0\", \"App %d\"]}", (i ? "," : ""), i, 1 + i % 49
   printf "], \"plans\": [{\"name\": \"Rush\", \"wave_size\": 100000},"
+  printf "{\"name\": \"Impatient\", \"wave_size\": 10, \"rush_from\": \"2027-06-01\"},"
   printf "{\"name\": \"Wary\", \"wave_size\": 2000, \"pause\": {\"backlog_above\": 500}}]}"
 }' > large.json
 
@@ -18,6 +19,10 @@ awk 'BEGIN {
 grep -q '^100,000 desktops' out
 
 "$PROGRAM" play large.json --plan Rush > out
+grep -q '^Finish  *20' out
+
+"$PROGRAM" play large.json --plan Impatient > out
+grep -q '^2027-05-31 .*  rushed 4d' out
 grep -q '^Finish  *20' out
 
 "$PROGRAM" compare large.json --runs 20 > out
