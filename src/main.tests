@@ -3,7 +3,7 @@ import json
 import server/scenarios { CommandResult, run_command, write_file }
 import ./office { Weeks }
 import ./outcome { Outcome }
-import ./samples { any_office, faulty_town, march, town_json }
+import ./samples { any_office, any_rushed_office, faulty_town, march, town_json }
 
 fn with_tool(scene: fn()) {
   scenarios.run(
@@ -988,8 +988,7 @@ fn has_warning(report: Str) -> Bool {
 fn figures(report: Str) -> Str { report.cut_text("\n\n").1 else panic("a report has parts") }
 
 // Returns how many rolled-back desktops were still to move again when the weeks ended.
-fn expect_figures_hold(seed: Int) -> Int {
-  office = any_office(seed)
+fn expect_figures_hold(office: Office, seed: Int) -> Int {
   run = rollout.play(office, office.plans[0], seed, 1)
   moves_left = run.days[run.days.size - 1].census.rolled_back
 
@@ -1029,11 +1028,12 @@ fn expect_only_moves_added(office: Office, seed: Int, so_far: Outcome, moves: In
 test "figures that come with no warning are the same with more weeks, apart from second moves" (
   seed: Int,
 ) {
-  _ = expect_figures_hold(seed)
+  _ = expect_figures_hold(each(any_office(seed), any_rushed_office(seed)), seed)
 }
 
 test "a run can settle, have every fault fixed, and end with a second move still to make" {
-  expect expect_figures_hold(each(2000, 2487, 2728)) > 0
+  seed = each(2000, 2487, 2728)
+  expect expect_figures_hold(any_office(seed), seed) > 0
 }
 
 test "an unknown plan exits with 2, and lists the plans" with scenarios {
