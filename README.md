@@ -128,22 +128,20 @@ Proved, for every day that's played:
 - **Reports.** When staff use their desktops, a fault that's met on a healthy migrated desktop opens a ticket, and so does a blocking fault on a slowed one. If a desktop meets several that day, the ticket is for one of the worst, and the others can go unreported. The help desk learns of a fault in that step only if someone met it. Who meets what is only tested.
 - **Tickets.** Every slowed or blocked desktop has a ticket open for a known, unfixed fault of that kind, in an application that it needs. That it has no second ticket, and that other desktops have none, is only tested.
 - **Fixes.** A known fault stays known until its fix is released. When that happens, and that the fault is never met again, is only tested.
-- **Pauses.** Until a rush, the pause follows the plan's rules, from the help desk's records and the previous day's pause alone, and it stops every move. Counting the backlog and the days since a new fault is only tested. A paused day is reported as one just if the schedule had room for a desktop that was still on the old system.
-- **Rushes.** A plan rushes on every day from its `rush_from` on, and on no other. No such day is paused or counted as the pilot's, for the office or for any department. The other rules here hold during a rush too. That it uses all the hours that it may, in the plan's order, is only tested.
-- **Counters.** If any of a department's desktops move in a day, those that were usable that morning and didn't move are enough for its counters. No counter is reported short on a day that closes with no desktop blocked. That a shut counter does get reported is only tested.
+- **Pauses.** Until a rush, a pause follows the plan's rules, and stops every move. It's decided only from the help desk's records and the previous day's pause. A day of a pause is counted for the office just if the pilot or wave had room for a desktop on the old system. Counting the backlog and the days since a new fault is only tested.
+- **Rushes.** No day from a plan's `rush_from` on is paused or counted as the pilot's, for the office or for any department. The other rules here hold during a rush too. The rush itself is only tested: that it overrides wave sizes and rests from that date and no sooner, and uses all the hours that it may, in the plan's order.
+- **Counters.** If any of a department's desktops move in a day, those that were usable that morning and didn't move are enough for its counters. The office reports no counter short on a day that closes with no desktop blocked. That a shut counter does get reported is only tested.
 - **Technicians.** The help desk gets exactly the minutes that the day's moves leave. It does that much of its queued work, or all of it if there's less. The length and order of its jobs, and rounding the day's hours to minutes, are only tested.
 - **Time lost.** A day's loss is the minutes for each desktop that's moving, slowed or blocked. Counting them at closing time, and adding up the days, is only tested.
 - **Departments.** Their moves, rollbacks and minutes lost add up to the office's. That each goes to the right department is only tested.
 
-The proofs are about one day at a time, and most say what can't happen. That the right days are played, and that moves do go ahead when they may, is only tested.
+The proofs are about one day at a time, and most say what can't happen. That the right days are played, and that moves do go ahead when they may, is only tested. So are the notes in `play --department`, apart from the rule that no day of a rush is paused.
 
-Given a run's days, or a department's, it's proved that its finish follows the rule above, and that no days added after it has settled can change that finish. That each is judged on the right days and faults, that more weeks only add days, and that a run with nothing left stays calm, is only tested.
-
-It's proved that when a run has a finish, each department has one that's no later, so long as the days are in order, the department's moves, unmoved or blocked desktops and faults are among the office's, and it's never all across before its first move. That the played days are like that is only tested.
-
-Given the finishes, it's proved that a run is late just if the office or a department misses its own deadline.
-
-In the rankings, it's proved that no plan is counted "best or tied" in more runs than it finished without being late, and that none is picked as the best if it's late, or unfinished, in more than one run in ten.
+Proved, about the results:
+- **Finish.** The finish of a run or a department follows the rule under "The finish date". Once it has settled, no later day changes that date. It's only tested that each is judged on the right days and faults, that more weeks just add days, and that a run with nothing left stays calm.
+- **Departments' finishes.** When a run has a finish, each department has one that's no later. The proof assumes that the days are in order, that a department's moves, desktops and faults are among the office's, and that it isn't done before its first move. Those assumptions are only tested.
+- **Deadlines.** Given the finishes, a run is late just if the office or a department misses its own deadline.
+- **Rankings.** No plan is picked as the best if it's late, or unfinished, in more than one run in ten. That the one picked has the best figures is only tested. A plan's count of "best or tied" is never more than the runs that it finished on time, though only tests show that this count is the one printed.
 
 Only tested:
 - **Whole runs,** against a slow, plain model in [src/model.tests](src/model.tests), day by day, on small offices drawn at random. That covers pilots, waves and rushes, the days that counters limit, the help desk's queue, rollbacks, fixes and the finish date, for the office and for each department. The model's luck is drawn before any plan is played, so it also shows that every plan meets the same faults. It follows this page and NOTES.md, and would share a mistake in them.
