@@ -33,3 +33,21 @@ Each comes from a gap that README.md or NOTES.md names.
 4. **Should an office that's near several limits be refused?** README.md's figures hold: two weeks of a million desktops with 1,000 faults at 10% took 3 GB and 30 s, and a `forecast` of 100 departments over 100,000 runs took 1.1 GB. At that rate 1,000 departments need 11 GB, and nothing warns of it. That size wasn't run.
 
 The missing warning for a second move that's still to come was tried too. It hid 2 of a run's 27 hours, and the owner has already settled it.
+
+## 2027-01-09, at 8267ecb (a second look)
+No bug was found. This review looked where the one above didn't.
+
+### What was tried
+- **Runs with faults, exactly.** The review above matched those only within chance. This time a scratch copy printed each run's hidden faults and who would meet them, and a separate model played them and wrote out the reports. Every word and figure below the titles matched in 24,213 reports of `play`, `play --department`, `forecast` and `compare`, on 1,500 drawn offices, and in two runs of each of the example's plans. The offices had up to 25 departments with a partial `order`, starts on a weekend, whole weeks of holidays, and fixes that take no time. The model takes a day's faults in the program's order, so it says nothing on question 1 above.
+- **The luck itself,** over 50,000 runs of each of two seeds. The number of faults, the share that block, the fix times and the hits by desktop and by day are as NOTES.md says. Neighboring seeds, runs and applications are uncorrelated, and one, two or four cores give the same answer.
+- **The owner's cases:** today's 24, and those of the two tickets before, all pass on the built program.
+- **Odd input:** `"NaN"`, `-0.0`, the smallest percents, the longest rests and fixes, other ways to write a date or a whole number, right-to-left names, a plan's name that starts with a dash, the lowest seed with the highest run, a file replaced during a `compare`, and the program piped into itself. Each was played or refused with exit 2.
+- **Many applications in each department,** up to 400 in all and 100 in one. The slowest was an office whose help desk is swamped for over a year: 20,000 desktops with 60 applications each, and 40 hours a day. A `compare` of three plans took 90 s on four cores. Most of that goes on drawing and applying the hits, so it isn't counted as a bug.
+
+### For the owner to decide
+NOTES.md names both gaps. In each, a slip in the file makes a late plan look acceptable, and nothing warns of it, though `check` does warn of a blackout in the wrong year.
+
+To see them, give examples/county.json a `deadline` of 2027-04-28, and run `forecast --plan "Pilot and pause"`. It says "late in 22 of 200 runs, so it isn't ranked".
+
+5. **Should `check` warn of a holiday outside the weeks?** Change the holidays' year to 2026, as in a list copied from last year. The plan is now late in 13 runs, which is few enough to be ranked, and its typical finish goes from 2027-04-20 to 04-16.
+6. **Should `check` warn of an application that no department uses?** Leave "Casework" out of the lists of Benefits and Social care. The plan is now late in 6 runs, and `check` still counts "6 applications". In `compare`, Big bang's typical hours lost fall from 46,620 to 29,391.
