@@ -971,6 +971,93 @@ test "a rush before the start exits with 2" with scenarios {
   })
 }
 
+// IT's pilot uses both applications, and Tax's deadline depends on B's faults being found in it.
+const twins_json = `
+  {
+    "start": "2027-01-04",
+    "weeks": 26,
+    "technicians": {"hours_per_day": 8},
+    "applications": [
+      {"name": "A", "expected_faults": 1, "blocking_percent": 100, "daily_hit_percent": 20},
+      {"name": "B", "expected_faults": 1, "blocking_percent": 100, "daily_hit_percent": 20}
+    ],
+    "departments": [
+      {"name": "IT", "desktops": 5, "applications": ["A", "B"]},
+      {"name": "Tax", "desktops": 16, "applications": ["B"], "deadline": "2027-01-29"}
+    ],
+    "plans": [{"name": "P", "wave_size": 21, "pilot": {"desktops": {"IT": 5}, "watch_days": 3}}]
+  }
+  `
+
+test "a desktop that meets several faults reports the commonest, wherever it's listed"
+    with scenarios {
+  expected = """
+    P: run 28 of seed 1
+
+    Week of     On the new system         Moves  Rollbacks  Peak backlog  Hours lost  Notes
+    2027-01-04  ····················   0      5          5             5          73  held 1d for blocking fault
+    2027-01-11  ████████████████████  21     21          0            14         126  held 3d for blocking fault
+    2027-01-18  ████████············   9      0         12            19         578  held 4d for blocking fault
+    2027-01-25  ███████████████·····  16     16          9             4          46  held 4d for blocking fault
+    2027-02-01  ████████████████████  21      5          0             0           5  held 1d for blocking fault
+
+    Reported    Fixed       Fault     Application
+    2027-01-05  2027-01-13  blocking  B
+    2027-01-15  2027-02-01  blocking  A
+    2027-01-15  2027-01-28  blocking  B
+
+    Finish            2027-02-02
+    Peak backlog      19
+    Staff hours lost  827
+
+    """
+  with_tool(() => {
+    write_file("office.json", twins_json)
+    expect run_command("play office.json --plan P --run 28") == CommandResult { stdout: expected }
+  })
+}
+
+test "of two faults that everyone meets every day, the one that drew the higher chance comes first"
+    with scenarios {
+  office = `
+    {
+      "start": "2027-03-01",
+      "weeks": 8,
+      "technicians": {"hours_per_day": 8},
+      "applications": [
+        {"name": "Mail", "expected_faults": 1, "blocking_percent": 0, "daily_hit_percent": 100,
+         "fix_hours": 1, "fix_days": 2},
+        {"name": "Tax", "expected_faults": 1, "blocking_percent": 0, "daily_hit_percent": 100,
+         "fix_hours": 1, "fix_days": 2}
+      ],
+      "departments": [{"name": "Revenue", "desktops": 4, "applications": ["Mail", "Tax"]}],
+      "plans": [{"name": "Quick", "wave_size": 4}]
+    }
+    `
+  expected = """
+    Quick: run 119 of seed 1
+
+    Week of     On the new system        Moves  Rollbacks  Peak backlog  Hours lost  Notes
+    2027-03-01  ████████████████████  4      4          0             4          16
+    2027-03-08  ████████████████████  4      0          0             4          15
+    2027-03-15  ████████████████████  4      0          0             0           0
+
+    Reported    Fixed       Fault  Application
+    2027-03-02  2027-03-05  minor  Tax
+    2027-03-08  2027-03-12  minor  Mail
+
+    Finish            2027-03-01
+    Peak backlog      4
+    Staff hours lost  31
+
+    """
+  with_tool(() => {
+    write_file("office.json", office)
+    expect run_command("play office.json --plan Quick --run 119")
+      == CommandResult { stdout: expected }
+  })
+}
+
 // What compare and play say about an office's first plan.
 fn reports(office: Office, weeks: Weeks, seed: Int) -> List<Text> {
   alone = Office { ..office, weeks, plans: [office.plans[0]] }

@@ -46,6 +46,27 @@ expect_text out 'Elections       2027-02-24  2027-03-04      2027-03-12         
 expect_text out 'Social care     2027-04-05  2027-04-20      2027-04-29         775'
 expect_text out 'Whole office    2027-02-24  2027-04-20      2027-04-29       4,784'
 
+# Prints how many runs are late, for one office whose two applications are listed in this order.
+late_runs() {
+  guesses='"expected_faults": 1, "blocking_percent": 100, "daily_hit_percent": 20'
+  cat > twins.json <<END
+{"start": "2027-01-04", "weeks": 26, "technicians": {"hours_per_day": 8},
+ "applications": [{"name": "$1", $guesses}, {"name": "$2", $guesses}],
+ "departments": [{"name": "IT", "desktops": 5, "applications": ["A", "B"]},
+                 {"name": "Tax", "desktops": 16, "applications": ["B"], "deadline": "2027-01-29"}],
+ "plans": [{"name": "P", "wave_size": 21, "pilot": {"desktops": {"IT": 5}, "watch_days": 3}}]}
+END
+  "$PROGRAM" forecast twins.json --plan P --runs 100000 | tr -d , | grep -o 'late in [0-9]*' | tr -dc 0-9
+}
+
+# About one run in ten is late, so 400 is three standard deviations of the difference.
+a_first=$(late_runs A B)
+b_first=$(late_runs B A)
+if [ $((a_first - b_first)) -gt 400 ] || [ $((b_first - a_first)) -gt 400 ]; then
+  echo "late in $a_first runs with A listed first, but in $b_first with B first"
+  exit 1
+fi
+
 expect_exit 2 "$PROGRAM" check missing
 expect_text err 'no such file or folder'
 
