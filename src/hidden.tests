@@ -1,3 +1,5 @@
+import codec
+import sha256
 import ./office_file
 import ./samples { as_hours, faulty_town, town, town_json }
 
@@ -119,4 +121,30 @@ test "the number of faults varies as a Poisson count does" {
   for (count, chance) in [(0, 0.1353), (1, 0.2707), (2, 0.2707), (3, 0.1804), (4, 0.0902)] {
     expect is_near(F64(counts.count(each => each == count)), 20_000.0 * chance)
   }
+}
+
+// A line for each of a run's faults, with who would meet it on each of ten days. Neither the
+// faults' ids nor their order shows in it.
+fn describe_luck(office: Office, run: Int) -> Text {
+  var world = World(office, 1, run)
+  var lines = List.filled_by(world.unfixed_faults(), id => {
+    fault = world.fault(id)
+    "{fault.application} {fault.is_blocking} {fault.fix_minutes} {fault.fix_days}:"
+  })
+
+  for day in 0..10 {
+    for hit in world.next_hits(office) {
+      lines[hit.fault_id].add(" {day}/{hit.seat.department}/{hit.seat.desktop}")
+    }
+  }
+
+  lines.sorted().join("\n")
+}
+
+test "a seed draws the faults that it always has, and the same desktops would meet them" {
+  var office = faulty_town()
+  office.applications[1].daily_hit_percent = 60.0  // Some of its faults draw more than 100%.
+  luck = List.filled_by(100, run => describe_luck(office, run)).join("\n\n")
+  expect codec.hex(sha256.sha256(luck))
+    == "eafb86d11550af4daeef5f6133dd40ea0c3d19a1e36bbff0f88153dec1afbef8"
 }
