@@ -10,7 +10,7 @@ import ./office { Application, Department, Office }
 type HiddenFault {
   fault: Fault,
   departments: List<Size>,  // Those that use its application.
-  daily_chance: F64,
+  daily_chance: F64,        // As it was drawn, so it can be above 1.
   is_fixed: Bool = false,
   rng: Rng,
   misses_left: F64,  // The desktop-days that will pass before the next hit.
@@ -77,7 +77,7 @@ fn draw_fault(
   take rng: Rng,
 ) -> HiddenFault {
   is_blocking = rng.chance(application.blocking_percent / 100.0)
-  daily_chance = min(application.daily_hit_percent / 100.0 * spread(edit rng, 4.0), 1.0)
+  daily_chance = application.daily_hit_percent / 100.0 * spread(edit rng, 4.0)
   difficulty = spread(edit rng, 2.0)
   fault = Fault {
     id,
@@ -92,6 +92,8 @@ fn draw_fault(
 }
 
 pub fn World.fault(self, id: Int) -> read Fault { @faults[id].fault }
+
+pub fn World.daily_chance(self, id: Int) -> F64 { @faults[id].daily_chance }
 
 pub fn World.fix(edit self, id: Int) {
   claim every office: Office {
@@ -114,6 +116,13 @@ pub fn World.next_hits(edit self, office: Office) -> List<Hit> {
   proved require @is_for(office)
   claim @is_for(office)
   claim every hit in result { @can_hit(hit, office) }
+
+  // The commonest faults come first, whatever their application or kind.
+  claim every later, hit in result {
+    every earlier in 0..later {
+      not (@daily_chance(result[earlier].fault_id) < @daily_chance(hit.fault_id))
+    }
+  }
 
   var hits = List<Hit>()
   for edit hidden in @faults {
@@ -142,9 +151,9 @@ fn scale(amount: Int, factor: F64) -> Size {
 
 fn exponential(edit rng: Rng) -> F64 { -(-rng.float()).log1p() }
 
-// The number of misses before a hit, if each try hits with this chance.
+// The number of misses before a hit, if each try hits with this chance, which is capped at 1.
 fn geometric(edit rng: Rng, chance: F64) -> F64 {
-  (exponential(edit rng) / -(-chance).log1p()).floor()
+  (exponential(edit rng) / -(-min(chance, 1.0)).log1p()).floor()
 }
 
 // A count of independent events, which averages `mean`.

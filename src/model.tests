@@ -8,7 +8,10 @@ import ./pause { Pause }
 import ./rollout { Day }
 
 // The faults that each desktop would meet on one day, if it had moved and nothing had been fixed.
-pub data Luck { date: Date, hits: List<(Fault, Seat)> }
+pub data Luck { date: Date, hits: List<Encounter> }
+
+// `daily_chance` is the one that the fault drew, even if that's above 1.
+pub data Encounter { fault: Fault, daily_chance: F64, seat: Seat }
 
 // Whether a desktop is slowed or blocked isn't stored, since its ticket says so.
 type Desktop { seat: Seat, is_across: Bool = false, last_moved_on: Int? = none }
@@ -98,7 +101,7 @@ fn Model.play_day(edit self, luck: Luck) -> Day {
   })
 
   rolled_back = @work(minutes)
-  for (fault, seat) in luck.hits { @meet(fault, seat) }
+  for hit in luck.hits.sorted_by(each => -each.daily_chance) { @meet(hit.fault, hit.seat) }
 
   (census, minutes_lost) = @count(@desktops)
   var day = Day {

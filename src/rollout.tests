@@ -1,4 +1,4 @@
-import ./model { Luck }
+import ./model { Encounter, Luck }
 import ./office { Application, Blackout, Department, PauseRules, Positive }
 import ./outcome { Outcome }
 import ./samples {
@@ -244,8 +244,12 @@ test "given time, every plan moves everyone and every fault is fixed" (setup: Se
 fn luck_of(office: Office, seed: Int, run: Int) -> List<Luck> {
   var world = World(office, seed, run)
   office.working_days().map(date => {
-    hits = world.next_hits(office)
-    Luck { date, hits: hits.map(hit => (copy world.fault(hit.fault_id), hit.seat)) }
+    hits = world.next_hits(office).map(hit => {
+      id = hit.fault_id
+      Encounter { fault: world.fault(id), daily_chance: world.daily_chance(id), seat: hit.seat }
+    })
+
+    Luck { date, hits }
   })
 }
 
@@ -334,6 +338,33 @@ test "the model agrees on rushes that begin in a pilot, a pause, a wave or a res
   expect eves.any(day => day.census.moving == 0 and day.pause is none and day.holds.is_empty())
   expect Hold.all.all(hold => rushed.any(day => day.holds.has(hold)))
   expect rushed.any(day => day.is_limited_by_counters) and rushed.any(day => day.rollbacks > 0)
+}
+
+test "applications with the same guesses are as often the first to have a fault reported" {
+  names = each(["Mail", "Till"], ["Till", "Mail"])
+  guesses = Application {
+    name: "Either",
+    expected_faults: 2.0,
+    blocking_percent: each(0.0, 50.0, 100.0),
+    daily_hit_percent: each(5.0, 20.0, 100.0),
+  }
+
+  office = Office {
+    ..town(),
+    weeks: 1,
+    applications: names.map(name => Application { ..guesses, name }),
+    departments: [Department { name: "All", desktops: 8, applications: ["Mail", "Till"] }],
+  }
+
+  var mail = 0, till = 0
+  for run in 0..1000 {
+    reported = play(office, office.plans[0], 1, run).days.flat_map(day => copy day.discovered)
+    first = reported.first() else continue
+    if first.application == "Mail" { mail += 1 } else { till += 1 }
+  }
+
+  // By chance, the difference has a standard deviation of at most 32.
+  expect mail + till > 800 and (mail - till).abs() < 100
 }
 
 test "the departments' moves, rollbacks and minutes lost add up to the office's" (seed: Int) {
