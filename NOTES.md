@@ -17,11 +17,14 @@
 11. Deadlines never change what happens on any day, and without them no run is late.
 12. Every day before a plan's `rush_from` goes just as it would without it.
 13. No day from `rush_from` on is paused.
+14. Neither an application's place in the list nor its name favors its faults.
+15. A seed draws the same faults as it always has, and the same desktops would meet them.
 
 ## Other rules
 **Faults**
 - An application's number of faults is Poisson around the guess. Each fault is met from a quarter to four times as often as guessed, and its fix takes from half to twice as long.
 - Everyone who meets a fault reports it that day. A desktop has one ticket at a time: a slowed one ignores other minor faults, a blocking fault replaces its ticket, and a blocked one reports nothing more.
+- Faults that drew exactly the same daily chance are met in the order of their applications in the file, and then as they were drawn. Within one fault, desktops go by their departments' order in the file.
 - A fault is known from its first ticket, even if no technician has read that yet. Moves start in the morning, so a blocking one stops them from the next working day.
 - An answered ticket gives no immunity. The desktop can meet the same fault again until it's fixed.
 - Fixes always work, and bring no new faults. The old system has none.

@@ -15,12 +15,12 @@ Build it with `stet build`, which writes tmp/main.
 
     A typical run (the median of each column)
     Plan             Finish      Peak backlog  Hours lost  Rollbacks  Days paused  Days counters short
-    Big bang         2027-03-24         1,774      46,620        691            0                    1
-    Steady waves     2027-05-27           156       9,524        379            0                    0
-    IT pilot         2027-06-16           160       8,415        321            0                    0
-    Broad pilot      2027-05-28            37       4,782         51            0                    0
-    Backlog pause    2027-06-17           106       8,263        331           19                    0
-    Pilot and pause  2027-04-20            37       4,784         50            6                    0
+    Big bang         2027-03-24         1,743      47,197        710            0                    1
+    Steady waves     2027-05-27           154       9,476        379            0                    0
+    IT pilot         2027-06-16           157       8,415        321            0                    0
+    Broad pilot      2027-05-28            36       4,788         51            0                    0
+    Backlog pause    2027-06-16           103       8,265        331           18                    0
+    Pilot and pause  2027-04-20            36       4,788         51            6                    0
 
 The limits are 100,000 for `--runs`, 2,600 `weeks`, 1,000,000 desktops in all, and 1,000 `expected_faults` in an application. The exit code is 2 for a bad file or option, or one above its limit, and 3 if output was lost. An office that's near several limits at once can still be slow or run out of memory: a million desktops that each meet 1,000 faults at 10% a day take 3 GB for one run. `forecast` keeps about 110 bytes for each department in each run, so 100,000 runs of 100 departments take 1.1 GB.
 
@@ -60,10 +60,10 @@ Rushed moves count as moves in a wave, for "Ready by" too. A date after the week
 
     Department      Ready by    Typical finish  Bad finish  Hours lost
     ...
-    Elections       2027-02-24  2027-03-04      2027-03-12         110
+    Elections       2027-02-24  2027-03-04      2027-03-15         110
     ...
-    Social care     2027-04-05  2027-04-20      2027-04-29         775
-    Whole office    2027-02-24  2027-04-20      2027-04-29       4,784
+    Social care     2027-04-05  2027-04-20      2027-04-30         775
+    Whole office    2027-02-24  2027-04-20      2027-04-30       4,788
 
 - **Ready by** is when to expect its first move in a wave, not counting the pilot. It's the latest of the runs' dates that at most one run in ten precedes. A run with no such move gives `none`, which is later than any date.
 - **Typical finish** and **Bad finish** are the median and the 90th percentile.
@@ -118,6 +118,10 @@ It's JSON, so start from [examples/county.json](examples/county.json). A field w
 3. Staff use the desktops that were moved earlier. Whoever meets a fault is slowed or blocked, and opens a ticket.
 4. Overnight, the fixes that are due reach everyone, and close their faults' tickets.
 
+Staff meet the day's faults commonest first: by each fault's own drawn daily chance, before that's capped at 100%, whatever its application or kind. That order decides what a desktop reports when it meets several faults, how the day's tickets and fixes join the queue, and how `play` lists the faults that were reported on one day. A blocking fault still replaces a minor ticket.
+
+So neither an application's place in the list nor its name favors its faults. Reordering `applications` still draws other faults, as another seed would, so the figures then agree only within chance.
+
 [NOTES.md](NOTES.md) has the finer rules.
 
 ## What's proved, and what's tested
@@ -126,6 +130,7 @@ Proved, for every day that's played:
 - **Blackouts.** No desktop goes onto the new system during its department's blackout.
 - **Blocking faults.** No desktop goes onto the new system while an application that it needs has a blocking fault that was known that morning, or if any desktop in its department was blocked that morning.
 - **Reports.** When staff use their desktops, a fault that's met on a healthy migrated desktop opens a ticket, and so does a blocking fault on a slowed one. If a desktop meets several that day, the ticket is for one of the worst, and the others can go unreported. The help desk learns of a fault in that step only if someone met it. Who meets what is only tested.
+- **The order of faults.** The day's meetings with faults are listed commonest first. That reports, the queue and `play` follow that list is only tested.
 - **Tickets.** Every slowed or blocked desktop has a ticket open for a known, unfixed fault of that kind, in an application that it needs. That it has no second ticket, and that other desktops have none, is only tested.
 - **Fixes.** A known fault stays known until its fix is released. When that happens, and that the fault is never met again, is only tested.
 - **Pauses.** Until a rush, a pause follows the plan's rules, and stops every move. It's decided only from the help desk's records and the previous day's pause. A day of a pause is counted for the office just if the pilot or wave had room for a desktop on the old system. Counting the backlog and the days since a new fault is only tested.
@@ -146,6 +151,7 @@ Proved, about the results:
 Only tested:
 - **Whole runs,** against a slow, plain model in [src/model.tests](src/model.tests), day by day, on small offices drawn at random. That covers pilots, waves and rushes, the days that counters limit, the help desk's queue, rollbacks, fixes and the finish date, for the office and for each department. The model's luck is drawn before any plan is played, so it also shows that every plan meets the same faults. It follows this page and NOTES.md, and would share a mistake in them.
 - **Hidden faults.** One test replays runs without their unreported faults, and expects the same decisions. The build also refuses any module but src/rollout that uses them. That module starts the moves, so only tests show that moves ignore hidden faults.
+- **No application is favored.** Two with the same guesses are reported first equally often, and a script swaps two in the list and expects as many late runs, within chance. A digest pins the faults that a seed draws, and who would meet them.
 - **Too few weeks.** On offices drawn at random, a run's or a department's finish date stays the same with more weeks. So do a run's other figures that come with no warning, unless a desktop that was rolled back after the run settled has yet to move again.
 - **`settle_days` and deadlines** change nothing that happens on any day, on offices drawn at random.
 - **`rush_from`** changes nothing on any day before it, on offices drawn at random.

@@ -7,10 +7,13 @@ import random { Rng }
 import ./help_desk { Fault, Seat }
 import ./office { Application, Department, Office }
 
+// A fault's chance as it was drawn, which can be above 1.
+type DrawnChance = F64 where it >= 0.0
+
 type HiddenFault {
   fault: Fault,
   departments: List<Size>,  // Those that use its application.
-  daily_chance: F64,        // As it was drawn, so it can be above 1.
+  daily_chance: DrawnChance,
   is_fixed: Bool = false,
   rng: Rng,
   misses_left: F64,  // The desktop-days that will pass before the next hit.
@@ -18,6 +21,10 @@ type HiddenFault {
 
 // A fault's id is its position in the list.
 pub type World { faults: List<HiddenFault> }
+  // Staff meet the faults in this order, and may report only the first that they meet.
+  claim every later, hidden in @faults {
+    every earlier in 0..later { @faults[earlier].daily_chance >= hidden.daily_chance }
+  }
 
 pub data Hit { fault_id: Int, seat: Seat }
 
@@ -50,10 +57,17 @@ pub fn World.new(office: Office, seed: Int, run: Int) -> World {
     departments = users_of(application, office)
     if departments.is_empty() or application.daily_hit_percent == 0.0 { continue }
     for _ in 0..poisson(edit rng, application.expected_faults) {
-      faults.push(draw_fault(faults.size, application, departments, random.new(rng.next())))
+      faults.push(draw_fault(application, departments, random.new(rng.next())))
     }
   }
 
+  // This goes by the uncapped chance, or the file's order would decide among the certain faults.
+  faults.sort_with((first, second) => first.daily_chance > second.daily_chance)
+  prove every hidden in faults {
+    every department in hidden.departments { is_user(office, department, hidden.fault.application) }
+  }
+
+  for id, edit hidden in faults { hidden.fault.id = id }
   World { faults }
 }
 
@@ -70,17 +84,12 @@ fn users_of(application: Application, office: Office) -> List<Size> {
 
 // The planners' numbers are guesses. A fault is met from a quarter to four times as often as they
 // say, and its fix takes from half to twice as long.
-fn draw_fault(
-  id: Int,
-  application: Application,
-  departments: [Size],
-  take rng: Rng,
-) -> HiddenFault {
+fn draw_fault(application: Application, departments: [Size], take rng: Rng) -> HiddenFault {
   is_blocking = rng.chance(application.blocking_percent / 100.0)
   daily_chance = application.daily_hit_percent / 100.0 * spread(edit rng, 4.0)
   difficulty = spread(edit rng, 2.0)
   fault = Fault {
-    id,
+    id: 0,  // World.new numbers the faults once they're in order.
     application: application.name,
     is_blocking,
     fix_minutes: scale(application.fix_minutes(), difficulty),
@@ -120,16 +129,22 @@ pub fn World.next_hits(edit self, office: Office) -> List<Hit> {
   // The commonest faults come first, whatever their application or kind.
   claim every later, hit in result {
     every earlier in 0..later {
-      not (@daily_chance(result[earlier].fault_id) < @daily_chance(hit.fault_id))
+      @daily_chance(result[earlier].fault_id) >= @daily_chance(hit.fault_id)
     }
   }
 
   var hits = List<Hit>()
-  for edit hidden in @faults {
+  for id, edit hidden in @faults {
+    invariant is_by_fault(hits, id - 1)
+
     if hidden.is_fixed { continue }
     for department in hidden.departments {
+      invariant is_by_fault(hits, id)
+
       desktops = F64(office.departments[department].desktops)
       while hidden.misses_left < desktops {
+        invariant is_by_fault(hits, id)
+
         desktop = hidden.misses_left.to_int() else panic("it's below the number of desktops")
         hits.push(Hit { fault_id: hidden.fault.id, seat: Seat { department, desktop } })
         hidden.misses_left += 1.0 + geometric(edit hidden.rng, hidden.daily_chance)
@@ -140,6 +155,14 @@ pub fn World.next_hits(edit self, office: Office) -> List<Hit> {
   }
 
   hits
+}
+
+// The hits are in the order of their faults' ids, which go up to `last_id`.
+spec fn is_by_fault(hits: [Hit], last_id: Int) -> Bool {
+  every later, hit in hits {
+    0 <= hit.fault_id <= last_id
+      and every earlier in 0..later { hits[earlier].fault_id <= hit.fault_id }
+  }
 }
 
 // A factor from 1 / `most` to `most`, as likely to be below 1 as above it.

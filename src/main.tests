@@ -479,8 +479,8 @@ test "play shows one department over the whole run's weeks" with scenarios {
     2027-03-15  ████████████████████  30      0          0             0           0
 
     Reported    Fixed       Fault     Application
-    2027-03-02  2027-03-05  minor     Mail
     2027-03-02  2027-03-05  blocking  Register
+    2027-03-02  2027-03-08  minor     Mail
 
     Finish            2027-03-12
     Peak backlog      4
@@ -539,13 +539,13 @@ test "compare doesn't recommend a plan that's too often late" with scenarios {
     A typical run (the median of each column)
     Plan        Finish      Peak backlog  Hours lost  Rollbacks  Days paused  Days counters short
     Quick       2027-03-10            11         154          4            0                    0
-    Pilot       2027-03-22             2          87          1            3                    0
+    Pilot       2027-03-23             2          86          1            4                    0
     Long pilot  2027-03-31             2          79          1            0                    0
 
     A bad run (at most one in ten is worse, in each column)
     Plan        Finish      Peak backlog  Hours lost  Rollbacks  Days paused  Days counters short
-    Quick       2027-03-15            25         454         30            0                    0
-    Pilot       2027-03-30             6         114          5            9                    0
+    Quick       2027-03-15            25         453         30            0                    0
+    Pilot       2027-03-26             5         124          5            7                    0
     Long pilot  2027-04-07             3         110          3            5                    0
 
     Soonest finish     Quick  best or tied in 10 of 10 runs
@@ -574,9 +574,9 @@ test "forecast gives each department's dates, and the first run to miss a deadli
     Pilot: 10 runs of seed 367
 
     Department    Ready by    Typical finish  Bad finish  Hours lost
-    Revenue       2027-03-11  2027-03-22      2027-03-30          40
-    Elections     2027-03-11  2027-03-18      2027-03-26          47
-    Whole office  2027-03-11  2027-03-22      2027-03-30          87
+    Revenue       2027-03-11  2027-03-23      2027-03-26          40
+    Elections     2027-03-11  2027-03-19      2027-03-24          46
+    Whole office  2027-03-11  2027-03-23      2027-03-26          86
 
     The deadline for Elections, 2027-03-31, is met in 9 of 10 runs. The first miss is run 3.
     The deadline for the office, 2027-04-16, is met in 10 of 10 runs.
@@ -824,17 +824,18 @@ test "a rush goes ahead though the plan was paused the day before" with scenario
     2027-03-08  ████████████████····  24     16          0            16          52  rushed 2d; paused 3d for backlog
     2027-03-15  ████████████████████  30      6          0            30         114  rushed 1d
     2027-03-22  ████████████████████  30      0          0            30         113
-    2027-03-29  ████████████████████  30      0          0            30         113
-    2027-04-05  ████████████████████  30      0          0            30          90
+    2027-03-29  ████████████████████  30      0          0            30         107
+    2027-04-05  ████████████████████  30      0          0            30         107
+    2027-04-12  ████████████████████  30      0          0            28          21
 
     Reported    Fixed       Fault  Application
     2027-03-02  2027-03-17  minor  Printing
-    2027-03-18  2027-03-29  minor  Printing
-    2027-03-18  2027-04-08  minor  Printing
+    2027-03-18  2027-03-31  minor  Printing
+    2027-04-01  2027-04-12  minor  Printing
 
     Finish            2027-03-15
     Peak backlog      30
-    Staff hours lost  510
+    Staff hours lost  543
 
     """
   with_tool(() => {
@@ -925,10 +926,10 @@ test "compare shows what a rush saves and costs" with scenarios {
 
     A bad run (at most one in ten is worse, in each column)
     Plan          Finish      Peak backlog  Hours lost  Rollbacks  Days paused  Days counters short
-    Careful       2027-04-07            18         179          0            3                    0
-    Rush at once  2027-03-05            24         321          0            0                    0
-    Rush late     2027-03-30            18         179          0            3                    0
-    Never rush    2027-04-07            18         179          0            3                    0
+    Careful       2027-04-07            23         185          0            3                    0
+    Rush at once  2027-03-05            24         348          0            0                    0
+    Rush late     2027-03-30            23         185          0            3                    0
+    Never rush    2027-04-07            23         185          0            3                    0
 
     Soonest finish     Rush at once  best or tied in 10 of 10 runs
     Smallest backlog   Rush late     best or tied in 10 of 10 runs

@@ -30,21 +30,21 @@ expect_exit 0 "$PROGRAM" compare "$county"
 diff first out
 
 # A seed has to give the same answer after a change as before it. These rows are in README.md.
-expect_text out 'Big bang         2027-03-24         1,774      46,620        691            0                    1'
-expect_text out 'Steady waves     2027-05-27           156       9,524        379            0                    0'
-expect_text out 'IT pilot         2027-06-16           160       8,415        321            0                    0'
-expect_text out 'Broad pilot      2027-05-28            37       4,782         51            0                    0'
-expect_text out 'Backlog pause    2027-06-17           106       8,263        331           19                    0'
-expect_text out 'Pilot and pause  2027-04-20            37       4,784         50            6                    0'
+expect_text out 'Big bang         2027-03-24         1,743      47,197        710            0                    1'
+expect_text out 'Steady waves     2027-05-27           154       9,476        379            0                    0'
+expect_text out 'IT pilot         2027-06-16           157       8,415        321            0                    0'
+expect_text out 'Broad pilot      2027-05-28            36       4,788         51            0                    0'
+expect_text out 'Backlog pause    2027-06-16           103       8,265        331           18                    0'
+expect_text out 'Pilot and pause  2027-04-20            36       4,788         51            6                    0'
 
 expect_exit 0 "$PROGRAM" play "$county" --plan 'Big bang' --run 2
 expect_text out 'for blocking fault'
 
 # These rows are in README.md too.
 expect_exit 0 "$PROGRAM" forecast "$county" --plan 'Pilot and pause'
-expect_text out 'Elections       2027-02-24  2027-03-04      2027-03-12         110'
-expect_text out 'Social care     2027-04-05  2027-04-20      2027-04-29         775'
-expect_text out 'Whole office    2027-02-24  2027-04-20      2027-04-29       4,784'
+expect_text out 'Elections       2027-02-24  2027-03-04      2027-03-15         110'
+expect_text out 'Social care     2027-04-05  2027-04-20      2027-04-30         775'
+expect_text out 'Whole office    2027-02-24  2027-04-20      2027-04-30       4,788'
 
 # Prints how many runs are late, for one office whose two applications are listed in this order.
 late_runs() {
