@@ -1059,6 +1059,114 @@ test "of two faults that everyone meets every day, the one that drew the higher 
   })
 }
 
+// A fault in Roll is rare and slow to fix, so it often rolls desktops back after a run has settled.
+fn late_rollbacks_json(rest: Str) -> Text {
+  shared_fields = `
+    "start": "2027-01-04",
+    "weeks": 26,
+    "technicians": {"hours_per_day": 8},
+    "applications": [
+      {"name": "Roll", "expected_faults": 1, "blocking_percent": 100, "daily_hit_percent": 0.2,
+       "fix_days": 30}
+    ],
+    `
+  "\{{shared_fields}{rest}}"
+}
+
+test "forecast warns of deadlines that are met with desktops back on the old system"
+    with scenarios {
+  office = late_rollbacks_json(`
+    "departments": [
+      {"name": "Elections", "desktops": 10, "counters": 8, "applications": ["Roll"],
+       "deadline": "2027-03-31"}
+    ],
+    "plans": [{"name": "P", "wave_size": 10}]
+    `)
+  expected = """
+    P: 200 runs of seed 1
+
+    Department    Ready by    Typical finish  Bad finish  Hours lost
+    Elections     2027-01-04  2027-01-08      2027-04-01          19
+    Whole office  2027-01-04  2027-01-08      2027-04-01          19
+
+    The deadline for Elections, 2027-03-31, is met in 179 of 200 runs. The first miss is run 4.
+    P didn't finish in 1 of 200 runs.
+    P was late in 21 of 200 runs, so it isn't ranked.
+    P met a deadline with desktops back on the old system in 24 of 200 runs. The first is run 8.
+    P finished with faults left to fix in 39 of 200 runs, so more weeks could change its figures.
+
+    """
+  expect_forecast(office, "--plan P", expected)
+}
+
+test "another department's rollbacks don't count against a deadline" with scenarios {
+  office = late_rollbacks_json(`
+    "departments": [
+      {"name": "Elections", "desktops": 10, "counters": 8, "applications": ["Roll"],
+       "deadline": "2027-02-10"},
+      {"name": "Planning", "desktops": 4, "applications": [], "deadline": "2027-03-31"}
+    ],
+    "plans": [{"name": "P", "wave_size": 10}]
+    `)
+  expected = """
+    P: 30 runs of seed 1
+
+    Department    Ready by    Typical finish  Bad finish  Hours lost
+    Elections     2027-01-04  2027-01-08      2027-04-14          19
+    Planning      2027-01-04  2027-01-04      2027-01-04           4
+    Whole office  2027-01-04  2027-01-08      2027-04-14          23
+
+    The deadline for Elections, 2027-02-10, is met in 22 of 30 runs. The first miss is run 4.
+    The deadline for Planning, 2027-03-31, is met in 30 of 30 runs.
+    P was late in 8 of 30 runs, so it isn't ranked.
+    P finished with faults left to fix in 4 of 30 runs, so more weeks could change its figures.
+
+    """
+  expect_forecast(office, "--plan P --runs 30", expected)
+}
+
+test "compare warns of rollbacks at a Saturday's deadline, even in runs that miss another"
+    with scenarios {
+  office = late_rollbacks_json(`
+    "deadline": "2027-03-13",
+    "departments": [
+      {"name": "Elections", "desktops": 10, "counters": 8, "applications": ["Roll"],
+       "deadline": "2027-04-15"},
+      {"name": "Planning", "desktops": 4, "applications": [], "deadline": "2027-01-15"}
+    ],
+    "plans": [
+      {"name": "Quick", "wave_size": 14},
+      {"name": "Slow", "wave_size": 2, "days_between_waves": 1}
+    ]
+    `)
+  expected = """
+    14 desktops, 2 departments, 1 application, 26 weeks from 2027-01-04
+    30 runs of each plan, with seed 1
+
+    A typical run (the median of each column)
+    Plan   Finish      Peak backlog  Hours lost  Rollbacks  Days paused  Days counters short
+    Quick  2027-01-08             1          23          1            0                    0
+    Slow   2027-01-20             1          23          1            0                    0
+
+    A bad run (at most one in ten is worse, in each column)
+    Plan   Finish      Peak backlog  Hours lost  Rollbacks  Days paused  Days counters short
+    Quick  2027-04-14             1          48          4            0                    0
+    Slow   2027-04-19             1          40          3            0                    0
+
+    Quick was late in 6 of 30 runs, so it isn't ranked.
+    Quick met a deadline with desktops back on the old system in 6 of 30 runs. The first is run 8.
+    Quick finished with faults left to fix in 4 of 30 runs, so more weeks could change its figures.
+    Slow was late in 30 of 30 runs, so it isn't ranked.
+    Slow met a deadline with desktops back on the old system in 4 of 30 runs. The first is run 8.
+    Slow finished with faults left to fix in 4 of 30 runs, so more weeks could change its figures.
+
+    """
+  with_tool(() => {
+    write_file("office.json", office)
+    expect run_command("compare office.json --runs 30") == CommandResult { stdout: expected }
+  })
+}
+
 // What compare and play say about an office's first plan.
 fn reports(office: Office, weeks: Weeks, seed: Int) -> List<Text> {
   alone = Office { ..office, weeks, plans: [office.plans[0]] }
