@@ -1,9 +1,13 @@
 // These tests run the real main on a simulated machine.
 import json
+import time { Date }
 import server/scenarios { CommandResult, run_command, write_file }
+import ./fleet { Census }
 import ./office { Weeks }
 import ./outcome { Outcome }
-import ./samples { any_office, any_rushed_office, faulty_town, march, town_json }
+import ./samples {
+  any_office, any_office_with_late_rollbacks, any_rushed_office, faulty_town, march, town_json,
+}
 
 fn with_tool(scene: fn()) {
   scenarios.run(
@@ -1165,6 +1169,69 @@ test "compare warns of rollbacks at a Saturday's deadline, even in runs that mis
     write_file("office.json", office)
     expect run_command("compare office.json --runs 30") == CommandResult { stdout: expected }
   })
+}
+
+// For each deadline that this run meets, its date and its owner's desktops as they then stood. The
+// days are the ones that play shows.
+fn desktops_at_met_deadlines(office: Office, seed: Int, run: Int) -> List<(Date, Census)> {
+  plan = office.plans[0]
+  var promises = List.filled_by(office.departments.size, index => {
+    (office.departments[index].deadline, rollout.play_department(office, plan, seed, run, index))
+  })
+
+  promises.push((office.deadline, rollout.play(office, plan, seed, run)))
+  promises.filter_map(((deadline, played)) => {
+    date = try deadline
+    if (try Outcome.of(played, office.settle_days).finish) > date { return none }
+    (date, (try played.days.last_where(day => day.date <= date)).census)
+  })
+}
+
+// Returns what it found at the met deadlines of all the runs.
+fn expect_rollbacks_are_told(office: Office, seed: Int) -> List<(Date, Census)> {
+  runs = List.filled_by(6, index => desktops_at_met_deadlines(office, seed, index + 1))
+  misleading = runs.map(met => met.any(((_, census)) => census.rolled_back > 0))
+  var expected = List<Text>()
+  if misleading.find(true) is some(first) {
+    expected.push(
+      "First met a deadline with desktops back on the old system in "
+        + "{misleading.count(each => each)} of 6 runs. The first is run {first + 1}."
+    )
+  }
+
+  for report in [
+    compare(office, Compare { seed, runs: 6 }),
+    forecast_plan(office, Forecast { plan: "First", seed, runs: 6 }),
+  ] {
+    expect report.lines().filter(line => line.starts_with("First met")).join("\n")
+      == expected.join("\n")
+  }
+
+  runs.flat_map(met => copy met)
+}
+
+test "the reports count just the runs that meet a deadline with desktops rolled back" (seed: Int) {
+  _ = expect_rollbacks_are_told(any_office_with_late_rollbacks(seed), seed)
+}
+
+test "a deadline on a day off or after the weeks counts, and a blocked or moving desktop doesn't" {
+  set_time_limit(120s)
+  var kinds = Set<Text>()
+  for seed in 0..150 {
+    office = any_office_with_late_rollbacks(seed)
+    for (date, census) in expect_rollbacks_are_told(office, seed) {
+      if census.rolled_back == 0 {
+        if census.blocked > 0 { kinds.add("blocked") }
+        if census.moving > 0 { kinds.add("moving") }
+      } else if office.last_date() is some(last) and date > last {
+        kinds.add("after the weeks")
+      } else {
+        kinds.add(if office.working_days().has(date) { "working day" } else { "day off" })
+      }
+    }
+  }
+
+  expect kinds.keys().sorted() == ["after the weeks", "blocked", "day off", "moving", "working day"]
 }
 
 // What compare and play say about an office's first plan.

@@ -93,6 +93,26 @@ pub fn any_office_with_deadlines(seed: Int) -> Office {
   office
 }
 
+// An office that settles quickly, and whose faults are rare and slow to fix, so that rollbacks
+// often come after a finish. A deadline can be any date, up to two weeks after the last.
+pub fn any_office_with_late_rollbacks(seed: Int) -> Office {
+  var office = any_office(seed), rng = random.stream(seed, 3)
+  office.weeks += 2
+  office.settle_days = 1 + rng.below(3)
+  for edit application in office.applications {
+    application.daily_hit_percent = 1.0
+    application.fix_days = rng.below(10)
+  }
+
+  dates = List.filled_by(4, _ => {
+    if rng.chance(0.7) { office.start.plus_days(rng.below(7 * office.weeks + 14)) } else { none }
+  })
+
+  office.deadline = dates[3]
+  for index, edit department in office.departments { department.deadline = dates[index] }
+  office
+}
+
 // The same office, but each plan rushes from some date within four weeks of the start.
 pub fn any_rushed_office(seed: Int) -> Office {
   var office = any_office(seed), rng = random.stream(seed, 2)
