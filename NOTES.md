@@ -58,7 +58,8 @@
 - The best plan has the lowest median, and ties are all listed. A plan that finishes in fewer than nine runs in ten isn't ranked, since moving nobody would otherwise win.
 - Nor is a plan that's late in more than one run in ten. The two counts are judged apart, and a run can be in either or both. A late run keeps its figures in the tables.
 - "Best or tied" counts the runs that the plan finished without being late, and that no other ranked plan finished that way with a better figure.
-- `forecast` writes the number of the first miss without commas, as `play --run` takes it.
+- The number of the first miss, or of the first run to meet a deadline with desktops rolled back, has no commas, as `play --run` takes it.
+- A plan's warnings come in this order: didn't finish, was late, met a deadline with desktops rolled back, and finished with faults left.
 
 **The file**
 - Unknown fields and repeated names are refused. Names have to match exactly, and numbers that README.md gives no limit for have to fit in 32 bits. Only `hours_per_day`, `fix_hours`, `expected_faults` and the percents can have fractions.

@@ -40,6 +40,12 @@ The office and each department can have a `deadline`. The office's is met if the
 
     Long pilot was late in 2 of 10 runs, so it isn't ranked.
 
+A rollback after settling never changes a finish, so a deadline can be met with desktops back on the old system. `compare` and `forecast` warn of that, though it changes no finish, lateness or ranking:
+
+    P met a deadline with desktops back on the old system in 24 of 200 runs. The first is run 8.
+
+A run counts, once, if any deadline that it meets has a desktop rolled back at the last closing time in the weeks that's on or before its date. For a department's deadline, only its own desktops count. Blocked or moving ones don't. The run counts even if it misses another deadline.
+
 `check` warns of a deadline that's followed by fewer than `settle_days` working days in the weeks. A run could make its last move in time and still miss it, for want of days in which to settle, so give it more `weeks`.
 
 ## Rushing what's left
@@ -145,7 +151,7 @@ The proofs are about one day at a time, and most say what can't happen. That the
 Proved, about the results:
 - **Finish.** The finish of a run or a department follows the rule under "The finish date". Once it has settled, no later day changes that date. It's only tested that each is judged on the right days and faults, that more weeks just add days, and that a run with nothing left stays calm.
 - **Departments' finishes.** When a run has a finish, each department has one that's no later. The proof assumes that the days are in order, that a department's moves, desktops and faults are among the office's, and that it isn't done before its first move. Those assumptions are only tested.
-- **Deadlines.** Given the finishes, a run is late just if the office or a department misses its own deadline.
+- **Deadlines.** Given the finishes, a run is late just if the office or a department misses its own deadline. The warning about desktops that are back on the old system is only tested, against the days that `play` shows on offices drawn at random.
 - **Rankings.** No plan is picked as the best if it's late, or unfinished, in more than one run in ten. That the one picked has the best figures is only tested. A plan's count of "best or tied" is never more than the runs that it finished on time, though only tests show that this count is the one printed.
 
 Only tested:

@@ -9,6 +9,8 @@ pub data Outcome {
   // It finished with faults left to fix, so its other figures may grow.
   is_provisional: Bool = false,
   is_late: Bool = false,  // The run missed a deadline. `play` sets this, for the office alone.
+  // It met a deadline with desktops back on the old system. That's for the office alone too.
+  is_met_with_rollbacks: Bool = false,
   peak_backlog: Int = 0,
   minutes_lost: Int = 0,
   rollbacks: Int = 0,
@@ -39,10 +41,19 @@ pub fn play(
     index => Size(index),
   )
 
+  // For each deadline, its owner's rolled-back desktops at the last closing time up to its date.
+  deadlines = office.deadlines()
+  var rolled_back = List.filled(deadlines.size, 0)
+
   var whole = Tally(office.settle_days), parts = followed.map(_ => Tally(office.settle_days))
   faults_left = rollout.play_days(office, plan, seed, run, followed, day => {
     whole.add(day)
     for index, own in day.departments { parts[index].add(own) }
+    for index, deadline in deadlines {
+      if day.date > deadline.date { continue }
+      own = if deadline.department is some(each) { day.departments[each] } else { day }
+      rolled_back[index] = own.census.rolled_back
+    }
   })
 
   var outcomes = Outcomes {
@@ -50,7 +61,13 @@ pub fn play(
     departments: followed.map(index => parts[index].outcome(faults_left.in_departments[index])),
   }
 
-  outcomes.office.is_late = office.deadlines().any(deadline => not outcomes.meets(deadline))
+  outcomes.office.is_late = deadlines.any(deadline => not outcomes.meets(deadline))
+  for index, deadline in deadlines {
+    if rolled_back[index] > 0 and outcomes.meets(deadline) {
+      outcomes.office.is_met_with_rollbacks = true
+    }
+  }
+
   outcomes
 }
 

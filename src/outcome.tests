@@ -101,20 +101,28 @@ test "a deadline is met on the day of the finish, and not before it" {
 test "a run is late just if a finish that play shows misses its deadline" (seed: Int) {
   office = any_office_with_deadlines(seed)
   plan = office.plans[0]
-  whole = Outcome.of(rollout.play(office, plan, seed, 1), office.settle_days)
-  var promises: List<(Date?, Date?)> = [(office.deadline, whole.finish)]
+  run = rollout.play(office, plan, seed, 1)
+  whole = Outcome.of(run, office.settle_days)
+  var promises: List<(Date?, Date?, Run)> = [(office.deadline, whole.finish, run)]
   var departments = List<Outcome>()
   for index, department in office.departments {
-    own = Outcome.of(rollout.play_department(office, plan, seed, 1, index), office.settle_days)
+    own_run = rollout.play_department(office, plan, seed, 1, index)
+    own = Outcome.of(own_run, office.settle_days)
     departments.push(own)
-    promises.push((department.deadline, own.finish))
+    promises.push((department.deadline, own.finish, own_run))
   }
 
-  is_late = promises.any(((deadline, finish)) => {
-    deadline is some(last) and not office.start.through(last).any(date => finish == date)
-  })
+  var is_late = false, is_met_with_rollbacks = false
+  for (deadline, finish, played) in promises {
+    last = deadline else continue
+    if not office.start.through(last).any(date => finish == date) {
+      is_late = true
+    } else if played.days.last_where(day => day.date <= last)?.census.rolled_back != 0 {
+      is_met_with_rollbacks = true
+    }
+  }
 
-  expected = Outcomes { office: Outcome { ..whole, is_late }, departments }
+  expected = Outcomes { office: Outcome { ..whole, is_late, is_met_with_rollbacks }, departments }
   expect play(office, plan, seed, 1, by_department: true) == expected
   expect play(office, plan, seed, 1).office == expected.office
 }

@@ -61,10 +61,17 @@ fn verdict(trials: [Trial]) -> Text {
   text
 }
 
-// Says how many of a plan's runs were late, and in how many the weeks ended too soon.
+// Says how many of a plan's runs were late, how many met a deadline with desktops rolled back,
+// and in how many the weeks ended too soon.
 pub fn warnings(trial: Trial) -> Text {
   var text = failures(trial, "didn't finish", trial.unfinished_runs())
   text.add(failures(trial, "was late", trial.late_runs()))
+
+  if trial.outcomes.find_where(outcome => outcome.is_met_with_rollbacks) is some(first) {
+    runs = share(trial.outcomes.count(outcome => outcome.is_met_with_rollbacks), trial)
+    text.add("{trial.plan} met a deadline with desktops back on the old system in {runs}. ")
+    text.add("The first is run {first + 1}.\n")
+  }
 
   provisional = trial.outcomes.count(outcome => outcome.is_provisional)
   if provisional > 0 {

@@ -44,3 +44,13 @@ test "a warning says that a plan isn't ranked only if its own count is too high"
 
     """
 }
+
+test "rollbacks at a deadline leave a plan ranked, and the first such run has no commas" {
+  var shaky = trial("Shaky", List.filled_by(3000, _ => (3, 2)))
+  for edit outcome in shaky.outcomes[1233..] { outcome.is_met_with_rollbacks = true }
+  expect verdict([shaky]).ends_with(
+    "Shaky  best or tied in 3,000 of 3,000 runs\n"
+      + "Shaky met a deadline with desktops back on the old system in 1,767 of 3,000 runs. "
+      + "The first is run 1234.\n"
+  )
+}
