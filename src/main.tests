@@ -123,6 +123,18 @@ test "check warns of each deadline that too few working days follow" with scenar
   })
 }
 
+test "check warns of an application that no department lists" with scenarios {
+  expected = """
+    30 desktops, 2 departments, 2 applications, 8 weeks from 2027-03-01
+    Warning: no department uses Till.
+
+    """
+  with_tool(() => {
+    write_file("office.json", town_json.replace(`["Mail", "Till"]`, `["Mail"]`))
+    expect run_command("check office.json") == CommandResult { stdout: expected }
+  })
+}
+
 test "a deadline before the start exits with 2" with scenarios {
   with_tool(() => {
     write_file("office.json", close_deadlines_json.replace("2027-03-19", "2027-02-28"))
