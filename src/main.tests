@@ -59,8 +59,10 @@ test "check warns of each blackout that's outside the weeks" with scenarios {
   })
 }
 
-test "every blackout covers some date in the weeks, or else check names it" (seed: Int, start: u8)
-    with scenarios {
+test "check names each blackout and application that plays no part, and no other" (
+  seed: Int,
+  start: u8,
+) with scenarios {
   // The blackouts are in March, and the weeks can start from four weeks before it to just after it.
   first = march(1).plus_days(Int(start) % 64 - 28) else panic("that's in 2027")
   office = Office { ..any_office(seed), start: first }
@@ -72,6 +74,16 @@ test "every blackout covers some date in the weeks, or else check names it" (see
       if each.from.through(each.to).any(date => dates.has(date)) { continue }
       expected.add("Warning: the blackout in {department.name} from {each.from} to {each.to} ")
       expected.add("is outside the weeks.\n")
+    }
+  }
+
+  for application in office.applications {
+    desktops = office.departments.sum(department => {
+      if department.applications.has(application.name) { Int(department.desktops) } else { 0 }
+    })
+
+    if desktops == 0 {
+      expected.add("Warning: no department uses {application.name}.\n")
     }
   }
 
