@@ -11,7 +11,12 @@ Build it with `stet build`, which writes tmp/main.
     tmp/main play examples/county.json --plan "Big bang" --run 2
     tmp/main play examples/county.json --plan "Big bang" --run 2 --department Elections
 
-`check` finds mistakes in an office file, and warns of each blackout that shares no date with the weeks, and then of each deadline that they end too soon to judge. `play` shows one of the runs week by week, with its faults. `compare` prints a typical run, a bad one (the 90th percentile), and the best plans:
+`check` finds mistakes in an office file. It also warns of these, in this order, and still exits with 0. No other command prints them.
+1. Each blackout that shares no date with the weeks.
+2. Each deadline that they end too soon to judge.
+3. Each application that no department lists.
+
+`play` shows one of the runs week by week, with its faults. `compare` prints a typical run, a bad one (the 90th percentile), and the best plans:
 
     A typical run (the median of each column)
     Plan             Finish      Peak backlog  Hours lost  Rollbacks  Days paused  Days counters short

@@ -82,6 +82,13 @@ fn check(office: Office) -> Text {
     }
   }
 
+  used = Set.of(office.departments.flat_map(department => copy department.applications))
+  for application in office.applications {
+    if not used.has(application.name) {
+      text.add("Warning: no department uses {application.name}.\n")
+    }
+  }
+
   text
 }
 
