@@ -51,6 +51,7 @@ test "check warns of each blackout that's outside the weeks" with scenarios {
     Warning: the blackout in Revenue from 2027-03-15 to 2027-03-19 is outside the weeks.
     Warning: the blackout in Revenue from 2027-02-22 to 2027-02-28 is outside the weeks.
     Warning: the blackout in Elections from 2026-03-02 to 2026-03-12 is outside the weeks.
+    Warning: the holiday 2026-12-25 is outside the weeks.
 
     """
   with_tool(() => {
@@ -144,6 +145,56 @@ test "check warns of an application that no department lists" with scenarios {
   with_tool(() => {
     write_file("office.json", town_json.replace(`["Mail", "Till"]`, `["Mail"]`))
     expect run_command("check office.json") == CommandResult { stdout: expected }
+  })
+}
+
+// The weeks are March 1 to 14.
+const slips_json = `
+  {
+    "start": "2027-03-01",
+    "weeks": 2,
+    "holidays": ["2027-03-15", "2027-03-14", "2026-03-05", "2027-03-01", "2027-02-28", "2026-03-05"],
+    "deadline": "2027-03-10",
+    "technicians": {"hours_per_day": 8},
+    "applications": [
+      {"name": "Maps", "expected_faults": 0, "blocking_percent": 10, "daily_hit_percent": 2},
+      {"name": "Mail", "expected_faults": 1, "blocking_percent": 10, "daily_hit_percent": 2},
+      {"name": "Casework", "expected_faults": 4, "blocking_percent": 10, "daily_hit_percent": 2}
+    ],
+    "departments": [
+      {"name": "Revenue", "desktops": 10, "applications": [],
+       "blackouts": [{"from": "2026-03-02", "to": "2026-03-12"}]},
+      {"name": "Benefits", "desktops": 5, "applications": ["Mail"]}
+    ],
+    "plans": [{"name": "Steady", "wave_size": 5}]
+  }
+  `
+
+test "check warns once of each holiday outside the weeks, between deadlines and applications"
+    with scenarios {
+  expected = """
+    15 desktops, 2 departments, 3 applications, 2 weeks from 2027-03-01
+    Warning: the blackout in Revenue from 2026-03-02 to 2026-03-12 is outside the weeks.
+    Warning: the weeks end too soon to judge the deadline for the office.
+    Warning: the holiday 2027-03-15 is outside the weeks.
+    Warning: the holiday 2026-03-05 is outside the weeks.
+    Warning: the holiday 2027-02-28 is outside the weeks.
+    Warning: no department uses Maps.
+    Warning: no department uses Casework.
+
+    """
+  with_tool(() => {
+    write_file("office.json", slips_json)
+    expect run_command("check office.json") == CommandResult { stdout: expected }
+  })
+}
+
+test "no other command prints check's warnings" with scenarios {
+  command = each("compare", "forecast --plan Steady", "play --plan Steady")
+  with_tool(() => {
+    write_file("office.json", slips_json)
+    output = run_command("{command} office.json")
+    expect output.exit_code == 0 and output.stderr == "" and not output.stdout.contains("Warning")
   })
 }
 
