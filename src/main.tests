@@ -60,14 +60,18 @@ test "check warns of each blackout that's outside the weeks" with scenarios {
   })
 }
 
-test "check names each blackout and application that plays no part, and no other" (
+test "check names each blackout, holiday and application that plays no part, and no other" (
   seed: Int,
   start: u8,
 ) with scenarios {
   // The blackouts are in March, and the weeks can start from four weeks before it to just after it.
   first = march(1).plus_days(Int(start) % 64 - 28) else panic("that's in 2027")
-  office = Office { ..any_office(seed), start: first }
+  var office = Office { ..any_office(seed), start: first }
   dates = List.filled_by(7 * office.weeks, index => first.plus_days(index))
+
+  // The drawn holidays come twice, around those on each side of the weeks' two ends.
+  edges = [dates.size, dates.size - 1, 0, -1].filter_map(days => first.plus_days(days))
+  office.holidays = office.holidays + edges + office.holidays.reversed()
 
   var expected = overview(office)
   for department in office.departments {
@@ -76,6 +80,11 @@ test "check names each blackout and application that plays no part, and no other
       expected.add("Warning: the blackout in {department.name} from {each.from} to {each.to} ")
       expected.add("is outside the weeks.\n")
     }
+  }
+
+  for index, holiday in office.holidays {
+    if dates.has(holiday) or office.holidays[..index].has(holiday) { continue }
+    expected.add("Warning: the holiday {holiday} is outside the weeks.\n")
   }
 
   for application in office.applications {
