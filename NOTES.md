@@ -67,6 +67,6 @@
 - A blackout outside the weeks is accepted, and has no effect. Only `check` warns of it, in the file's order, and it still exits with 0. Weekends and holidays count as dates in the weeks.
 - A deadline can be any date from `start` on, even a day off or one after the weeks, and a department's can be later than the office's. One that `check` warns of is still judged, and `check` still exits with 0.
 - `rush_from` can be any date from `start` on. If it's a day off, the rush begins on the next working day. One after the weeks has no effect, and no warning.
-- A holiday outside the weeks is accepted with no warning.
+- A holiday outside the weeks is accepted, and has no effect. It's judged as a blackout is, so one on a weekend within the weeks gets no warning. A repeated date is warned of where it first appears.
 - `check` warns of an application that no department lists even if it's expected to have no faults.
 - A department needs more desktops than counters.

@@ -14,7 +14,8 @@ Build it with `stet build`, which writes tmp/main.
 `check` finds mistakes in an office file. It also warns of these, in this order, and still exits with 0. No other command prints them.
 1. Each blackout that shares no date with the weeks.
 2. Each deadline that they end too soon to judge.
-3. Each application that no department lists.
+3. Each holiday that's outside the weeks. A repeated date gets one line.
+4. Each application that no department lists.
 
 `play` shows one of the runs week by week, with its faults. `compare` prints a typical run, a bad one (the 90th percentile), and the best plans:
 

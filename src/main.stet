@@ -68,7 +68,7 @@ fn check(office: Office) -> Text {
   var text = overview(office)
   for department in office.departments {
     for blackout in department.blackouts {
-      if not office.is_outside_weeks(blackout) { continue }
+      if not office.is_outside_weeks(blackout.from, blackout.to) { continue }
       dates = "from {blackout.from} to {blackout.to}"
       text.add("Warning: the blackout in {department.name} {dates} is outside the weeks.\n")
     }
@@ -79,6 +79,12 @@ fn check(office: Office) -> Text {
     days_after = days.size - days.partition_point(date => date <= deadline.date)
     if days_after < office.settle_days {
       text.add("Warning: the weeks end too soon to judge the deadline for {deadline.owner}.\n")
+    }
+  }
+
+  for holiday in Set.of(office.holidays) {
+    if office.is_outside_weeks(holiday, holiday) {
+      text.add("Warning: the holiday {holiday} is outside the weeks.\n")
     }
   }
 

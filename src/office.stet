@@ -147,10 +147,10 @@ pub fn Office.deadlines(self) -> List<Deadline> {
 // Returns none if the weeks run past the end of the calendar.
 pub fn Office.last_date(self) -> Date? { @start.plus_days(@weeks * 7 - 1) }
 
-// Whether the blackout shares no calendar date with the weeks, and so protects nothing.
-pub fn Office.is_outside_weeks(self, blackout: Blackout) -> Bool {
+// Whether the weeks have none of the calendar dates from `from` to `to`.
+pub fn Office.is_outside_weeks(self, from: Date, to: Date) -> Bool {
   last = @last_date() else panic("office_file checked the weeks")
-  blackout.to < @start or last < blackout.from
+  to < @start or last < from
 }
 
 // Mondays to Fridays, apart from holidays. Nothing happens on any other day.
