@@ -3,10 +3,11 @@ import json
 import time { Date }
 import server/scenarios { CommandResult, run_command, write_file }
 import ./fleet { Census }
-import ./office { Weeks }
+import ./office { Department, Weeks }
 import ./outcome { Outcome }
 import ./samples {
-  any_office, any_office_with_late_rollbacks, any_rushed_office, faulty_town, march, town_json,
+  any_office, any_office_with_late_rollbacks, any_rushed_office, faulty_town, march, town,
+  town_json,
 }
 
 fn with_tool(scene: fn()) {
@@ -1407,6 +1408,31 @@ test "more than 100,000 runs exit with 2" with scenarios {
       output = run_command("compare town.json --runs {runs}")
       expect output.exit_code == 2 and output.stdout == ""
       expect output.stderr.contains("--runs") and output.stderr.contains("1 to 100000")
+    }
+  })
+}
+
+// Each department has one desktop.
+fn office_with_departments(count: Int) -> Office {
+  Office {
+    ..town(),
+    weeks: 1,
+    applications: [],
+    departments: List.filled_by(count, index => {
+      Department { name: "D{index + 1}", desktops: 1, applications: [] }
+    }),
+    plans: [Plan { name: "Quick", wave_size: 101 }],
+  }
+}
+
+test "forecast refuses more runs than its departments leave room for" with scenarios {
+  (departments, runs, most) =
+    each((101, 99_010, 99_009), (1000, 10_001, 10_000), (1000, 100_000, 10_000))
+  with_tool(() => {
+    write_file("office.json", json.encode(office_with_departments(departments)))
+    expect run_command("forecast office.json --plan Quick --runs {runs}") == CommandResult {
+      exit_code: 2,
+      stderr: "waves: --runs must be at most {most} for a forecast of this many departments\n",
     }
   })
 }
