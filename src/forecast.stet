@@ -8,8 +8,13 @@ import ./outcome { Outcomes }
 import ./scoreboard
 import ./wording
 
+// A forecast keeps an outcome for each department in each run, and this many take about 1 GB.
+pub const max_outcomes = 10_000_000
+
 // It plays the same runs as the comparison does.
 pub fn report(office: Office, plan: Plan, seed: Int, runs: Runs) -> Text {
+  proved require office.departments.size * runs <= max_outcomes
+
   played = parallel.filled_by(runs, index => {
     outcome.play(office, plan, seed, index + 1, by_department: true)
   })

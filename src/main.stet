@@ -105,6 +105,11 @@ fn compare(office: Office, options: Compare) -> Text {
 }
 
 fn forecast_plan(office: Office, options: Forecast) -> Text {
+  // One of the file's plans is refused just if departments times runs is above the limit.
+  claim if office.plans.any(plan => plan.name == options.plan) {
+    fails == (office.departments.size * options.runs > 10_000_000)
+  }
+
   plan = find_plan(office, options.plan)
   report = forecast.report(office, plan, options.seed, options.runs)
   "{plan.name}: {options.runs.with_noun("run", "runs")} of seed {options.seed}\n\n{report}"
