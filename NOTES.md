@@ -70,3 +70,6 @@
 - A holiday outside the weeks is accepted, and has no effect. It's judged as a blackout is, so one on a weekend within the weeks gets no warning. A repeated date is warned of where it first appears.
 - `check` warns of an application that no department lists even if it's expected to have no faults.
 - A department needs more desktops than counters.
+
+**Options**
+- `forecast`'s limit on departments times runs holds for the default of 200 runs too. A `--runs` above 100,000 is refused before the file is read, so its message gives that limit, and not the file's.

@@ -28,7 +28,7 @@ Build it with `stet build`, which writes tmp/main.
     Backlog pause    2027-06-16           103       8,265        331           18                    0
     Pilot and pause  2027-04-20            36       4,788         51            6                    0
 
-The limits are 100,000 for `--runs`, 2,600 `weeks`, 1,000,000 desktops in all, and 1,000 `expected_faults` in an application. The exit code is 2 for a bad file or option, or one above its limit, and 3 if output was lost. An office that's near several limits at once can still be slow or run out of memory: a million desktops that each meet 1,000 faults at 10% a day take 3 GB for one run. `forecast` keeps about 110 bytes for each department in each run, so 100,000 runs of 100 departments take 1.1 GB.
+The limits are 100,000 for `--runs`, 2,600 `weeks`, 1,000,000 desktops in all, and 1,000 `expected_faults` in an application. For `forecast`, departments times runs can be at most 10,000,000. Above that it plays nothing, and says how many runs the file allows. The exit code is 2 for a bad file or option, or one above its limit, and 3 if output was lost. An office that's near several limits at once can still be slow or run out of memory: a million desktops that each meet 1,000 faults at 10% a day take 3 GB for one run. `forecast` keeps about 110 bytes for each department in each run, so it takes 1.1 GB at its limit.
 
 ## The finish date
 A working day is calm if nothing moves, and it closes with no desktop waiting, rolled back or blocked. A run settles at its first `settle_days` calm days in a row, and its finish is the last move before them. Later tickets, rollbacks and second moves count in the other figures, but never change the finish.
@@ -159,6 +159,7 @@ Proved, about the results:
 - **Departments' finishes.** When a run has a finish, each department has one that's no later. The proof assumes that the days are in order, that a department's moves, desktops and faults are among the office's, and that it isn't done before its first move. Those assumptions are only tested.
 - **Deadlines.** Given the finishes, a run is late just if the office or a department misses its own deadline. The warning about desktops that are back on the old system is only tested, against the days that `play` shows on offices drawn at random.
 - **Rankings.** No plan is picked as the best if it's late, or unfinished, in more than one run in ten. That the one picked has the best figures is only tested. A plan's count of "best or tied" is never more than the runs that it finished on time, though only tests show that this count is the one printed.
+- **A forecast's size.** None is played with departments times runs above 10,000,000, and none within that is refused for its size. The number in the message is only tested, and the memory was measured by hand.
 
 Only tested:
 - **Whole runs,** against a slow, plain model in [src/model.tests](src/model.tests), day by day, on small offices drawn at random. That covers pilots, waves and rushes, the days that counters limit, the help desk's queue, rollbacks, fixes and the finish date, for the office and for each department. The model's luck is drawn before any plan is played, so it also shows that every plan meets the same faults. It follows this page and NOTES.md, and would share a mistake in them.

@@ -111,6 +111,13 @@ fn forecast_plan(office: Office, options: Forecast) -> Text {
   }
 
   plan = find_plan(office, options.plan)
+  most_runs = forecast.max_outcomes / office.departments.size
+  if options.runs > most_runs {
+    fail BadInput {
+      message: "--runs must be at most {most_runs} for a forecast of this many departments",
+    }
+  }
+
   report = forecast.report(office, plan, options.seed, options.runs)
   "{plan.name}: {options.runs.with_noun("run", "runs")} of seed {options.seed}\n\n{report}"
 }

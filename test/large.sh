@@ -59,3 +59,24 @@ office 8 10 1 5
 grep -q '^100,000 runs of each plan' out
 "$PROGRAM" forecast limit.json --plan Rush --runs 100000 > out
 grep -q '^Rush: 100,000 runs' out
+
+# This takes the number of departments, which have one desktop each.
+departments() {
+  awk -v count="$1" 'BEGIN {
+    printf "{\"start\": \"2027-03-01\", \"weeks\": 1, \"technicians\": {\"hours_per_day\": 600},"
+    printf "\"applications\": [], \"departments\": ["
+    for (i = 1; i <= count; i++)
+      printf "%s{\"name\": \"D%d\", \"desktops\": 1, \"applications\": []}", (i > 1 ? "," : ""), i
+    printf "], \"plans\": [{\"name\": \"Quick\", \"wave_size\": %d}]}", count
+  }' > limit.json
+}
+
+# Departments times runs is just 10,000,000.
+departments 1000
+"$PROGRAM" forecast limit.json --plan Quick --runs 10000 > out
+grep -q '^D1000  *2027-03-01' out
+
+# compare has no such limit.
+departments 101
+"$PROGRAM" compare limit.json --runs 100000 > out
+grep -q '^Fewest hours lost  Quick  best or tied in 100,000 of 100,000 runs$' out
