@@ -1,7 +1,7 @@
 # Notes
 
 ## Open questions about the spec
-- **Does a rush still wait for blackouts, known blocking faults and counters?** We assume that it does. It's meant to move as many desktops as the technicians' hours allow, but rules 2, 3 and 5 below must always hold, and they aren't among the things that it was asked to stop waiting for. So a rush can leave hours unused, and `play` can still say "held" or "limited" during one.
+None.
 
 ## Rules that must always hold
 1. Every desktop is in exactly one state. None is lost or counted twice.
@@ -39,6 +39,7 @@
 - A pilot or a wave stays open until all its moves are made, or a rush begins. A wave skips departments that can't move, but a pilot waits for them, and the waves wait for the pilot.
 - Pauses apply to the pilot too. Watch days and rests run on during a pause.
 - A rolled-back desktop moves again in whichever wave is open, even the one that first moved it. It goes after its department's other desktops, and counts toward that wave's size.
+- A rush still waits for blackouts, known blocking faults and counters. So it can leave hours unused, and `play` can say "held" or "limited" during one.
 - A rush never ends, so a desktop that's rolled back long afterward is rushed too. It still goes after its department's other desktops, and a dropped pilot's departments get no head start.
 - A department's counters are a minimum of usable desktops. A desktop is unusable on the day of its move, and while it's blocked. Faults can take a department below that minimum, and those days are counted.
 
