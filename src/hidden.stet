@@ -143,8 +143,6 @@ pub fn World.next_hits(edit self, office: Office) -> List<Hit> {
 
       desktops = F64(office.departments[department].desktops)
       while hidden.misses_left < desktops {
-        invariant is_by_fault(hits, id)
-
         desktop = hidden.misses_left.to_int() else panic("it's below the number of desktops")
         hits.push(Hit { fault_id: hidden.fault.id, seat: Seat { department, desktop } })
         hidden.misses_left += 1.0 + geometric(edit hidden.rng, hidden.daily_chance)

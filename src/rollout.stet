@@ -411,6 +411,7 @@ fn use_desktops(edit fleets: List<Fleet>, edit desk: HelpDesk, edit world: World
       }
     }
 
+    // So far, the help desk has learned only of faults that someone met.
     invariant every fault in desk.open_faults {
       (old desk.open_faults).has(fault) or was_met(fault, hits, old fleets, world)
     }
