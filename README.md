@@ -142,7 +142,7 @@ Proved, for every day that's played:
 - **Blackouts.** No desktop goes onto the new system during its department's blackout.
 - **Blocking faults.** No desktop goes onto the new system while an application that it needs has a blocking fault that was known that morning, or if any desktop in its department was blocked that morning.
 - **Reports.** When staff use their desktops, a fault that's met on a healthy migrated desktop opens a ticket, and so does a blocking fault on a slowed one. If a desktop meets several that day, the ticket is for one of the worst, and the others can go unreported. The help desk learns of a fault in that step only if someone met it. Who meets what is only tested.
-- **The order of faults.** The day's meetings with faults are listed commonest first. That reports, the queue and `play` follow that list is only tested.
+- **The order of faults.** The day's meetings with faults are put in order of those faults' daily chances, commonest first. It's only tested that the chances are the uncapped ones, and that reports, the queue and `play` follow that order.
 - **Tickets.** Every slowed or blocked desktop has a ticket open for a known, unfixed fault of that kind, in an application that it needs. That it has no second ticket, and that other desktops have none, is only tested.
 - **Fixes.** A known fault stays known until its fix is released. When that happens, and that the fault is never met again, is only tested.
 - **Pauses.** Until a rush, a pause follows the plan's rules, and stops every move. It's decided only from the help desk's records and the previous day's pause. A day of a pause is counted for the office just if the pilot or wave had room for a desktop on the old system. Counting the backlog and the days since a new fault is only tested.
@@ -164,7 +164,8 @@ Proved, about the results:
 Only tested:
 - **Whole runs,** against a slow, plain model in [src/model.tests](src/model.tests), day by day, on small offices drawn at random. That covers pilots, waves and rushes, the days that counters limit, the help desk's queue, rollbacks, fixes and the finish date, for the office and for each department. The model's luck is drawn before any plan is played, so it also shows that every plan meets the same faults. It follows this page and NOTES.md, and would share a mistake in them.
 - **Hidden faults.** One test replays runs without their unreported faults, and expects the same decisions. The build also refuses any module but src/rollout that uses them. That module starts the moves, so only tests show that moves ignore hidden faults.
-- **No application is favored.** Two with the same guesses are reported first equally often, and a script swaps two in the list and expects as many late runs, within chance. A digest pins the faults that a seed draws, and who would meet them.
+- **No application is favored.** Two with the same guesses are reported first equally often, and a script swaps two in the list and expects as many late runs, within chance.
+- **Seeds.** One seed's faults, and who would meet them, are compared with a record of 100 runs.
 - **Too few weeks.** On offices drawn at random, a run's or a department's finish date stays the same with more weeks. So do a run's other figures that come with no warning, unless a desktop that was rolled back after the run settled has yet to move again.
 - **`settle_days` and deadlines** change nothing that happens on any day, on offices drawn at random.
 - **`rush_from`** changes nothing on any day before it, on offices drawn at random.
