@@ -28,7 +28,7 @@ Build it with `stet build`, which writes tmp/main.
     Backlog pause    2027-06-16           103       8,265        331           18                    0
     Pilot and pause  2027-04-20            36       4,788         51            6                    0
 
-The limits are 100,000 for `--runs`, 2,600 `weeks`, 1,000,000 desktops in all, and 1,000 `expected_faults` in an application. For `forecast`, departments times runs can be at most 10,000,000. Above that it plays nothing, and says how many runs the file allows. The exit code is 2 for a bad file or option, or one above its limit, and 3 if output was lost. An office that's near several limits at once can still be slow or run out of memory: a million desktops that each meet 1,000 faults at 10% a day take 3 GB for one run. `forecast` keeps about 110 bytes for each department in each run, so it takes 1.1 GB at its limit.
+The limits are 100,000 for `--runs`, 2,600 `weeks`, 1,000,000 desktops in all, and 1,000 `expected_faults` in an application. For `forecast`, departments times runs can be at most 10,000,000. Above that it plays nothing, and says how many runs the file allows. The exit code is 2 for a bad file or option, or one above its limit, and 3 if output was lost. An office that's near several limits at once can still be slow or run out of memory: a million desktops that each meet 1,000 faults at 10% a day take 3 GB for one run. `forecast` keeps about 110 bytes for each department in each run, so it takes about 1.1 GB at its limit, or 2.4 GB with a million departments.
 
 ## The finish date
 A working day is calm if nothing moves, and it closes with no desktop waiting, rolled back or blocked. A run settles at its first `settle_days` calm days in a row, and its finish is the last move before them. Later tickets, rollbacks and second moves count in the other figures, but never change the finish.
