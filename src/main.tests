@@ -19,6 +19,24 @@ fn with_tool(scene: fn()) {
   )
 }
 
+// Runs a command on a machine whose office.json holds this text.
+fn run_with(office: Str, command: Str) -> CommandResult {
+  var ended = CommandResult {}
+  scenarios.run(main, autostart: false, files: [("office.json", office)], () => {
+    ended = run_command(command)
+  })
+
+  ended
+}
+
+fn expect_output(office: Str, command: Str, expected: Str) {
+  expect run_with(office, command) == CommandResult { stdout: expected }
+}
+
+fn expect_refusal(office: Str, command: Str, message: Str) {
+  expect run_with(office, command) == CommandResult { exit_code: 2, stderr: "waves: {message}\n" }
+}
+
 test "check says what's in a file" with scenarios {
   with_tool(() => {
     expect run_command("check town.json") == CommandResult {
@@ -1384,6 +1402,220 @@ test "a run can settle, have every fault fixed, and end with a second move still
   expect expect_figures_hold(any_office(seed), seed) > 0
 }
 
+// Elections begins in a blackout, while Revenue moves until it meets a blocking fault.
+const two_holds_json = `
+  {
+    "start": "2027-03-01",
+    "weeks": 10,
+    "technicians": {"hours_per_day": 6},
+    "applications": [
+      {"name": "Payments", "expected_faults": 1, "blocking_percent": 100, "daily_hit_percent": 30,
+       "fix_hours": 1, "fix_days": 3}
+    ],
+    "departments": [
+      {"name": "Elections", "desktops": 8, "counters": 5, "applications": [],
+       "blackouts": [{"from": "2027-03-01", "to": "2027-03-10"}]},
+      {"name": "Revenue", "desktops": 12, "counters": 9, "applications": ["Payments"]}
+    ],
+    "plans": [{"name": "Steady", "wave_size": 20}]
+  }
+  `
+
+test "the office is held only on days when nothing moved" with scenarios {
+  expected = """
+    Steady: run 1 of seed 1
+
+    Week of     On the new system         Moves  Rollbacks  Peak backlog  Hours lost  Notes
+    2027-03-01  ██████··············   6      9          3             2          47  held 2d for blackout; held 2d for blocking fault; limited 3d by counters; counters short in Revenue
+    2027-03-08  ██████████████████··  18     14          2             0          14  held 1d for blackout; held 1d for blocking fault; limited 3d by counters
+    2027-03-15  ████████████████████  20      2          0             0           2
+
+    Reported    Fixed       Fault     Application
+    2027-03-03  2027-03-08  blocking  Payments
+
+    Finish            2027-03-15
+    Peak backlog      2
+    Staff hours lost  63
+
+    """
+  expect_output(two_holds_json, "play office.json --plan Steady --run 1", expected)
+}
+
+test "a department is held on each day of its blackout, even if another moved" with scenarios {
+  expected = """
+    Steady: run 1 of seed 1, Elections only
+
+    Week of     On the new system        Moves  Rollbacks  Peak backlog  Hours lost  Notes
+    2027-03-01  ····················  0      0          0             0           0  held 5d for blackout
+    2027-03-08  ███████████████·····  6      6          0             0           6  held 3d for blackout; limited 1d by counters
+    2027-03-15  ████████████████████  8      2          0             0           2
+
+    No faults were reported.
+
+    Finish            2027-03-15
+    Peak backlog      0
+    Staff hours lost  8
+
+    """
+  command = "play office.json --plan Steady --run 1 --department Elections"
+  expect_output(two_holds_json, command, expected)
+}
+
+test "play shows a pause for open faults, and a fault that's never fixed" with scenarios {
+  office = `
+    {
+      "start": "2027-03-01",
+      "weeks": 5,
+      "settle_days": 5,
+      "technicians": {"hours_per_day": 8},
+      "applications": [
+        {"name": "Mail", "expected_faults": 1, "blocking_percent": 0, "daily_hit_percent": 20,
+         "fix_hours": 1, "fix_days": 3},
+        {"name": "Maps", "expected_faults": 1, "blocking_percent": 0, "daily_hit_percent": 10,
+         "fix_hours": 1, "fix_days": 60}
+      ],
+      "departments": [{"name": "Planning", "desktops": 24, "applications": ["Mail", "Maps"]}],
+      "plans": [{"name": "Wary", "wave_size": 4, "pause": {"open_faults_above": 1}}]
+    }
+    `
+  expected = """
+    Wary: run 1 of seed 1
+
+    Week of     On the new system         Moves  Rollbacks  Peak backlog  Hours lost  Notes
+    2027-03-01  █████████████·······  16     16          0             4          21  paused 1d for open faults
+    2027-03-08  ████████████████████  24      8          0             4          17  paused 2d for open faults
+    2027-03-15  ████████████████████  24      0          0             5          13
+    2027-03-22  ████████████████████  24      0          0             3           6
+    2027-03-29  ████████████████████  24      0          0             7          13
+
+    Reported    Fixed       Fault  Application
+    2027-03-02  still open  minor  Maps
+    2027-03-04  2027-03-09  minor  Mail
+
+    Finish            2027-03-11
+    Peak backlog      7
+    Staff hours lost  70
+
+    Faults were left to fix, so more weeks could change these figures.
+
+    """
+  expect_output(office, "play office.json --plan Wary --run 1", expected)
+}
+
+// None of the minutes is a default, and a blocked desktop loses as many as it can.
+const own_minutes_json = `
+  {
+    "start": "2027-03-01",
+    "weeks": 10,
+    "technicians": {"hours_per_day": 4, "move_minutes": 40, "ticket_minutes": 100,
+                    "rollback_minutes": 300},
+    "staff_minutes_lost": {"moving": 0, "slowed": 20, "blocked": 1440},
+    "applications": [
+      {"name": "Casework", "expected_faults": 2, "blocking_percent": 50, "daily_hit_percent": 15,
+       "fix_hours": 2, "fix_days": 2}
+    ],
+    "departments": [{"name": "Benefits", "desktops": 12, "applications": ["Casework"]}],
+    "plans": [{"name": "Quick", "wave_size": 12}]
+  }
+  `
+
+test "play uses the file's own minutes for technicians and staff" with scenarios {
+  expected = """
+    Quick: run 1 of seed 1
+
+    Week of     On the new system         Moves  Rollbacks  Peak backlog  Hours lost  Notes
+    2027-03-01  ██████████████████··  11     12          1            12         865  held 1d for blocking fault
+    2027-03-08  ███████████·········   7      0          4            10         889  held 5d for blocking fault
+    2027-03-15  ████████████████████  12      6          1             9         151  held 1d for blocking fault
+    2027-03-22  ████████████████████  12      0          0             9           3
+
+    Reported    Fixed       Fault     Application
+    2027-03-02  2027-03-22  minor     Casework
+    2027-03-02  2027-03-09  blocking  Casework
+    2027-03-02  2027-03-15  blocking  Casework
+
+    Finish            2027-03-16
+    Peak backlog      12
+    Staff hours lost  1,908
+
+    """
+  expect_output(own_minutes_json, "play office.json --plan Quick --run 1", expected)
+}
+
+test "more than 1,440 minutes lost in a day exit with 2" with scenarios {
+  message = `office.json: "staff_minutes_lost.blocked": must be 0 to 1440`
+  expect_refusal(own_minutes_json.replace("1440", "1441"), "check office.json", message)
+}
+
+test "a plan's order also orders its pilot's moves" with scenarios {
+  office = `
+    {
+      "start": "2027-03-01",
+      "weeks": 8,
+      "technicians": {"hours_per_day": 2},
+      "applications": [],
+      "departments": [
+        {"name": "IT", "desktops": 4, "applications": []},
+        {"name": "Elections", "desktops": 4, "applications": []},
+        {"name": "Revenue", "desktops": 8, "applications": []}
+      ],
+      "plans": [
+        {"name": "Pilot", "pilot": {"desktops": {"IT": 4, "Elections": 4}, "watch_days": 2},
+         "wave_size": 8, "order": ["Elections"]}
+      ]
+    }
+    `
+  expected = """
+    Pilot: 1 run of seed 1
+
+    Department    Ready by    Typical finish  Bad finish  Hours lost
+    IT            none        2027-03-02      2027-03-02           4
+    Elections     none        2027-03-01      2027-03-01           4
+    Revenue       2027-03-05  2027-03-08      2027-03-08           8
+    Whole office  2027-03-05  2027-03-08      2027-03-08          16
+
+    """
+  expect_output(office, "forecast office.json --plan Pilot --runs 1", expected)
+}
+
+test "compare warns of rollbacks at a deadline that's after the weeks" with scenarios {
+  office = `
+    {
+      "start": "2027-03-01",
+      "weeks": 6,
+      "settle_days": 3,
+      "deadline": "2027-06-30",
+      "technicians": {"hours_per_day": 8},
+      "applications": [
+        {"name": "Register", "expected_faults": 1, "blocking_percent": 100,
+         "daily_hit_percent": 0.3, "fix_days": 30}
+      ],
+      "departments": [{"name": "Elections", "desktops": 10, "applications": ["Register"]}],
+      "plans": [{"name": "Quick", "wave_size": 10}]
+    }
+    `
+  expected = """
+    10 desktops, 1 department, 1 application, 6 weeks from 2027-03-01
+    20 runs of each plan, with seed 1
+
+    A typical run (the median of each column)
+    Plan   Finish      Peak backlog  Hours lost  Rollbacks  Days paused  Days counters short
+    Quick  2027-03-01             0          10          0            0                    0
+
+    A bad run (at most one in ten is worse, in each column)
+    Plan   Finish      Peak backlog  Hours lost  Rollbacks  Days paused  Days counters short
+    Quick  2027-03-01             1          27          2            0                    0
+
+    Soonest finish     Quick  best or tied in 20 of 20 runs
+    Smallest backlog   Quick  best or tied in 20 of 20 runs
+    Fewest hours lost  Quick  best or tied in 20 of 20 runs
+    Quick met a deadline with desktops back on the old system in 4 of 20 runs. The first is run 4.
+    Quick finished with faults left to fix in 11 of 20 runs, so more weeks could change its figures.
+
+    """
+  expect_output(office, "compare office.json --runs 20", expected)
+}
+
 test "an unknown plan exits with 2, and lists the plans" with scenarios {
   with_tool(() => {
     expect run_command("play town.json --plan Slow") == CommandResult {
@@ -1400,6 +1632,12 @@ test "an unknown department exits with 2, and lists the departments" with scenar
       stderr: "waves: there's no department \"Zoo\". The departments are \"Tax\", \"Parks\"\n",
     }
   })
+
+  expect_refusal(
+    two_holds_json,
+    "play office.json --plan Steady --department Parks",
+    `there's no department "Parks". The departments are "Elections", "Revenue"`,
+  )
 }
 
 test "more than 100,000 runs exit with 2" with scenarios {
