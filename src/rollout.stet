@@ -2,6 +2,7 @@
 part rollout_terms
 
 import time { Date }
+import ./delay { Attempt, Delay }
 import ./fleet {
   Census, Fleet, Hold, State, left_in_use, nothing_migrated, only_moves_started,
   usable_is_left_in_use,
@@ -29,9 +30,6 @@ pub data Day {
   fixed: List<Fault>,
   departments: List<Day> = [],  // The same day for each department that's followed, by itself.
 }
-
-// What kept a department from making moves that the plan wanted.
-type Delay = paused(Pause) | held(Hold) | counters
 
 pub data Run {
   days: List<Day>,
@@ -189,8 +187,7 @@ fn Rollout.play_day(edit self, office: Office, date: Date, followed: [Size] = []
   if is_rush { @schedule.rush() }
   @pause = if is_rush { none } else { pause.decide(@schedule.plan.pause, @desk, @pause) }
   is_pilot = @schedule.is_in_pilot()
-  due = due_departments(@fleets, @schedule)
-  was_due = followed.map(each => is_due(@fleets, @schedule, each))
+  was_due = delay.due_departments(@fleets, @schedule)
 
   technicians = office.technicians
   most_moves = technicians.minutes_per_day() / technicians.move_minutes
@@ -205,25 +202,19 @@ fn Rollout.play_day(edit self, office: Office, date: Date, followed: [Size] = []
     fleet.count(:moving) <= fleet.department.desktops - fleet.department.counters
   }
 
-  is_held = moves == 0 and @pause is none
-  holds = if is_held {
-    due.filter_map(each => @fleets[each].hold(date, @desk))
-  } else {
-    List<Hold>()
+  attempt = Attempt {
+    date,
+    fleets: @fleets,
+    schedule: @schedule,
+    desk: @desk,
+    pause: @pause,
+    was_due,
+    moves,
+    has_hours_left: moves < most_moves,
   }
 
-  // If a department still has room, hours and no hold, only its counters can have stopped it.
-  is_limited_by_counters = @pause is none
-    and moves < most_moves
-    and due.any(
-      each => is_due(@fleets, @schedule, each) and @fleets[each].hold(date, @desk) is none
-    )
-
-  delays = List.filled_by(followed.size, i => {
-    if not was_due[i] { return none }
-    has_room = moves < most_moves and is_due(@fleets, @schedule, followed[i])
-    find_delay(@pause, @fleets[followed[i]].hold(date, @desk), has_room)
-  })
+  office_delays = attempt.office_delays()
+  delays = followed.map(each => attempt.department_delay(each))
 
   // Moves are booked ahead, so the help desk gets the hours that they leave.
   spare_minutes = technicians.minutes_per_day() - moves * technicians.move_minutes
@@ -259,9 +250,9 @@ fn Rollout.play_day(edit self, office: Office, date: Date, followed: [Size] = []
     date,
     is_pilot,
     is_rush,
-    pause: if due.is_empty() { none } else { @pause },
-    holds,
-    is_limited_by_counters,
+    pause: delay.pause_in(office_delays),
+    holds: delay.holds_in(office_delays),
+    is_limited_by_counters: office_delays.has(:counters),
     census,
     backlog,
     rollbacks: rollbacks.sum(),
@@ -281,13 +272,6 @@ fn Rollout.play_day(edit self, office: Office, date: Date, followed: [Size] = []
   }
 
   day
-}
-
-// `has_room` says whether the schedule and the hours would still allow the department a move.
-fn find_delay(paused: Pause?, hold: Hold?, has_room: Bool) -> Delay? {
-  if paused is some(reason) { return :paused(reason) }
-  if hold is some(reason) { return :held(reason) }
-  if has_room { :counters } else { none }
 }
 
 fn Day.for_department(
@@ -315,16 +299,6 @@ fn Day.for_department(
     discovered: @discovered.filter(fault => fault.affects(department)),
     fixed: @fixed.filter(fault => fault.affects(department)),
   }
-}
-
-// The departments in which the plan would like to move desktops today.
-fn due_departments(fleets: [Fleet], schedule: Schedule) -> List<Size> {
-  schedule.order.filter(department => is_due(fleets, schedule, department))
-}
-
-fn is_due(fleets: [Fleet], schedule: Schedule, department: Size) -> Bool {
-  schedule.quota(department) > 0
-    and fleets[department].states.any(state => not state.is_on_new_system)
 }
 
 // This decides the day's moves, so it's given the help desk's knowledge and never the World.
