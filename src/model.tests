@@ -1,11 +1,11 @@
 // A slow, plain rollout, written from README.md and NOTES.md, for rollout.tests to compare with.
 // It borrows the program's types but none of its logic, so that one slip can't change both.
 import time { Date }
+import ./day { Day }
 import ./fleet { Census, Hold }
 import ./help_desk { Fault, Seat }
 import ./office { Office, Plan }
 import ./pause { Pause }
-import ./rollout { Day }
 
 // The faults that each desktop would meet on one day, if it had moved and nothing had been fixed.
 pub data Luck { date: Date, hits: List<Encounter> }

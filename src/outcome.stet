@@ -1,7 +1,8 @@
 // The few numbers by which one plan's run is judged.
 import time { Date }
+import ./day { Day }
 import ./office { Deadline, Office, Plan, Positive }
-import ./rollout { Day, Run }
+import ./rollout { Run }
 
 pub data Outcome {
   first_wave_move: Date? = none,

@@ -2,7 +2,8 @@
 part rollout_terms
 
 import time { Date }
-import ./delay { Attempt, Delay }
+import ./day { Closing, Day, Morning }
+import ./delay { Attempt }
 import ./fleet {
   Census, Fleet, Hold, State, left_in_use, nothing_migrated, only_moves_started,
   usable_is_left_in_use,
@@ -12,24 +13,6 @@ import ./hidden { Hit, World }
 import ./office { Losses, Office, Plan }
 import ./pause { Pause }
 import ./schedule { Schedule }
-
-// What happened in a working day. Its counts are from closing time, before the night's fixes.
-pub data Day {
-  date: Date,
-  is_pilot: Bool = false,  // Whether its moves belong to the pilot, and not to a wave.
-  is_rush: Bool = false,  // Whether the plan was rushing, even if nothing moved.
-  pause: Pause?,  // This is none unless the pause held back moves that the plan wanted.
-  holds: List<Hold>,  // Why else none of the moves that it wanted could start.
-  is_limited_by_counters: Bool,  // Whether one more desktop could have moved but for its counters.
-  census: Census,
-  backlog: Int,
-  rollbacks: Int,
-  minutes_lost: Int,
-  short_counters: List<Text>,  // The departments with too few usable desktops for their counters.
-  discovered: List<Fault>,
-  fixed: List<Fault>,
-  departments: List<Day> = [],  // The same day for each department that's followed, by itself.
-}
 
 pub data Run {
   days: List<Day>,
@@ -213,8 +196,14 @@ fn Rollout.play_day(edit self, office: Office, date: Date, followed: [Size] = []
     has_hours_left: moves < most_moves,
   }
 
-  office_delays = attempt.office_delays()
-  delays = followed.map(each => attempt.department_delay(each))
+  morning = Morning {
+    date,
+    is_pilot,
+    is_rush,
+    moves,
+    delays: attempt.office_delays(),
+    own_delays: followed.map(each => attempt.department_delay(each)),
+  }
 
   // Moves are booked ahead, so the help desk gets the hours that they leave.
   spare_minutes = technicians.minutes_per_day() - moves * technicians.move_minutes
@@ -224,8 +213,9 @@ fn Rollout.play_day(edit self, office: Office, date: Date, followed: [Size] = []
   use_desktops(edit @fleets, edit @desk, edit @world, office)
   discovered = copy @desk.open_faults[known_before..]
 
-  census = total_census(@fleets)
-  censuses = followed.map(each => @fleets[each].census())
+  closing = Closing(@fleets, @desk, followed)
+  spec census = closing.census
+  spec censuses = closing.own_censuses
   proof if follows_all(followed, office) { censuses_add_up(censuses, @fleets) }
   prove same_moves(started, @fleets)
   prove moving(@fleets) == moving(started)
@@ -234,8 +224,6 @@ fn Rollout.play_day(edit self, office: Office, date: Date, followed: [Size] = []
   }
 
   prove census.moving == moves
-  backlog = @desk.backlog()
-  short_counters = departments_short(@fleets)
 
   fixed = pass_night(edit @fleets, edit @desk, edit @world)
   @schedule.end_day()
@@ -245,60 +233,12 @@ fn Rollout.play_day(edit self, office: Office, date: Date, followed: [Size] = []
     usable_is_left_in_use(before.states, started[i].states, @fleets[i].states)
   }
 
-  minutes_lost = time_lost(census, office.staff_minutes_lost)
-  var day = Day {
-    date,
-    is_pilot,
-    is_rush,
-    pause: delay.pause_in(office_delays),
-    holds: delay.holds_in(office_delays),
-    is_limited_by_counters: office_delays.has(:counters),
-    census,
-    backlog,
-    rollbacks: rollbacks.sum(),
-    minutes_lost,
-    short_counters,
-    discovered,
-    fixed,
-  }
-
-  day.departments = List.filled_by(followed.size, i => {
-    each = followed[i]
-    day.for_department(office, each, delays[i], censuses[i], rollbacks[each])
-  })
-
+  day = Day(office, followed, morning, rollbacks, discovered, closing, fixed)
   proof if follows_all(followed, office) {
     shares_add_up(day.departments, censuses, rollbacks, office.staff_minutes_lost)
   }
 
   day
-}
-
-fn Day.for_department(
-  self,
-  office: Office,
-  index: Size,
-  delay: Delay?,
-  census: Census,
-  rollbacks: Int,
-) -> Day {
-  department = office.departments[index]
-  is_short = department.desktops - census.moving - census.blocked < department.counters
-  Day {
-    date: @date,
-    is_pilot: @is_pilot,
-    is_rush: @is_rush,
-    pause: if delay is some(:paused(reason)) { reason } else { none },
-    holds: if delay is some(:held(reason)) { [reason] } else { [] },
-    is_limited_by_counters: delay == :counters,
-    census,
-    backlog: census.slowed + census.blocked,  // Each of those desktops has one ticket.
-    rollbacks,
-    minutes_lost: time_lost(census, office.staff_minutes_lost),
-    short_counters: if is_short { [department.name] } else { [] },
-    discovered: @discovered.filter(fault => fault.affects(department)),
-    fixed: @fixed.filter(fault => fault.affects(department)),
-  }
 }
 
 // This decides the day's moves, so it's given the help desk's knowledge and never the World.
@@ -421,30 +361,4 @@ fn pass_night(edit fleets: List<Fleet>, edit desk: HelpDesk, edit world: World) 
   }
 
   fixes.faults
-}
-
-fn total_census(fleets: [Fleet]) -> Census {
-  claim result.total() == fleets.sum(fleet => Int(fleet.department.desktops))
-  claim result.moving == moving(fleets)
-  claim result.slowed == fleets.sum(fleet => fleet.count(:slowed))
-  claim result.blocked == fleets.sum(fleet => fleet.count(:blocked))
-  claim every fleet in fleets { fleet.count(:blocked) <= result.blocked }
-
-  var total = Census {}
-  for fleet in fleets { total = total.plus(fleet.census()) }
-  total
-}
-
-fn departments_short(fleets: [Fleet]) -> List<Text> {
-  claim result.is_empty() == every fleet in fleets { fleet.usable() >= fleet.department.counters }
-
-  fleets.filter_map(fleet => if fleet.usable() < fleet.department.counters {
-    Text(fleet.department.name)
-  } else {
-    none
-  })
-}
-
-fn time_lost(census: Census, losses: Losses) -> Int {
-  census.moving * losses.moving + census.slowed * losses.slowed + census.blocked * losses.blocked
 }

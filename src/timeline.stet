@@ -1,10 +1,11 @@
 // The report on a single run: its weeks, its faults and how it ended.
 import unicode
+import ./day { Day }
 import ./fleet { Census, Hold }
 import ./office { Positive }
 import ./outcome { Outcome }
 import ./pause { Pause }
-import ./rollout { Day, Run }
+import ./rollout { Run }
 import ./wording
 
 const bar_width = 20
