@@ -51,6 +51,9 @@ pub fn Closing.new(fleets: [Fleet], desk: HelpDesk, followed: [Size]) -> Closing
   claim result.short_counters.is_empty()
     == every fleet in fleets { fleet.usable() >= fleet.department.counters }
 
+  claim result.own_censuses.size == followed.size
+  claim if follows_all(followed, fleets.size) { is_sum_of(result.census, result.own_censuses) }
+
   var census = Census {}, short_counters = List<Text>()
   for fleet in fleets {
     own = fleet.census()
@@ -59,6 +62,7 @@ pub fn Closing.new(fleets: [Fleet], desk: HelpDesk, followed: [Size]) -> Closing
   }
 
   own_censuses = followed.map(each => fleets[each].census())
+  proof if follows_all(followed, fleets.size) { censuses_add_up(own_censuses, fleets) }
   Closing { census, backlog: desk.backlog(), short_counters, own_censuses }
 }
 
@@ -77,6 +81,17 @@ pub fn Day.new(
   take closing: Closing,
   take fixed: List<Fault>,
 ) -> Day {
+  require closing.own_censuses.size == followed.size
+
+  // The departments' moves, rollbacks and minutes lost add up to the office's.
+  claim if follows_all(followed, rollbacks.size)
+      and is_sum_of(closing.census, closing.own_censuses) {
+    result.departments.sum(own => own.census.moving) == result.census.moving
+      and result.departments.sum(own => own.rollbacks) == result.rollbacks
+      and result.departments.sum(own => own.minutes_lost) == result.minutes_lost
+  }
+
+  Closing { census, backlog, short_counters, own_censuses } = take closing
   var day = Day {
     date: morning.date,
     is_pilot: morning.is_pilot,
@@ -84,25 +99,23 @@ pub fn Day.new(
     pause: delay.pause_in(morning.delays),
     holds: delay.holds_in(morning.delays),
     is_limited_by_counters: morning.delays.has(:counters),
-    census: closing.census,
-    backlog: closing.backlog,
+    census,
+    backlog,
     rollbacks: rollbacks.sum(),
-    minutes_lost: time_lost(closing.census, office.staff_minutes_lost),
-    short_counters: take closing.short_counters,
+    minutes_lost: time_lost(census, office.staff_minutes_lost),
+    short_counters,
     discovered,
     fixed,
   }
 
   day.departments = List.filled_by(followed.size, i => {
     each = followed[i]
-    day.for_department(
-      office,
-      each,
-      morning.own_delays[i],
-      closing.own_censuses[i],
-      rollbacks[each],
-    )
+    day.for_department(office, each, morning.own_delays[i], own_censuses[i], rollbacks[each])
   })
+
+  proof if follows_all(followed, rollbacks.size) {
+    shares_add_up(day.departments, own_censuses, rollbacks, office.staff_minutes_lost)
+  }
 
   day
 }
@@ -135,4 +148,56 @@ fn Day.for_department(
 
 fn time_lost(census: Census, losses: Losses) -> Int {
   census.moving * losses.moving + census.slowed * losses.slowed + census.blocked * losses.blocked
+}
+
+pub spec fn follows_all(followed: [Size], departments: Int) -> Bool {
+  followed.size == departments and every i, each in followed { each == i }
+}
+
+// This covers the states that lose time.
+spec fn is_sum_of(whole: Census, parts: [Census]) -> Bool {
+  parts.sum(each => each.moving) == whole.moving
+    and parts.sum(each => each.slowed) == whole.slowed
+    and parts.sum(each => each.blocked) == whole.blocked
+}
+
+proof fn censuses_add_up(censuses: [Census], fleets: [Fleet]) {
+  require censuses.size == fleets.size
+  require every i, each in censuses {
+    each.moving == fleets[i].count(:moving)
+      and each.slowed == fleets[i].count(:slowed)
+      and each.blocked == fleets[i].count(:blocked)
+  }
+
+  claim censuses.sum(each => each.moving) == fleets.sum(fleet => fleet.count(:moving))
+  claim censuses.sum(each => each.slowed) == fleets.sum(fleet => fleet.count(:slowed))
+  claim censuses.sum(each => each.blocked) == fleets.sum(fleet => fleet.count(:blocked))
+
+  if fleets.size > 0 {
+    censuses_add_up(censuses[..fleets.size - 1], fleets[..fleets.size - 1])
+  }
+}
+
+proof fn shares_add_up(days: [Day], censuses: [Census], rollbacks: [Int], losses: Losses) {
+  require days.size == censuses.size, days.size == rollbacks.size
+  require every i, day in days {
+    day.census == censuses[i]
+      and day.rollbacks == rollbacks[i]
+      and day.minutes_lost
+        == day.census.moving * losses.moving
+          + day.census.slowed * losses.slowed
+          + day.census.blocked * losses.blocked
+  }
+
+  claim days.sum(own => own.census.moving) == censuses.sum(each => each.moving)
+  claim days.sum(own => own.rollbacks) == rollbacks.sum()
+  claim days.sum(own => own.minutes_lost)
+    == censuses.sum(each => each.moving) * losses.moving
+      + censuses.sum(each => each.slowed) * losses.slowed
+      + censuses.sum(each => each.blocked) * losses.blocked
+
+  if days.size > 0 {
+    last = days.size - 1
+    shares_add_up(days[..last], censuses[..last], rollbacks[..last], losses)
+  }
 }

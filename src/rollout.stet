@@ -2,15 +2,14 @@
 part rollout_terms
 
 import time { Date }
-import ./day { Closing, Day, Morning }
+import ./day { Closing, Day, Morning, follows_all }
 import ./delay { Attempt }
 import ./fleet {
-  Census, Fleet, Hold, State, left_in_use, nothing_migrated, only_moves_started,
-  usable_is_left_in_use,
+  Fleet, State, left_in_use, nothing_migrated, only_moves_started, usable_is_left_in_use,
 }
 import ./help_desk { Fault, HelpDesk, Seat }
 import ./hidden { Hit, World }
-import ./office { Losses, Office, Plan }
+import ./office { Office, Plan, Technicians }
 import ./pause { Pause }
 import ./schedule { Schedule }
 
@@ -147,7 +146,7 @@ fn Rollout.play_day(edit self, office: Office, date: Date, followed: [Size] = []
       + result.census.blocked * office.staff_minutes_lost.blocked
 
   // The departments' moves, rollbacks and minutes lost add up to the office's.
-  claim if follows_all(followed, office) {
+  claim if follows_all(followed, office.departments.size) {
     result.departments.sum(own => own.census.moving) == result.census.moving
       and result.departments.sum(own => own.rollbacks) == result.rollbacks
       and result.departments.sum(own => own.minutes_lost) == result.minutes_lost
@@ -158,87 +157,84 @@ fn Rollout.play_day(edit self, office: Office, date: Date, followed: [Size] = []
     @desk.open_faults.has(fault) or result.fixed.has(fault)
   }
 
-  prove every fleet in @fleets { fleet.count(:moving) == 0 }
-  prove moving(@fleets) == 0
-  prove every i, fleet in @fleets {
-    if fleet.states.has(:blocked) { must_stay(fleet, date, @desk) }
-  } by {
-    blocked_must_stay(@fleets, @desk, i, date)
-  }
-
-  is_rush = @schedule.plan.is_rushing(date)
-  if is_rush { @schedule.rush() }
-  @pause = if is_rush { none } else { pause.decide(@schedule.plan.pause, @desk, @pause) }
-  is_pilot = @schedule.is_in_pilot()
-  was_due = delay.due_departments(@fleets, @schedule)
-
+  // 1. Unless the plan is paused, moves start.
+  @rush_or_pause(date)
   technicians = office.technicians
-  most_moves = technicians.minutes_per_day() / technicians.move_minutes
-  moves = if @pause is none {
-    start_moves(edit @fleets, edit @schedule, @desk, date, most_moves)
+  morning = move_desktops(edit @fleets, edit @schedule, @desk, @pause, technicians, date, followed)
+  spec started = @fleets
+
+  // 2. Technicians spend their remaining hours on tickets and fixes.
+  spare_minutes = technicians.minutes_per_day() - morning.moves * technicians.move_minutes
+  rollbacks = answer_tickets(edit @fleets, edit @desk, spare_minutes)
+
+  // 3. Staff use their desktops until closing time.
+  discovered = use_desktops(edit @fleets, edit @desk, edit @world, office)
+  closing = Closing(@fleets, @desk, followed)
+  proof same_moves_add_up(started, @fleets)
+
+  // 4. Overnight, the fixes that are due reach everyone.
+  fixed = pass_night(edit @fleets, edit @desk, edit @world)
+  @schedule.end_day()
+  proof moves_leave_the_rest_in_use(old @fleets, started, @fleets)
+
+  Day(office, followed, morning, rollbacks, discovered, closing, fixed)
+}
+
+// A rush takes the place of the plan's pilot, its waves and its pause rules.
+fn Rollout.rush_or_pause(edit self, date: Date) {
+  if @schedule.plan.is_rushing(date) {
+    @schedule.rush()
+    @pause = none
   } else {
-    0
+    @pause = pause.decide(@schedule.plan.pause, @desk, @pause)
+  }
+}
+
+// Starts the day's moves unless they're paused, and says why there weren't more.
+fn move_desktops(
+  edit fleets: List<Fleet>,
+  edit schedule: Schedule,
+  desk: HelpDesk,
+  pause: Pause?,
+  technicians: Technicians,
+  date: Date,
+  followed: [Size],
+) -> Morning {
+  proved require all_reported(fleets, desk), every fleet in fleets { not fleet.states.has(:moving) }
+  claim moving(fleets) == result.moves
+
+  // A blocked desktop means a known blocking fault, so its department stays as it is.
+  claim every i, before in old fleets {
+    if before.states.has(:blocked) { fleets[i].states == before.states }
   }
 
-  spec started = @fleets
-  prove every fleet in @fleets {
+  // The moves alone leave no counter short.
+  claim every fleet in fleets {
     fleet.count(:moving) <= fleet.department.desktops - fleet.department.counters
   }
 
-  attempt = Attempt {
-    date,
-    fleets: @fleets,
-    schedule: @schedule,
-    desk: @desk,
-    pause: @pause,
-    was_due,
-    moves,
-    has_hours_left: moves < most_moves,
+  prove every fleet in fleets { fleet.count(:moving) == 0 }
+  prove moving(fleets) == 0
+  prove every i, fleet in fleets {
+    if fleet.states.has(:blocked) { must_stay(fleet, date, desk) }
+  } by {
+    blocked_must_stay(fleets, desk, i, date)
   }
 
-  morning = Morning {
+  was_due = delay.due_departments(fleets, schedule)
+  most = technicians.minutes_per_day() / technicians.move_minutes
+  moves = if pause is none { start_moves(edit fleets, edit schedule, desk, date, most) } else { 0 }
+
+  has_hours_left = moves < most
+  attempt = Attempt { date, fleets, schedule, desk, pause, was_due, moves, has_hours_left }
+  Morning {
     date,
-    is_pilot,
-    is_rush,
+    is_pilot: schedule.is_in_pilot(),
+    is_rush: schedule.plan.is_rushing(date),
     moves,
     delays: attempt.office_delays(),
     own_delays: followed.map(each => attempt.department_delay(each)),
   }
-
-  // Moves are booked ahead, so the help desk gets the hours that they leave.
-  spare_minutes = technicians.minutes_per_day() - moves * technicians.move_minutes
-  rollbacks = answer_tickets(edit @fleets, edit @desk, spare_minutes)
-
-  known_before = @desk.open_faults.size
-  use_desktops(edit @fleets, edit @desk, edit @world, office)
-  discovered = copy @desk.open_faults[known_before..]
-
-  closing = Closing(@fleets, @desk, followed)
-  spec census = closing.census
-  spec censuses = closing.own_censuses
-  proof if follows_all(followed, office) { censuses_add_up(censuses, @fleets) }
-  prove same_moves(started, @fleets)
-  prove moving(@fleets) == moving(started)
-  prove if census.blocked == 0 {
-    every fleet in @fleets { fleet.usable() >= fleet.department.counters }
-  }
-
-  prove census.moving == moves
-
-  fixed = pass_night(edit @fleets, edit @desk, edit @world)
-  @schedule.end_day()
-  prove every i, before in old @fleets {
-    left_in_use(before.states, @fleets[i].states) >= started[i].usable()
-  } by {
-    usable_is_left_in_use(before.states, started[i].states, @fleets[i].states)
-  }
-
-  day = Day(office, followed, morning, rollbacks, discovered, closing, fixed)
-  proof if follows_all(followed, office) {
-    shares_add_up(day.departments, censuses, rollbacks, office.staff_minutes_lost)
-  }
-
-  day
 }
 
 // This decides the day's moves, so it's given the help desk's knowledge and never the World.
@@ -295,8 +291,14 @@ fn answer_tickets(edit fleets: List<Fleet>, edit desk: HelpDesk, minutes: Size) 
   rollbacks
 }
 
-// The only way that anything about a hidden fault reaches the help desk.
-fn use_desktops(edit fleets: List<Fleet>, edit desk: HelpDesk, edit world: World, office: Office) {
+// The only way that anything about a hidden fault reaches the help desk. Returns the faults that
+// were reported for the first time.
+fn use_desktops(
+  edit fleets: List<Fleet>,
+  edit desk: HelpDesk,
+  edit world: World,
+  office: Office,
+) -> List<Fault> {
   proved require is_set_in(fleets, world, office) and all_reported(fleets, desk)
   claim world.is_for(office) and all_reported(fleets, desk)
   claim no_migrations(old fleets, fleets)
@@ -312,6 +314,7 @@ fn use_desktops(edit fleets: List<Fleet>, edit desk: HelpDesk, edit world: World
       }
   }
 
+  known_before = desk.open_faults.size
   hits = world.next_hits(office)
   for done, hit in hits {
     invariant every each in hits[..done] { is_heard(each, hits, old fleets, desk, world) }
@@ -337,6 +340,7 @@ fn use_desktops(edit fleets: List<Fleet>, edit desk: HelpDesk, edit world: World
   }
 
   desk.drop_superseded(seat => fleets[seat.department].states[seat.desktop] == :blocked)
+  copy desk.open_faults[known_before..]
 }
 
 // Finishes the day's moves, sends out the fixes that are due, and returns their faults.

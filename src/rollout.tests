@@ -1,5 +1,6 @@
+import ./fleet { Census, Hold }
 import ./model { Encounter, Luck }
-import ./office { Application, Blackout, Department, PauseRules, Positive }
+import ./office { Application, Blackout, Department, Losses, PauseRules, Positive }
 import ./outcome { Outcome }
 import ./samples {
   any_office, any_office_with_deadlines, any_rushed_office, faulty_town, march, town,

@@ -64,6 +64,11 @@ spec fn same_moves(before: [Fleet], after: [Fleet]) -> Bool {
     and every i, fleet in before { after[i].count(:moving) == fleet.count(:moving) }
 }
 
+proof fn same_moves_add_up(before: [Fleet], after: [Fleet]) {
+  require same_moves(before, after)
+  claim moving(after) == moving(before)
+}
+
 spec fn same_departments(before: [Fleet], after: [Fleet]) -> Bool {
   before.size == after.size and every i, fleet in before { after[i].department == fleet.department }
 }
@@ -94,47 +99,13 @@ spec fn was_met(fault: Fault, hits: [Hit], fleets: [Fleet], world: World) -> Boo
   }
 }
 
-spec fn follows_all(followed: [Size], office: Office) -> Bool {
-  followed.size == office.departments.size and every i, each in followed { each == i }
-}
-
-proof fn censuses_add_up(censuses: [Census], fleets: [Fleet]) {
-  require censuses.size == fleets.size
-  require every i, each in censuses {
-    each.moving == fleets[i].count(:moving)
-      and each.slowed == fleets[i].count(:slowed)
-      and each.blocked == fleets[i].count(:blocked)
-  }
-
-  claim censuses.sum(each => each.moving) == moving(fleets)
-  claim censuses.sum(each => each.slowed) == fleets.sum(fleet => fleet.count(:slowed))
-  claim censuses.sum(each => each.blocked) == fleets.sum(fleet => fleet.count(:blocked))
-
-  if fleets.size > 0 {
-    censuses_add_up(censuses[..fleets.size - 1], fleets[..fleets.size - 1])
-  }
-}
-
-proof fn shares_add_up(days: [Day], censuses: [Census], rollbacks: [Int], losses: Losses) {
-  require days.size == censuses.size, days.size == rollbacks.size
-  require every i, day in days {
-    day.census == censuses[i]
-      and day.rollbacks == rollbacks[i]
-      and day.minutes_lost
-        == day.census.moving * losses.moving
-          + day.census.slowed * losses.slowed
-          + day.census.blocked * losses.blocked
-  }
-
-  claim days.sum(own => own.census.moving) == censuses.sum(each => each.moving)
-  claim days.sum(own => own.rollbacks) == rollbacks.sum()
-  claim days.sum(own => own.minutes_lost)
-    == censuses.sum(each => each.moving) * losses.moving
-      + censuses.sum(each => each.slowed) * losses.slowed
-      + censuses.sum(each => each.blocked) * losses.blocked
-
-  if days.size > 0 {
-    last = days.size - 1
-    shares_add_up(days[..last], censuses[..last], rollbacks[..last], losses)
+// What's usable once the moves have started is left in use, in each department.
+proof fn moves_leave_the_rest_in_use(morning: [Fleet], started: [Fleet], night: [Fleet]) {
+  require morning.size == started.size, no_migrations(started, night)
+  require every i, before in morning { only_moves_started(before.states, started[i].states) }
+  claim every i, before in morning {
+    left_in_use(before.states, night[i].states) >= started[i].usable()
+  } by {
+    usable_is_left_in_use(before.states, started[i].states, night[i].states)
   }
 }
