@@ -1,11 +1,12 @@
 // Plays every plan against the same runs, and works out which did best.
 import parallel
 import time { Date }
+import ./judge { JudgedRun }
 import ./office { Office }
 import ./outcome { Outcome }
 
-// A plan's outcomes. Those at the same position in different plans had the same hidden faults.
-pub data Trial { plan: Text, outcomes: List<Outcome> } where outcomes.size > 0
+// A plan's runs. Those at the same position in different plans had the same hidden faults.
+pub data Trial { plan: Text, runs: List<JudgedRun> } where runs.size > 0
 
 pub table Measure | superlative: Str {
   finish          | "Soonest finish"
@@ -25,8 +26,8 @@ pub const bad: Rank = 90
 
 pub fn try_plans(office: Office, seed: Int, runs: Runs) -> List<Trial> {
   office.plans.map(plan => {
-    outcomes = parallel.filled_by(runs, index => outcome.play(office, plan, seed, index + 1).office)
-    Trial { plan: plan.name, outcomes }
+    judged = parallel.filled_by(runs, index => judge.play(office, plan, seed, index + 1).office)
+    Trial { plan: plan.name, runs: judged }
   })
 }
 
@@ -41,22 +42,27 @@ pub fn Measure.score(self, outcome: Outcome) -> Int {
 
 // Returns the lowest-scoring outcome that's at least as bad as `rank` percent of the runs. It's a
 // real run and not an average, so that an unfinished one can be the answer.
-pub fn Trial.percentile(self, rank: Rank, score: fn(Outcome) -> Int) -> Outcome {
-  @outcomes.sorted_by(outcome => score(outcome))[(@outcomes.size * rank).ceil_div(100) - 1]
+pub fn percentile(outcomes: [Outcome], rank: Rank, score: fn(Outcome) -> Int) -> Outcome {
+  require outcomes.size > 0
+
+  outcomes.sorted_by(outcome => score(outcome))[(outcomes.size * rank).ceil_div(100) - 1]
 }
 
-pub fn Trial.finish(self, rank: Rank) -> Date? {
-  @percentile(rank, outcome => Measure.finish.score(outcome)).finish
+pub fn finish(outcomes: [Outcome], rank: Rank) -> Date? {
+  percentile(outcomes, rank, outcome => Measure.finish.score(outcome)).finish
 }
 
-pub fn Trial.finished_runs(self) -> Int { @outcomes.count(outcome => outcome.finish is not none) }
+// The office's outcome in each run.
+pub fn Trial.outcomes(self) -> List<Outcome> { @runs.map(run => run.outcome) }
 
-pub fn Trial.unfinished_runs(self) -> Int { @outcomes.size - @finished_runs() }
+pub fn Trial.finished_runs(self) -> Int { @runs.count(run => run.outcome.finish is not none) }
 
-pub fn Trial.late_runs(self) -> Int { @outcomes.count(outcome => outcome.is_late) }
+pub fn Trial.unfinished_runs(self) -> Int { @runs.size - @finished_runs() }
+
+pub fn Trial.late_runs(self) -> Int { @runs.count(run => run.is_late) }
 
 // Whether that's more than one of its runs in ten.
-pub fn Trial.is_too_many(self, runs: Int) -> Bool { runs * 100 > @outcomes.size * (100 - bad) }
+pub fn Trial.is_too_many(self, runs: Int) -> Bool { runs * 100 > @runs.size * (100 - bad) }
 
 // A plan that moves nobody loses no hours, so only those that finish nine times in ten are ranked.
 // They have to meet their deadlines as often.
@@ -65,7 +71,7 @@ pub fn Trial.is_ranked(self) -> Bool {
 }
 
 fn Trial.typical_score(self, measure: Measure) -> Int {
-  measure.score(@percentile(typical, outcome => measure.score(outcome)))
+  measure.score(percentile(@outcomes(), typical, outcome => measure.score(outcome)))
 }
 
 // Returns several plans if they tie, and none if no plan is ranked.
@@ -74,8 +80,8 @@ pub fn leaders(trials: [Trial], measure: Measure) -> List<Leader> {
   claim every leader in result {
     any trial in trials {
       trial.plan == leader.plan
-        and 10 * trial.outcomes.count(run => run.is_late) <= trial.outcomes.size
-        and 10 * trial.outcomes.count(run => run.finish is not none) >= 9 * trial.outcomes.size
+        and 10 * trial.runs.count(run => run.is_late) <= trial.runs.size
+        and 10 * trial.runs.count(run => run.outcome.finish is not none) >= 9 * trial.runs.size
     }
   }
 
@@ -89,12 +95,12 @@ pub fn leaders(trials: [Trial], measure: Measure) -> List<Leader> {
 fn unbeaten_runs(trial: Trial, rivals: [Trial], measure: Measure) -> Int {
   // A plan is never called the best in more runs than it finished, or than it finished on time.
   claim result <= trial.finished_runs()
-  claim result <= trial.outcomes.count(run => run.finish is not none and not run.is_late)
+  claim result <= trial.runs.count(run => run.outcome.finish is not none and not run.is_late)
 
   var count = 0
-  for run, outcome in trial.outcomes {
-    is_beaten = rivals.any(rival => measure.beats(rival.outcomes[run], outcome))
-    if outcome.is_on_time() and not is_beaten { count += 1 }
+  for index, run in trial.runs {
+    is_beaten = rivals.any(rival => measure.beats(rival.runs[index], run))
+    if run.is_on_time() and not is_beaten { count += 1 }
   }
 
   count
@@ -102,6 +108,6 @@ fn unbeaten_runs(trial: Trial, rivals: [Trial], measure: Measure) -> Int {
 
 // An unfinished run beats nothing, since it hasn't paid for the moves that it has yet to make.
 // Nor does a late one.
-fn Measure.beats(self, outcome: Outcome, other: Outcome) -> Bool {
-  outcome.is_on_time() and @score(outcome) < @score(other)
+fn Measure.beats(self, run: JudgedRun, other: JudgedRun) -> Bool {
+  run.is_on_time() and @score(run.outcome) < @score(other.outcome)
 }

@@ -9,7 +9,7 @@ test "a percentile is the lowest score that covers its share of the runs" (
 ) {
   hours = [Int(first)] + rest.map(each => Int(each))
   runs = trial("Any", hours.map(each => (none, each)))
-  found = runs.percentile(rank, run => run.minutes_lost).minutes_lost / 60
+  found = percentile(runs.outcomes(), rank, run => run.minutes_lost).minutes_lost / 60
   expect hours.count(each => each <= found) * 100 >= hours.size * rank
   expect hours.count(each => each < found) * 100 < hours.size * rank
 }
@@ -71,9 +71,9 @@ test "the leaders are just the ranked plans with the lowest median" (seed: Int, 
   })
 
   ranked = trials
-    .filter(each => 10 * each.outcomes.count(run => run.finish is none) <= runs)
-    .filter(each => 10 * each.outcomes.count(run => run.is_late) <= runs)
-  scores = ranked.map(each => each.outcomes.map(run => match measure {
+    .filter(each => 10 * each.outcomes().count(run => run.finish is none) <= runs)
+    .filter(each => 10 * each.runs.count(run => run.is_late) <= runs)
+  scores = ranked.map(each => each.outcomes().map(run => match measure {
     :finish => (run.finish else march(31)).day_number()
     :peak_backlog => run.peak_backlog
     :time_lost => run.minutes_lost
@@ -83,8 +83,8 @@ test "the leaders are just the ranked plans with the lowest median" (seed: Int, 
   winners = List.filled_by(runs, run => {
     finishers = List
       .filled_by(ranked.size, index => index)
-      .filter(index => ranked[index].outcomes[run].finish is not none)
-      .filter(index => not ranked[index].outcomes[run].is_late)
+      .filter(index => ranked[index].runs[run].outcome.finish is not none)
+      .filter(index => not ranked[index].runs[run].is_late)
     best = finishers.map(index => scores[index][run]).min()
     finishers.filter(index => scores[index][run] == best)
   })
@@ -104,15 +104,16 @@ test "a plan's results depend on the seed, and not on the other plans or the num
   office = faulty_town()
   both = try_plans(office, 5, 20)
   alone = try_plans(Office { ..office, plans: [office.plans[1]] }, 5, 10)
-  expect alone[0].outcomes == both[1].outcomes[..10]
-  expect both[1].outcomes[2] == Outcome.of(rollout.play(office, office.plans[1], 5, 3), 20)
+  expect alone[0].runs == both[1].runs[..10]
+  outcome = Outcome.of(rollout.play(office, office.plans[1], 5, 3), 20)
+  expect both[1].runs[2] == JudgedRun { outcome, is_late: false, is_met_with_rollbacks: false }
   expect try_plans(office, 6, 20) != both
 }
 
 test "once a run has a finish date, more weeks never change it" (seed: Int) {
   office = any_office(seed)
   by_weeks = [1, 2, 3, 4, 6, 9, 15, 40, 200].map(weeks => {
-    try_plans(Office { ..office, weeks }, seed, 2).flat_map(each => copy each.outcomes)
+    try_plans(Office { ..office, weeks }, seed, 2).flat_map(each => each.outcomes())
   })
 
   for index, longer in by_weeks[1..] {

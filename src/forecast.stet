@@ -2,9 +2,10 @@
 import parallel
 import time { Date }
 import unicode
-import ./comparison { Measure, Runs, Trial }
+import ./comparison { Runs, Trial }
+import ./judge { DetailedRun }
 import ./office { Deadline, Office, Plan }
-import ./outcome { Outcomes }
+import ./outcome { Outcome }
 import ./scoreboard
 import ./wording
 
@@ -16,19 +17,18 @@ pub fn report(office: Office, plan: Plan, seed: Int, runs: Runs) -> Text {
   proved require office.departments.size * runs <= max_outcomes
 
   played = parallel.filled_by(runs, index => {
-    outcome.play(office, plan, seed, index + 1, by_department: true)
+    judge.play(office, plan, seed, index + 1, by_department: true)
   })
 
   var rows: List<List<Text>> = [
     ["Department", "Ready by", "Typical finish", "Bad finish", "Hours lost"],
   ]
   for index, department in office.departments {
-    own = Trial { plan: plan.name, outcomes: played.map(run => run.departments[index]) }
-    rows.push(row(department.name, own))
+    rows.push(row(department.name, played.map(run => run.departments[index])))
   }
 
-  whole = Trial { plan: plan.name, outcomes: played.map(run => run.office) }
-  rows.push(row("Whole office", whole))
+  whole = Trial { plan: plan.name, runs: played.map(run => run.office) }
+  rows.push(row("Whole office", whole.outcomes()))
 
   var remarks = ""
   for deadline in office.deadlines() { remarks.add(deadline_line(deadline, played)) }
@@ -38,23 +38,24 @@ pub fn report(office: Office, plan: Plan, seed: Int, runs: Runs) -> Text {
   if remarks.is_empty() { dates } else { "{dates}\n{remarks}" }
 }
 
-fn row(name: Str, trial: Trial) -> List<Text> {
+fn row(name: Str, outcomes: [Outcome]) -> List<Text> {
+  by_hours = comparison.percentile(outcomes, comparison.typical, run => run.minutes_lost)
   [
     name,
-    if ready_by(trial) is some(date) { "{date}" } else { "none" },
-    wording.finish(trial.finish(comparison.typical)),
-    wording.finish(trial.finish(comparison.bad)),
-    wording.hours(trial.percentile(comparison.typical, run => run.minutes_lost).minutes_lost),
+    if ready_by(outcomes) is some(date) { "{date}" } else { "none" },
+    wording.finish(comparison.finish(outcomes, comparison.typical)),
+    wording.finish(comparison.finish(outcomes, comparison.bad)),
+    wording.hours(by_hours.minutes_lost),
   ]
 }
 
 // The latest of the runs' first moves in a wave that at most one run in ten precedes. A run with no
 // such move is later than any date.
-fn ready_by(trial: Trial) -> Date? {
-  trial.outcomes.filter_map(run => run.first_wave_move).sorted().get(trial.outcomes.size / 10)
+fn ready_by(outcomes: [Outcome]) -> Date? {
+  outcomes.filter_map(run => run.first_wave_move).sorted().get(outcomes.size / 10)
 }
 
-fn deadline_line(deadline: Deadline, played: [Outcomes]) -> Text {
+fn deadline_line(deadline: Deadline, played: [DetailedRun]) -> Text {
   met = wording.share(played.count(run => run.meets(deadline)), played.size)
   var text = "The deadline for {deadline.owner}, {deadline.date}, is met in {met}."
   if played.find_where(run => not run.meets(deadline)) is some(index) {

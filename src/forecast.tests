@@ -1,5 +1,4 @@
 import random
-import ./outcome { Outcome }
 import ./samples { any_office_with_deadlines, march, town }
 
 test "ready by is the latest first move that at most one run in ten precedes" (seed: Int) {
@@ -9,8 +8,7 @@ test "ready by is the latest first move that at most one run in ten precedes" (s
   days = List.filled_by(1 + rng.below(45), _ => 31 - rng.below(spread))
   outcomes = days.map(day => Outcome { first_wave_move: if day < 31 { march(day) } else { none } })
   latest = days.filter(day => 10 * days.count(other => other < day) <= days.size).max()
-  expect ready_by(Trial { plan: "Any", outcomes })
-    == if latest is some(day) and day < 31 { march(day) } else { none }
+  expect ready_by(outcomes) == if latest is some(day) and day < 31 { march(day) } else { none }
 }
 
 test "with no deadline and no warning, the table is all there is" {
@@ -27,6 +25,6 @@ test "the whole office's row and the warnings come from the runs that compare pl
   office = any_office_with_deadlines(seed)
   trial = comparison.try_plans(office, seed, 12)[1]
   text = report(office, office.plans[1], seed, 12)
-  expect text.lines()[4].words().list().join(" ") == row("Whole office", trial).join(" ")
+  expect text.lines()[4].words().list().join(" ") == row("Whole office", trial.outcomes()).join(" ")
   expect text.ends_with("\n" + scoreboard.warnings(trial))
 }

@@ -1,7 +1,7 @@
-// The few numbers by which one plan's run is judged.
+// The few numbers that sum up one run, for the office or for a department.
 import time { Date }
 import ./day { Day }
-import ./office { Deadline, Office, Plan, Positive }
+import ./office { Office, Plan, Positive }
 import ./rollout { Run }
 
 pub data Outcome {
@@ -9,9 +9,6 @@ pub data Outcome {
   finish: Date? = none,  // This is none if the weeks ran out first.
   // It finished with faults left to fix, so its other figures may grow.
   is_provisional: Bool = false,
-  is_late: Bool = false,  // The run missed a deadline. `play` sets this, for the office alone.
-  // It met a deadline with desktops back on the old system. That's for the office alone too.
-  is_met_with_rollbacks: Bool = false,
   peak_backlog: Int = 0,
   minutes_lost: Int = 0,
   rollbacks: Int = 0,
@@ -19,66 +16,28 @@ pub data Outcome {
   short_days: Int = 0,  // Days on which some department couldn't keep all its counters open.
 }
 
-// One run's outcome for the whole office, and for each department or else for none.
-pub data Outcomes { office: Outcome, departments: List<Outcome> }
-
-// Judges the departments too if `by_department` is true, or if any of them has a deadline.
+// Returns the office's outcome, and if `by_department` is true, each department's. The days aren't
+// kept, so `observe` is shown each one as it ends.
 pub fn play(
   office: Office,
   plan: Plan,
   seed: Int,
   run: Int,
-  by_department: Bool = false,
-) -> Outcomes {
-  // A run is late just if the office or a department misses its own deadline.
-  claim result.office.is_late
-    == (misses(office.deadline, result.office.finish) or any i, department in office.departments {
-      misses(department.deadline, result.departments.get(i)?.finish)
-    })
-
-  needs_departments = by_department or office.departments.any(each => each.deadline is not none)
-  followed = List.filled_by(
-    if needs_departments { office.departments.size } else { 0 },
-    index => Size(index),
-  )
-
-  // For each deadline, its owner's rolled-back desktops at the last closing time up to its date.
-  deadlines = office.deadlines()
-  var rolled_back = List.filled(deadlines.size, 0)
-
+  by_department: Bool,
+  observe: fn(Day),
+) -> (Outcome, List<Outcome>) {
+  count = if by_department { office.departments.size } else { 0 }
+  followed = List.filled_by(count, index => Size(index))
   var whole = Tally(office.settle_days), parts = followed.map(_ => Tally(office.settle_days))
   faults_left = rollout.play_days(office, plan, seed, run, followed, day => {
     whole.add(day)
     for index, own in day.departments { parts[index].add(own) }
-    for index, deadline in deadlines {
-      if day.date > deadline.date { continue }
-      own = if deadline.department is some(each) { day.departments[each] } else { day }
-      rolled_back[index] = own.census.rolled_back
-    }
+    observe(day)
   })
 
-  var outcomes = Outcomes {
-    office: whole.outcome(faults_left.in_office),
-    departments: followed.map(index => parts[index].outcome(faults_left.in_departments[index])),
-  }
-
-  outcomes.office.is_late = deadlines.any(deadline => not outcomes.meets(deadline))
-  for index, deadline in deadlines {
-    if rolled_back[index] > 0 and outcomes.meets(deadline) {
-      outcomes.office.is_met_with_rollbacks = true
-    }
-  }
-
-  outcomes
+  departments = followed.map(index => parts[index].outcome(faults_left.in_departments[index]))
+  (whole.outcome(faults_left.in_office), departments)
 }
-
-pub fn Outcomes.meets(self, deadline: Deadline) -> Bool {
-  outcome = if deadline.department is some(index) { @departments[index] } else { @office }
-  outcome.finish is some(finish) and finish <= deadline.date
-}
-
-// Whether the run finished, and missed no deadline.
-pub fn Outcome.is_on_time(self) -> Bool { @finish is not none and not @is_late }
 
 pub fn Outcome.of(run: Run, settle_days: Positive) -> Outcome {
   claim is_finish(result.finish, run.days, run.has_faults_left, settle_days)
@@ -216,7 +175,7 @@ spec fn last_move(days: [Day]) -> Date? {
   if last.census.moving > 0 { last.date } else { last_move(days[..days.size - 1]) }
 }
 
-spec fn misses(deadline: Date?, finish: Date?) -> Bool {
+pub spec fn misses(deadline: Date?, finish: Date?) -> Bool {
   deadline is some(last) and (finish is none or (finish is some(date) and date > last))
 }
 

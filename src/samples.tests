@@ -3,6 +3,7 @@ import random { Rng }
 import time { Date }
 import ./comparison { Trial }
 import ./help_desk { Fault }
+import ./judge { JudgedRun }
 import ./office {
   Application, Blackout, Department, Losses, Office, PauseRules, Pilot, Plan, Positive, Technicians,
 }
@@ -180,8 +181,8 @@ fn any_plan(edit rng: Rng, name: Str, departments: [Department]) -> Plan {
 // Each run is its finishing day in March, if it finished, and the hours that it lost. `late` has
 // the positions of those that missed a deadline.
 pub fn trial(plan: Str, runs: [(Int?, Int)], late: [Int] = []) -> Trial {
-  var outcomes = runs.map(((day, hours)) => {
-    Outcome {
+  var judged = runs.map(((day, hours)) => {
+    outcome = Outcome {
       finish: day.map(each => march(each)),
       is_provisional: false,
       peak_backlog: 2 * hours,
@@ -190,8 +191,10 @@ pub fn trial(plan: Str, runs: [(Int?, Int)], late: [Int] = []) -> Trial {
       paused_days: 4 * hours,
       short_days: 5 * hours,
     }
+
+    JudgedRun { outcome, is_late: false, is_met_with_rollbacks: false }
   })
 
-  for run in late { outcomes[run].is_late = true }
-  Trial { plan, outcomes }
+  for run in late { judged[run].is_late = true }
+  Trial { plan, runs: judged }
 }

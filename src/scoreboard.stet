@@ -26,22 +26,23 @@ fn plan_table(trials: [Trial], rank: Rank) -> Text {
     ],
   ]
   for trial in trials {
+    outcomes = trial.outcomes()
     rows.push([
       trial.plan,
-      wording.finish(trial.finish(rank)),
-      figure(trial, rank, run => run.peak_backlog).with_commas(),
-      wording.hours(figure(trial, rank, run => run.minutes_lost)),
-      figure(trial, rank, run => run.rollbacks).with_commas(),
-      figure(trial, rank, run => run.paused_days).with_commas(),
-      figure(trial, rank, run => run.short_days).with_commas(),
+      wording.finish(comparison.finish(outcomes, rank)),
+      figure(outcomes, rank, run => run.peak_backlog).with_commas(),
+      wording.hours(figure(outcomes, rank, run => run.minutes_lost)),
+      figure(outcomes, rank, run => run.rollbacks).with_commas(),
+      figure(outcomes, rank, run => run.paused_days).with_commas(),
+      figure(outcomes, rank, run => run.short_days).with_commas(),
     ])
   }
 
   unicode.format_table(rows, [:left, :left, :right, :right, :right, :right, :right])
 }
 
-fn figure(trial: Trial, rank: Rank, column: fn(Outcome) -> Int) -> Int {
-  column(trial.percentile(rank, column))
+fn figure(outcomes: [Outcome], rank: Rank, column: fn(Outcome) -> Int) -> Int {
+  column(comparison.percentile(outcomes, rank, column))
 }
 
 fn verdict(trials: [Trial]) -> Text {
@@ -67,13 +68,13 @@ pub fn warnings(trial: Trial) -> Text {
   var text = failures(trial, "didn't finish", trial.unfinished_runs())
   text.add(failures(trial, "was late", trial.late_runs()))
 
-  if trial.outcomes.find_where(outcome => outcome.is_met_with_rollbacks) is some(first) {
-    runs = share(trial.outcomes.count(outcome => outcome.is_met_with_rollbacks), trial)
+  if trial.runs.find_where(run => run.is_met_with_rollbacks) is some(first) {
+    runs = share(trial.runs.count(run => run.is_met_with_rollbacks), trial)
     text.add("{trial.plan} met a deadline with desktops back on the old system in {runs}. ")
     text.add("The first is run {first + 1}.\n")
   }
 
-  provisional = trial.outcomes.count(outcome => outcome.is_provisional)
+  provisional = trial.runs.count(run => run.outcome.is_provisional)
   if provisional > 0 {
     text.add("{trial.plan} finished with faults left to fix in {share(provisional, trial)}, ")
     text.add("so more weeks could change its figures.\n")
@@ -88,4 +89,4 @@ fn failures(trial: Trial, failure: Str, runs: Int) -> Text {
   "{trial.plan} {failure} in {share(runs, trial)}{consequence}.\n"
 }
 
-fn share(runs: Int, trial: Trial) -> Text { wording.share(runs, trial.outcomes.size) }
+fn share(runs: Int, trial: Trial) -> Text { wording.share(runs, trial.runs.size) }

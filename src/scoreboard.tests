@@ -35,7 +35,7 @@ test "a warning says that a plan isn't ranked only if its own count is too high"
   (late, second_end) = each((1, ""), (2, ", so it isn't ranked"))
   runs = List.filled_by(10, run => (if run < unfinished { none } else { 3 }, 2))
   var shaky = trial("Shaky", runs, late: [9, 8][..late])
-  shaky.outcomes[5].is_provisional = true
+  shaky.runs[5].outcome.is_provisional = true
   expect shaky.is_ranked() == (unfinished == 1 and late == 1)
   expect warnings(shaky) == """
     Shaky didn't finish in {unfinished} of 10 runs{first_end}.
@@ -47,7 +47,7 @@ test "a warning says that a plan isn't ranked only if its own count is too high"
 
 test "rollbacks at a deadline leave a plan ranked, and the first such run has no commas" {
   var shaky = trial("Shaky", List.filled_by(3000, _ => (3, 2)))
-  for edit outcome in shaky.outcomes[1233..] { outcome.is_met_with_rollbacks = true }
+  for edit run in shaky.runs[1233..] { run.is_met_with_rollbacks = true }
   expect verdict([shaky]).ends_with(
     "Shaky  best or tied in 3,000 of 3,000 runs\n"
       + "Shaky met a deadline with desktops back on the old system in 1,767 of 3,000 runs. "
