@@ -42,7 +42,7 @@ pub data Closing {
   own_censuses: List<Census>,  // One for each department that's followed.
 }
 
-pub fn Closing.new(fleets: [Fleet], desk: HelpDesk, followed: [Size]) -> Closing {
+pub inline fn Closing.new(fleets: [Fleet], desk: HelpDesk, followed: [Size]) -> Closing {
   claim result.census.total() == fleets.sum(fleet => Int(fleet.department.desktops))
   claim result.census.moving == fleets.sum(fleet => fleet.count(:moving))
   claim result.census.slowed == fleets.sum(fleet => fleet.count(:slowed))
@@ -72,7 +72,7 @@ fn is_short(department: Department, census: Census) -> Bool {
 }
 
 // `rollbacks` has a count for each of the office's departments, followed or not.
-pub fn Day.new(
+pub inline fn Day.new(
   office: Office,
   followed: [Size],
   morning: Morning,

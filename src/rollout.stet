@@ -191,7 +191,7 @@ fn Rollout.rush_or_pause(edit self, date: Date) {
 }
 
 // Starts the day's moves unless they're paused, and says why there weren't more.
-fn move_desktops(
+inline fn move_desktops(
   edit fleets: List<Fleet>,
   edit schedule: Schedule,
   desk: HelpDesk,
