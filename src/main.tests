@@ -1,22 +1,13 @@
 // These tests run the real main on a simulated machine.
 import json
 import time { Date }
-import server/scenarios { CommandResult, run_command, write_file }
+import server/scenarios { CommandResult, run_command }
 import ./fleet { Census }
 import ./office { Department, Weeks }
 import ./outcome { Outcome }
 import ./samples {
   any_office, any_office_with_late_rollbacks, any_rushed_office, faulty_town, march, town,
   town_json,
-}
-
-fn with_tool(scene: fn()) {
-  scenarios.run(
-    main,
-    autostart: false,
-    files: [("town.json", town_json), ("bad.json", "[]")],
-    scene,
-  )
 }
 
 // Runs a command on a machine whose office.json holds this text.
@@ -29,20 +20,31 @@ fn run_with(office: Str, command: Str) -> CommandResult {
   ended
 }
 
+// Returns what a command prints, and expects it to succeed.
+fn output_of(office: Str, command: Str) -> Text {
+  ended = run_with(office, command)
+  expect (ended.exit_code, ended.stderr) == (0, "")
+  ended.stdout
+}
+
 fn expect_output(office: Str, command: Str, expected: Str) {
-  expect run_with(office, command) == CommandResult { stdout: expected }
+  expect output_of(office, command) == expected
+}
+
+// Returns a command's complaint, and expects it to exit with 2 and to print nothing else.
+fn refusal_of(office: Str, command: Str) -> Text {
+  ended = run_with(office, command)
+  expect (ended.exit_code, ended.stdout) == (2, "")
+  ended.stderr
 }
 
 fn expect_refusal(office: Str, command: Str, message: Str) {
-  expect run_with(office, command) == CommandResult { exit_code: 2, stderr: "waves: {message}\n" }
+  expect refusal_of(office, command) == "waves: {message}\n"
 }
 
 test "check says what's in a file" with scenarios {
-  with_tool(() => {
-    expect run_command("check town.json") == CommandResult {
-      stdout: "30 desktops, 2 departments, 2 applications, 8 weeks from 2027-03-01\n",
-    }
-  })
+  expected = "30 desktops, 2 departments, 2 applications, 8 weeks from 2027-03-01\n"
+  expect_output(town_json, "check office.json", expected)
 }
 
 // The weeks are March 1 to 14, and the last of those days is a Sunday.
@@ -73,10 +75,7 @@ test "check warns of each blackout that's outside the weeks" with scenarios {
     Warning: the holiday 2026-12-25 is outside the weeks.
 
     """
-  with_tool(() => {
-    write_file("office.json", stray_blackouts_json)
-    expect run_command("check office.json") == CommandResult { stdout: expected }
-  })
+  expect_output(stray_blackouts_json, "check office.json", expected)
 }
 
 test "check names each blackout, holiday and application that plays no part, and no other" (
@@ -116,18 +115,12 @@ test "check names each blackout, holiday and application that plays no part, and
     }
   }
 
-  with_tool(() => {
-    write_file("office.json", json.encode(office))
-    expect run_command("check office.json") == CommandResult { stdout: expected }
-  })
+  expect_output(json.encode(office), "check office.json", expected)
 }
 
 test "compare and play don't warn of blackouts" with scenarios {
-  with_tool(() => {
-    write_file("office.json", stray_blackouts_json.replace("999990", "10"))
-    output = run_command(each("compare office.json --runs 1", "play office.json --plan Steady"))
-    expect output.exit_code == 0 and output.stderr == "" and not output.stdout.contains("Warning")
-  })
+  command = each("compare office.json --runs 1", "play office.json --plan Steady")
+  expect not output_of(stray_blackouts_json.replace("999990", "10"), command).contains("Warning")
 }
 
 // Five working days follow March 18, since the last Friday is a holiday.
@@ -158,10 +151,7 @@ test "check warns of each deadline that too few working days follow" with scenar
     Warning: the weeks end too soon to judge the deadline for the office.
 
     """
-  with_tool(() => {
-    write_file("office.json", close_deadlines_json)
-    expect run_command("check office.json") == CommandResult { stdout: expected }
-  })
+  expect_output(close_deadlines_json, "check office.json", expected)
 }
 
 test "check warns of an application that no department lists" with scenarios {
@@ -170,10 +160,7 @@ test "check warns of an application that no department lists" with scenarios {
     Warning: no department uses Till.
 
     """
-  with_tool(() => {
-    write_file("office.json", town_json.replace(`["Mail", "Till"]`, `["Mail"]`))
-    expect run_command("check office.json") == CommandResult { stdout: expected }
-  })
+  expect_output(town_json.replace(`["Mail", "Till"]`, `["Mail"]`), "check office.json", expected)
 }
 
 // The weeks are March 1 to 14.
@@ -211,29 +198,18 @@ test "check warns once of each holiday outside the weeks, between deadlines and 
     Warning: no department uses Casework.
 
     """
-  with_tool(() => {
-    write_file("office.json", slips_json)
-    expect run_command("check office.json") == CommandResult { stdout: expected }
-  })
+  expect_output(slips_json, "check office.json", expected)
 }
 
 test "no other command prints check's warnings" with scenarios {
   command = each("compare", "forecast --plan Steady", "play --plan Steady")
-  with_tool(() => {
-    write_file("office.json", slips_json)
-    output = run_command("{command} office.json")
-    expect output.exit_code == 0 and output.stderr == "" and not output.stdout.contains("Warning")
-  })
+  expect not output_of(slips_json, "{command} office.json").contains("Warning")
 }
 
 test "a deadline before the start exits with 2" with scenarios {
-  with_tool(() => {
-    write_file("office.json", close_deadlines_json.replace("2027-03-19", "2027-02-28"))
-    expect run_command("check office.json") == CommandResult {
-      exit_code: 2,
-      stderr: "waves: office.json: \"departments[1].deadline\": can't be before start\n",
-    }
-  })
+  office = close_deadlines_json.replace("2027-03-19", "2027-02-28")
+  message = `office.json: "departments[1].deadline": can't be before start`
+  expect_refusal(office, "check office.json", message)
 }
 
 test "play shows a run week by week" with scenarios {
@@ -251,9 +227,7 @@ test "play shows a run week by week" with scenarios {
     Staff hours lost  30
 
     """
-  with_tool(() => {
-    expect run_command("play town.json --plan Careful") == CommandResult { stdout: expected }
-  })
+  expect_output(town_json, "play office.json --plan Careful", expected)
 }
 
 test "play says when counters slowed a wave" with scenarios {
@@ -268,10 +242,8 @@ test "play says when counters slowed a wave" with scenarios {
     2027-03-15  ████████████████████  30      2          0             0           2  limited 1d by counters
 
     """
-  with_tool(() => {
-    write_file("office.json", town_json.replace(`"counters": 4`, `"counters": 9`))
-    expect run_command("play office.json --plan Rush").stdout.starts_with(expected)
-  })
+  office = town_json.replace(`"counters": 4`, `"counters": 9`)
+  expect output_of(office, "play office.json --plan Rush").starts_with(expected)
 }
 
 test "compare sets the plans side by side" with scenarios {
@@ -297,28 +269,21 @@ test "compare sets the plans side by side" with scenarios {
     Fewest hours lost  Careful  best or tied in 3 of 3 runs
 
     """
-  with_tool(() => {
-    expect run_command("compare town.json --runs 3 --seed 7") == CommandResult { stdout: expected }
-    expect run_command("compare town.json --runs 0").exit_code == 2
-  })
+  expect_output(town_json, "compare office.json --runs 3 --seed 7", expected)
 }
 
 test "compare plays 200 runs of seed 1 unless it's told otherwise" with scenarios {
-  with_tool(() => {
-    expect run_command("compare town.json").stdout
-      .contains("\n200 runs of each plan, with seed 1\n")
-  })
+  expect output_of(town_json, "compare office.json")
+    .contains("\n200 runs of each plan, with seed 1\n")
 }
 
 test "the seed and the run choose the faults that play and compare meet" with scenarios {
   office = faulty_town()
   played = timeline.report(rollout.play(office, office.plans[1], 7, 2), 20)
   compared = scoreboard.report(comparison.try_plans(office, 7, 2))
-  with_tool(() => {
-    write_file("faulty.json", json.encode(office))
-    expect run_command("play faulty.json --plan Careful --seed 7 --run 2").stdout.ends_with(played)
-    expect run_command("compare faulty.json --seed 7 --runs 2").stdout.ends_with(compared)
-  })
+  file = json.encode(office)
+  expect output_of(file, "play office.json --plan Careful --seed 7 --run 2").ends_with(played)
+  expect output_of(file, "compare office.json --seed 7 --runs 2").ends_with(compared)
 }
 
 // Last minute moves Tax on the final Friday of week 8, so its faults would surface in week 9.
@@ -343,20 +308,16 @@ const deadline_json = `
 
 test "a plan that looks cheap because the weeks end before its faults show is pointed out"
     with scenarios {
-  with_tool(() => {
-    write_file("short.json", deadline_json)
-    compared = run_command("compare short.json --runs 3").stdout
-    expect compared.ends_with(
-      "\nFewest hours lost  Steady  best or tied in 3 of 3 runs\n"
-        + "Last minute didn't finish in 3 of 3 runs, so it isn't ranked.\n"
-    )
-    expect run_command("play short.json --plan 'Last minute'").stdout
-      .ends_with("Finish            unfinished\nPeak backlog      0\nStaff hours lost  210\n")
+  expect output_of(deadline_json, "compare office.json --runs 3").ends_with(
+    "\nFewest hours lost  Steady  best or tied in 3 of 3 runs\n"
+      + "Last minute didn't finish in 3 of 3 runs, so it isn't ranked.\n"
+  )
+  expect output_of(deadline_json, "play office.json --plan 'Last minute'")
+    .ends_with("Finish            unfinished\nPeak backlog      0\nStaff hours lost  210\n")
 
-    write_file("long.json", deadline_json.replace(`"weeks": 8`, `"weeks": 20`))
-    in_full = run_command("compare long.json --runs 3").stdout
-    expect in_full.ends_with("\nFewest hours lost  Steady  best or tied in 3 of 3 runs\n")
-  })
+  longer = deadline_json.replace(`"weeks": 8`, `"weeks": 20`)
+  expect output_of(longer, "compare office.json --runs 3")
+    .ends_with("\nFewest hours lost  Steady  best or tied in 3 of 3 runs\n")
 }
 
 // Last minute moves Benefits on the last two days, before its faults can cost much.
@@ -401,10 +362,7 @@ test "a plan that moves just before the weeks end isn't ranked" with scenarios {
     Last minute didn't finish in 10 of 10 runs, so it isn't ranked.
 
     """
-  with_tool(() => {
-    write_file("office.json", last_minute_json)
-    expect run_command("compare office.json --runs 10") == CommandResult { stdout: expected }
-  })
+  expect_output(last_minute_json, "compare office.json --runs 10", expected)
 }
 
 // In run 87 all 20 desktops have moved by March 2, and one of them is blocked on March 31.
@@ -445,32 +403,26 @@ fn straggler_report(finish: Str) -> Text {
 }
 
 test "a rollback after 20 calm days is counted, and leaves the finish alone" with scenarios {
-  with_tool(() => {
-    write_file("office.json", straggler_json)
-    expect run_command("play office.json --plan Quick --run 87")
-      == CommandResult { stdout: straggler_report("2027-03-02") }
-  })
+  expect_output(
+    straggler_json,
+    "play office.json --plan Quick --run 87",
+    straggler_report("2027-03-02"),
+  )
 }
 
 test "a rollback before the run has settled puts the finish back" with scenarios {
-  with_tool(() => {
-    write_file("office.json", straggler_json.replace(`"weeks"`, `"settle_days": 21, "weeks"`))
-    expect run_command("play office.json --plan Quick --run 87")
-      == CommandResult { stdout: straggler_report("2027-04-07") }
-  })
+  office = straggler_json.replace(`"weeks"`, `"settle_days": 21, "weeks"`)
+  expect_output(office, "play office.json --plan Quick --run 87", straggler_report("2027-04-07"))
 }
 
 test "a run that settled with faults left is ranked, with a warning" with scenarios {
-  with_tool(() => {
-    write_file("office.json", deadline_json.replace(`"weeks": 8`, `"weeks": 9, "settle_days": 5`))
-    compared = run_command("compare office.json --runs 3").stdout
-    expect compared.ends_with(
-      "of 3 runs\nLast minute finished with faults left to fix in 3 of 3 runs, "
-        + "so more weeks could change its figures.\n"
-    )
-    expect run_command("play office.json --plan 'Last minute'").stdout
-      .ends_with("\n\nFaults were left to fix, so more weeks could change these figures.\n")
-  })
+  office = deadline_json.replace(`"weeks": 8`, `"weeks": 9, "settle_days": 5`)
+  expect output_of(office, "compare office.json --runs 3").ends_with(
+    "of 3 runs\nLast minute finished with faults left to fix in 3 of 3 runs, "
+      + "so more weeks could change its figures.\n"
+  )
+  expect output_of(office, "play office.json --plan 'Last minute'")
+    .ends_with("\n\nFaults were left to fix, so more weeks could change these figures.\n")
 }
 
 const short_day_json = `
@@ -505,11 +457,7 @@ test "2.5 hours make five moves, and counters aren't blamed when those run out" 
     Staff hours lost  50
 
     """
-  with_tool(() => {
-    write_file("office.json", short_day_json)
-    expect run_command("play office.json --plan 'Counters first'")
-      == CommandResult { stdout: expected }
-  })
+  expect_output(short_day_json, "play office.json --plan 'Counters first'", expected)
 }
 
 // 1.33 hours round up to 80 minutes, which leave time for a fourth move.
@@ -545,11 +493,7 @@ test "a day's hours and a fix's are rounded to the nearest minute" with scenario
     Staff hours lost  22
 
     """
-  with_tool(() => {
-    write_file("office.json", fractions_json)
-    expect run_command("play office.json --plan Steady --run 2")
-      == CommandResult { stdout: expected }
-  })
+  expect_output(fractions_json, "play office.json --plan Steady --run 2", expected)
 }
 
 // Only Revenue uses Tax, and its counters make it move more slowly than Elections.
@@ -594,20 +538,18 @@ test "play shows one department over the whole run's weeks" with scenarios {
     Staff hours lost  100
 
     """
-  with_tool(() => {
-    write_file("office.json", two_counters_json)
-    expect run_command("play office.json --plan Steady --run 1 --department Elections")
-      == CommandResult { stdout: expected }
-  })
+  expect_output(
+    two_counters_json,
+    "play office.json --plan Steady --run 1 --department Elections",
+    expected,
+  )
 }
 
 test "play warns a department only of the faults left in its own applications" with scenarios {
   (name, has_faults) = each(("IT", false), ("Tax", true))
-  with_tool(() => {
-    write_file("office.json", deadline_json.replace(`"weeks": 8`, `"weeks": 9, "settle_days": 5`))
-    output = run_command("play office.json --plan 'Last minute' --department {name}")
-    expect output.exit_code == 0 and output.stdout.contains("Faults were left") == has_faults
-  })
+  office = deadline_json.replace(`"weeks": 8`, `"weeks": 9, "settle_days": 5`)
+  output = output_of(office, "play office.json --plan 'Last minute' --department {name}")
+  expect output.contains("Faults were left") == has_faults
 }
 
 const promises_json = `
@@ -662,18 +604,7 @@ test "compare doesn't recommend a plan that's too often late" with scenarios {
     Long pilot was late in 2 of 10 runs, so it isn't ranked.
 
     """
-  with_tool(() => {
-    write_file("office.json", promises_json)
-    expect run_command("compare office.json --runs 10 --seed 367")
-      == CommandResult { stdout: expected }
-  })
-}
-
-fn expect_forecast(office: Str, options: Str, expected: Str) {
-  with_tool(() => {
-    write_file("office.json", office)
-    expect run_command("forecast office.json {options}") == CommandResult { stdout: expected }
-  })
+  expect_output(promises_json, "compare office.json --runs 10 --seed 367", expected)
 }
 
 test "forecast gives each department's dates, and the first run to miss a deadline" with scenarios {
@@ -690,7 +621,7 @@ test "forecast gives each department's dates, and the first run to miss a deadli
     Pilot was late in 1 of 10 runs.
 
     """
-  expect_forecast(promises_json, "--plan Pilot --runs 10 --seed 367", expected)
+  expect_output(promises_json, "forecast office.json --plan Pilot --runs 10 --seed 367", expected)
 }
 
 test "a department that's wholly in the pilot has no date to be ready by" with scenarios {
@@ -727,7 +658,7 @@ test "a department that's wholly in the pilot has no date to be ready by" with s
     Steady was late in 1 of 1 run, so it isn't ranked.
 
     """
-  expect_forecast(office, "--plan Steady --runs 1", expected)
+  expect_output(office, "forecast office.json --plan Steady --runs 1", expected)
 }
 
 test "a late rollback can put back the office's finish and not its department's" with scenarios {
@@ -760,7 +691,7 @@ test "a late rollback can put back the office's finish and not its department's"
     The deadline for Elections, 2027-03-05, is met in 1 of 1 run.
 
     """
-  expect_forecast(office, "--plan Steady --runs 1 --seed 17", expected)
+  expect_output(office, "forecast office.json --plan Steady --runs 1 --seed 17", expected)
 }
 
 test "only a department's own faults leave it unfinished, and that's a miss" with scenarios {
@@ -794,23 +725,15 @@ test "only a department's own faults leave it unfinished, and that's a miss" wit
     Quick was late in 2 of 2 runs, so it isn't ranked.
 
     """
-  expect_forecast(office, "--plan Quick --runs 2", expected)
+  expect_output(office, "forecast office.json --plan Quick --runs 2", expected)
 }
 
 test "forecast has compare's defaults and limits, and needs one of the plans" with scenarios {
-  with_tool(() => {
-    expect run_command("forecast town.json --plan Rush").stdout
-      .starts_with("Rush: 200 runs of seed 1\n")
-    for options in [
-      "--runs 1",
-      "--plan Slow",
-      "--plan Rush --runs 0",
-      "--plan Rush --runs 100001",
-    ] {
-      output = run_command("forecast town.json {options}")
-      expect output.exit_code == 2 and output.stdout == ""
-    }
-  })
+  expect output_of(town_json, "forecast office.json --plan Rush")
+    .starts_with("Rush: 200 runs of seed 1\n")
+  for options in ["--runs 1", "--plan Slow", "--plan Rush --runs 0", "--plan Rush --runs 100001"] {
+    _ = refusal_of(town_json, "forecast office.json {options}")
+  }
 }
 
 // The rush is dated a Saturday, and the Monday after it is a holiday.
@@ -847,10 +770,7 @@ test "a rush ends a rest on its first working day, and fills the hours" with sce
     Staff hours lost  34
 
     """
-  with_tool(() => {
-    write_file("office.json", weekend_rush_json)
-    expect run_command("play office.json --plan Steady") == CommandResult { stdout: expected }
-  })
+  expect_output(weekend_rush_json, "play office.json --plan Steady", expected)
 }
 
 test "a department's rushed days are those on which its own desktops moved" with scenarios {
@@ -868,11 +788,7 @@ test "a department's rushed days are those on which its own desktops moved" with
     Staff hours lost  14
 
     """
-  with_tool(() => {
-    write_file("office.json", weekend_rush_json)
-    expect run_command("play office.json --plan Steady --department Planning")
-      == CommandResult { stdout: expected }
-  })
+  expect_output(weekend_rush_json, "play office.json --plan Steady --department Planning", expected)
 }
 
 test "a rush drops an unfinished pilot, and its moves count for Ready by" with scenarios {
@@ -903,7 +819,7 @@ test "a rush drops an unfinished pilot, and its moves count for Ready by" with s
     Whole office  2027-03-02  2027-03-05      2027-03-05          36
 
     """
-  expect_forecast(office, `--plan "Long pilot" --runs 1`, expected)
+  expect_output(office, "forecast office.json --plan 'Long pilot' --runs 1", expected)
 }
 
 test "a rush goes ahead though the plan was paused the day before" with scenarios {
@@ -945,11 +861,7 @@ test "a rush goes ahead though the plan was paused the day before" with scenario
     Staff hours lost  543
 
     """
-  with_tool(() => {
-    write_file("office.json", office)
-    expect run_command("play office.json --plan Careful --run 1")
-      == CommandResult { stdout: expected }
-  })
+  expect_output(office, "play office.json --plan Careful --run 1", expected)
 }
 
 test "a rush ends a watch, and takes rolled-back desktops with the rest" with scenarios {
@@ -985,11 +897,7 @@ test "a rush ends a watch, and takes rolled-back desktops with the rest" with sc
     Staff hours lost  29
 
     """
-  with_tool(() => {
-    write_file("office.json", office)
-    expect run_command("play office.json --plan Pilot --run 1")
-      == CommandResult { stdout: expected }
-  })
+  expect_output(office, "play office.json --plan Pilot --run 1", expected)
 }
 
 const rushes_json = `
@@ -1045,18 +953,12 @@ test "compare shows what a rush saves and costs" with scenarios {
     Never rush was late in 10 of 10 runs, so it isn't ranked.
 
     """
-  with_tool(() => {
-    write_file("office.json", rushes_json)
-    expect run_command("compare office.json --runs 10") == CommandResult { stdout: expected }
-  })
+  expect_output(rushes_json, "compare office.json --runs 10", expected)
 }
 
 test "check doesn't warn of a rush that's after the weeks" with scenarios {
   expected = "40 desktops, 2 departments, 1 application, 20 weeks from 2027-03-01\n"
-  with_tool(() => {
-    write_file("office.json", rushes_json)
-    expect run_command("check office.json") == CommandResult { stdout: expected }
-  })
+  expect_output(rushes_json, "check office.json", expected)
 }
 
 test "a rush before the start exits with 2" with scenarios {
@@ -1070,13 +972,8 @@ test "a rush before the start exits with 2" with scenarios {
       "plans": [{"name": "Steady", "wave_size": 5, "rush_from": "2027-02-28"}]
     }
     `
-  with_tool(() => {
-    write_file("office.json", office)
-    expect run_command("check office.json") == CommandResult {
-      exit_code: 2,
-      stderr: "waves: office.json: \"plans[0].rush_from\": can't be before start\n",
-    }
-  })
+  message = `office.json: "plans[0].rush_from": can't be before start`
+  expect_refusal(office, "check office.json", message)
 }
 
 // IT's pilot uses both applications, and Tax's deadline depends on B's faults being found in it.
@@ -1119,10 +1016,7 @@ test "a desktop that meets several faults reports the commonest, wherever it's l
     Staff hours lost  827
 
     """
-  with_tool(() => {
-    write_file("office.json", twins_json)
-    expect run_command("play office.json --plan P --run 28") == CommandResult { stdout: expected }
-  })
+  expect_output(twins_json, "play office.json --plan P --run 28", expected)
 }
 
 test "of two faults that everyone meets every day, the one that drew the higher chance comes first"
@@ -1159,11 +1053,7 @@ test "of two faults that everyone meets every day, the one that drew the higher 
     Staff hours lost  31
 
     """
-  with_tool(() => {
-    write_file("office.json", office)
-    expect run_command("play office.json --plan Quick --run 119")
-      == CommandResult { stdout: expected }
-  })
+  expect_output(office, "play office.json --plan Quick --run 119", expected)
 }
 
 // A fault in Roll is rare and slow to fix, so it often rolls desktops back after a run has settled.
@@ -1203,7 +1093,7 @@ test "forecast warns of deadlines that are met with desktops back on the old sys
     P finished with faults left to fix in 39 of 200 runs, so more weeks could change its figures.
 
     """
-  expect_forecast(office, "--plan P", expected)
+  expect_output(office, "forecast office.json --plan P", expected)
 }
 
 test "another department's rollbacks don't count against a deadline" with scenarios {
@@ -1229,7 +1119,7 @@ test "another department's rollbacks don't count against a deadline" with scenar
     P finished with faults left to fix in 4 of 30 runs, so more weeks could change its figures.
 
     """
-  expect_forecast(office, "--plan P --runs 30", expected)
+  expect_output(office, "forecast office.json --plan P --runs 30", expected)
 }
 
 test "compare warns of rollbacks at a Saturday's deadline, even in runs that miss another"
@@ -1268,10 +1158,7 @@ test "compare warns of rollbacks at a Saturday's deadline, even in runs that mis
     Slow finished with faults left to fix in 4 of 30 runs, so more weeks could change its figures.
 
     """
-  with_tool(() => {
-    write_file("office.json", office)
-    expect run_command("compare office.json --runs 30") == CommandResult { stdout: expected }
-  })
+  expect_output(office, "compare office.json --runs 30", expected)
 }
 
 // For each deadline that this run meets, its date and its owner's desktops as they then stood. The
@@ -1617,37 +1504,29 @@ test "compare warns of rollbacks at a deadline that's after the weeks" with scen
 }
 
 test "an unknown plan exits with 2, and lists the plans" with scenarios {
-  with_tool(() => {
-    expect run_command("play town.json --plan Slow") == CommandResult {
-      exit_code: 2,
-      stderr: "waves: there's no plan \"Slow\". The plans are \"Rush\", \"Careful\"\n",
-    }
-  })
+  message = `there's no plan "Slow". The plans are "Rush", "Careful"`
+  expect_refusal(town_json, "play office.json --plan Slow", message)
 }
 
 test "an unknown department exits with 2, and lists the departments" with scenarios {
-  with_tool(() => {
-    expect run_command("play town.json --plan Rush --department Zoo") == CommandResult {
-      exit_code: 2,
-      stderr: "waves: there's no department \"Zoo\". The departments are \"Tax\", \"Parks\"\n",
-    }
-  })
-
-  expect_refusal(
-    two_holds_json,
-    "play office.json --plan Steady --department Parks",
-    `there's no department "Parks". The departments are "Elections", "Revenue"`,
+  (office, options, message) = each(
+    (town_json, "--plan Rush --department Zoo", `"Zoo". The departments are "Tax", "Parks"`),
+    (
+      two_holds_json,
+      "--plan Steady --department Parks",
+      `"Parks". The departments are "Elections", "Revenue"`,
+    ),
   )
+  expect_refusal(office, "play office.json {options}", "there's no department {message}")
+}
+
+test "a comparison of no runs exits with 2" with scenarios {
+  _ = refusal_of(town_json, "compare office.json --runs 0")
 }
 
 test "more than 100,000 runs exit with 2" with scenarios {
-  with_tool(() => {
-    for runs in ["100001", "4294967295"] {
-      output = run_command("compare town.json --runs {runs}")
-      expect output.exit_code == 2 and output.stdout == ""
-      expect output.stderr.contains("--runs") and output.stderr.contains("1 to 100000")
-    }
-  })
+  message = refusal_of(town_json, "compare office.json --runs {each("100001", "4294967295")}")
+  expect message.contains("--runs") and message.contains("1 to 100000")
 }
 
 // Each department has one desktop.
@@ -1666,30 +1545,20 @@ fn office_with_departments(count: Int) -> Office {
 test "forecast refuses more runs than its departments leave room for" with scenarios {
   (departments, runs, most) =
     each((101, 99_010, 99_009), (1000, 10_001, 10_000), (1000, 100_000, 10_000))
-  with_tool(() => {
-    write_file("office.json", json.encode(office_with_departments(departments)))
-    expect run_command("forecast office.json --plan Quick --runs {runs}") == CommandResult {
-      exit_code: 2,
-      stderr: "waves: --runs must be at most {most} for a forecast of this many departments\n",
-    }
-  })
+  expect_refusal(
+    json.encode(office_with_departments(departments)),
+    "forecast office.json --plan Quick --runs {runs}",
+    "--runs must be at most {most} for a forecast of this many departments",
+  )
 }
 
 test "more than a million desktops exit with 2" with scenarios {
-  with_tool(() => {
-    write_file("office.json", stray_blackouts_json.replace(`"desktops": 10,`, `"desktops": 11,`))
-    expect run_command("check office.json") == CommandResult {
-      exit_code: 2,
-      stderr: "waves: office.json: the departments' desktops must add up to at most 1000000\n",
-    }
-  })
+  office = stray_blackouts_json.replace(`"desktops": 10,`, `"desktops": 11,`)
+  message = "office.json: the departments' desktops must add up to at most 1000000"
+  expect_refusal(office, "check office.json", message)
 }
 
 test "a missing or invalid file exits with 2" with scenarios {
-  with_tool(() => {
-    expect run_command("check x")
-      == CommandResult { exit_code: 2, stderr: "waves: x: no such file or folder\n" }
-    expect run_command("check bad.json")
-      == CommandResult { exit_code: 2, stderr: "waves: bad.json: must be an object\n" }
-  })
+  expect_refusal(town_json, "check x", "x: no such file or folder")
+  expect_refusal("[]", "check office.json", "office.json: must be an object")
 }
