@@ -2,6 +2,7 @@
 import cli
 import io
 import system
+import ./checklist
 import ./comparison { Runs }
 import ./forecast
 import ./office { Office, Plan, Positive }
@@ -9,6 +10,7 @@ import ./office_file
 import ./rollout
 import ./scoreboard
 import ./timeline
+import ./wording
 
 // Simulates moving an office's desktops to a new system, and compares rollout plans.
 type Command =
@@ -49,59 +51,18 @@ fn load(file: cli.File) -> Office {
 
 fn run(command: Command) -> Text {
   match command {
-    :check(file) => check(load(file))
+    :check(file) => checklist.report(load(file))
     :compare(file, options) => compare(load(file), options)
     :forecast(file, options) => forecast_plan(load(file), options)
     :play(file, options) => play(load(file), options)
   }
 }
 
-fn overview(office: Office) -> Text {
-  desktops = office.desktops().with_noun("desktop", "desktops")
-  departments = office.departments.size.with_noun("department", "departments")
-  applications = office.applications.size.with_noun("application", "applications")
-  weeks = office.weeks.with_noun("week", "weeks")
-  "{desktops}, {departments}, {applications}, {weeks} from {office.start}\n"
-}
-
-fn check(office: Office) -> Text {
-  var text = overview(office)
-  for department in office.departments {
-    for blackout in department.blackouts {
-      if not office.is_outside_weeks(blackout.from, blackout.to) { continue }
-      dates = "from {blackout.from} to {blackout.to}"
-      text.add("Warning: the blackout in {department.name} {dates} is outside the weeks.\n")
-    }
-  }
-
-  days = office.working_days()
-  for deadline in office.deadlines() {
-    days_after = days.size - days.partition_point(date => date <= deadline.date)
-    if days_after < office.settle_days {
-      text.add("Warning: the weeks end too soon to judge the deadline for {deadline.owner}.\n")
-    }
-  }
-
-  for holiday in Set.of(office.holidays) {
-    if office.is_outside_weeks(holiday, holiday) {
-      text.add("Warning: the holiday {holiday} is outside the weeks.\n")
-    }
-  }
-
-  used = Set.of(office.departments.flat_map(department => copy department.applications))
-  for application in office.applications {
-    if not used.has(application.name) {
-      text.add("Warning: no department uses {application.name}.\n")
-    }
-  }
-
-  text
-}
-
 fn compare(office: Office, options: Compare) -> Text {
   trials = comparison.try_plans(office, options.seed, options.runs)
   runs = options.runs.with_noun("run", "runs")
-  "{overview(office)}{runs} of each plan, with seed {options.seed}\n\n{scoreboard.report(trials)}"
+  title = "{wording.overview(office)}{runs} of each plan, with seed {options.seed}"
+  "{title}\n\n{scoreboard.report(trials)}"
 }
 
 fn forecast_plan(office: Office, options: Forecast) -> Text {

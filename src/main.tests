@@ -91,7 +91,7 @@ test "check names each blackout, holiday and application that plays no part, and
   edges = [dates.size, dates.size - 1, 0, -1].filter_map(days => first.plus_days(days))
   office.holidays = office.holidays + edges + office.holidays.reversed()
 
-  var expected = overview(office)
+  var expected = wording.overview(office)
   for department in office.departments {
     for each in department.blackouts {
       if each.from.through(each.to).any(date => dates.has(date)) { continue }

@@ -1,5 +1,15 @@
 // How the reports write their numbers.
 import time { Date }
+import ./office { Office }
+
+// The line with which `check` and `compare` begin.
+pub fn overview(office: Office) -> Text {
+  desktops = office.desktops().with_noun("desktop", "desktops")
+  departments = office.departments.size.with_noun("department", "departments")
+  applications = office.applications.size.with_noun("application", "applications")
+  weeks = office.weeks.with_noun("week", "weeks")
+  "{desktops}, {departments}, {applications}, {weeks} from {office.start}\n"
+}
 
 // Minutes as whole hours, to the nearest.
 pub fn hours(minutes: Int) -> Text { ((minutes + 30) / 60).with_commas() }
