@@ -1,7 +1,12 @@
-// These tests run the real main on a simulated machine.
+// Helpers that run the real main on a simulated machine, and the tests that span several commands.
+// Those of a single command are in commands/.
 import json
 import time { Date }
 import server/scenarios { CommandResult, run_command }
+import ./commands/offices {
+  close_deadlines_json, deadline_json, late_rollbacks_json, own_minutes_json, promises_json,
+  rushes_json, stray_blackouts_json, two_holds_json,
+}
 import ./fleet { Census }
 import ./office { Department, Weeks }
 import ./outcome { Outcome }
@@ -21,24 +26,24 @@ fn run_with(office: Str, command: Str) -> CommandResult {
 }
 
 // Returns what a command prints, and expects it to succeed.
-fn output_of(office: Str, command: Str) -> Text {
+pub fn output_of(office: Str, command: Str) -> Text {
   ended = run_with(office, command)
   expect (ended.exit_code, ended.stderr) == (0, "")
   ended.stdout
 }
 
-fn expect_output(office: Str, command: Str, expected: Str) {
+pub fn expect_output(office: Str, command: Str, expected: Str) {
   expect output_of(office, command) == expected
 }
 
 // Returns a command's complaint, and expects it to exit with 2 and to print nothing else.
-fn refusal_of(office: Str, command: Str) -> Text {
+pub fn refusal_of(office: Str, command: Str) -> Text {
   ended = run_with(office, command)
   expect (ended.exit_code, ended.stdout) == (2, "")
   ended.stderr
 }
 
-fn expect_refusal(office: Str, command: Str, message: Str) {
+pub fn expect_refusal(office: Str, command: Str, message: Str) {
   expect refusal_of(office, command) == "waves: {message}\n"
 }
 
@@ -46,25 +51,6 @@ test "check says what's in a file" with scenarios {
   expected = "30 desktops, 2 departments, 2 applications, 8 weeks from 2027-03-01\n"
   expect_output(town_json, "check office.json", expected)
 }
-
-// The weeks are March 1 to 14, and the last of those days is a Sunday.
-const stray_blackouts_json = `
-  {
-    "start": "2027-03-01",
-    "weeks": 2,
-    "holidays": ["2026-12-25"],
-    "technicians": {"hours_per_day": 7.5},
-    "applications": [],
-    "departments": [
-      {"name": "Revenue", "desktops": 10, "applications": [], "blackouts": [
-        {"from": "2027-03-15", "to": "2027-03-19"}, {"from": "2027-03-14", "to": "2027-03-19"},
-        {"from": "2027-02-22", "to": "2027-03-01"}, {"from": "2027-02-22", "to": "2027-02-28"}]},
-      {"name": "Elections", "desktops": 999990, "applications": [],
-       "blackouts": [{"from": "2026-03-02", "to": "2026-03-12"}]}
-    ],
-    "plans": [{"name": "Steady", "wave_size": 5}]
-  }
-  `
 
 test "check warns of each blackout that's outside the weeks" with scenarios {
   expected = """
@@ -122,26 +108,6 @@ test "compare and play don't warn of blackouts" with scenarios {
   command = each("compare office.json --runs 1", "play office.json --plan Steady")
   expect not output_of(stray_blackouts_json.replace("999990", "10"), command).contains("Warning")
 }
-
-// Five working days follow March 18, since the last Friday is a holiday.
-const close_deadlines_json = `
-  {
-    "start": "2027-03-01",
-    "weeks": 4,
-    "settle_days": 5,
-    "holidays": ["2027-03-26"],
-    "deadline": "2027-06-30",
-    "technicians": {"hours_per_day": 8},
-    "applications": [],
-    "departments": [
-      {"name": "Revenue", "desktops": 10, "applications": [], "deadline": "2027-03-18"},
-      {"name": "Elections", "desktops": 10, "applications": [], "deadline": "2027-03-19"},
-      {"name": "IT", "desktops": 5, "applications": [], "deadline": "2027-03-01",
-       "blackouts": [{"from": "2026-03-02", "to": "2026-03-12"}]}
-    ],
-    "plans": [{"name": "Quick", "wave_size": 25}]
-  }
-  `
 
 test "check warns of each deadline that too few working days follow" with scenarios {
   expected = """
@@ -285,26 +251,6 @@ test "the seed and the run choose the faults that play and compare meet" with sc
   expect output_of(file, "play office.json --plan Careful --seed 7 --run 2").ends_with(played)
   expect output_of(file, "compare office.json --seed 7 --runs 2").ends_with(compared)
 }
-
-// Last minute moves Tax on the final Friday of week 8, so its faults would surface in week 9.
-const deadline_json = `
-  {
-    "start": "2027-03-01",
-    "weeks": 8,
-    "technicians": {"hours_per_day": 100},
-    "applications": [
-      {"name": "Mail", "expected_faults": 9, "blocking_percent": 0, "daily_hit_percent": 10}
-    ],
-    "departments": [
-      {"name": "IT", "desktops": 10, "applications": []},
-      {"name": "Tax", "desktops": 200, "applications": ["Mail"]}
-    ],
-    "plans": [
-      {"name": "Steady", "wave_size": 30},
-      {"name": "Last minute", "pilot": {"desktops": {"IT": 10}, "watch_days": 38}, "wave_size": 200}
-    ]
-  }
-  `
 
 test "a plan that looks cheap because the weeks end before its faults show is pointed out"
     with scenarios {
@@ -551,34 +497,6 @@ test "play warns a department only of the faults left in its own applications" w
   output = output_of(office, "play office.json --plan 'Last minute' --department {name}")
   expect output.contains("Faults were left") == has_faults
 }
-
-const promises_json = `
-  {
-    "start": "2027-03-01",
-    "weeks": 20,
-    "settle_days": 10,
-    "deadline": "2027-04-16",
-    "technicians": {"hours_per_day": 16},
-    "applications": [
-      {"name": "Mail", "expected_faults": 1, "blocking_percent": 0, "daily_hit_percent": 10,
-       "fix_hours": 4, "fix_days": 3},
-      {"name": "Register", "expected_faults": 1, "blocking_percent": 60, "daily_hit_percent": 15,
-       "fix_hours": 4, "fix_days": 4}
-    ],
-    "departments": [
-      {"name": "Revenue", "desktops": 40, "counters": 30, "applications": ["Mail"]},
-      {"name": "Elections", "desktops": 30, "applications": ["Mail", "Register"],
-       "deadline": "2027-03-31"}
-    ],
-    "plans": [
-      {"name": "Quick", "wave_size": 70},
-      {"name": "Pilot", "pilot": {"desktops": {"Elections": 5}, "watch_days": 6},
-       "wave_size": 35, "days_between_waves": 1, "pause": {"open_faults_above": 0}},
-      {"name": "Long pilot", "pilot": {"desktops": {"Elections": 3}, "watch_days": 14},
-       "wave_size": 20, "days_between_waves": 1, "pause": {"open_faults_above": 0}}
-    ]
-  }
-  `
 
 test "compare doesn't recommend a plan that's too often late" with scenarios {
   expected = """
@@ -900,33 +818,6 @@ test "a rush ends a watch, and takes rolled-back desktops with the rest" with sc
   expect_output(office, "play office.json --plan Pilot --run 1", expected)
 }
 
-const rushes_json = `
-  {
-    "start": "2027-03-01",
-    "weeks": 20,
-    "technicians": {"hours_per_day": 4},
-    "applications": [
-      {"name": "Printing", "expected_faults": 2, "blocking_percent": 0, "daily_hit_percent": 40,
-       "fix_hours": 2, "fix_days": 6}
-    ],
-    "settle_days": 10,
-    "deadline": "2027-04-02",
-    "departments": [
-      {"name": "Revenue", "desktops": 24, "applications": ["Printing"]},
-      {"name": "Planning", "desktops": 16, "applications": []}
-    ],
-    "plans": [
-      {"name": "Careful", "wave_size": 6, "days_between_waves": 3, "pause": {"quiet_days": 3}},
-      {"name": "Rush at once", "wave_size": 6, "days_between_waves": 3,
-       "pause": {"quiet_days": 3}, "rush_from": "2027-03-01"},
-      {"name": "Rush late", "wave_size": 6, "days_between_waves": 3, "pause": {"quiet_days": 3},
-       "rush_from": "2027-03-29"},
-      {"name": "Never rush", "wave_size": 6, "days_between_waves": 3, "pause": {"quiet_days": 3},
-       "rush_from": "2028-01-03"}
-    ]
-  }
-  `
-
 test "compare shows what a rush saves and costs" with scenarios {
   expected = """
     40 desktops, 2 departments, 1 application, 20 weeks from 2027-03-01
@@ -1054,20 +945,6 @@ test "of two faults that everyone meets every day, the one that drew the higher 
 
     """
   expect_output(office, "play office.json --plan Quick --run 119", expected)
-}
-
-// A fault in Roll is rare and slow to fix, so it often rolls desktops back after a run has settled.
-fn late_rollbacks_json(rest: Str) -> Text {
-  shared_fields = `
-    "start": "2027-01-04",
-    "weeks": 26,
-    "technicians": {"hours_per_day": 8},
-    "applications": [
-      {"name": "Roll", "expected_faults": 1, "blocking_percent": 100, "daily_hit_percent": 0.2,
-       "fix_days": 30}
-    ],
-    `
-  "\{{shared_fields}{rest}}"
 }
 
 test "forecast warns of deadlines that are met with desktops back on the old system"
@@ -1289,25 +1166,6 @@ test "a run can settle, have every fault fixed, and end with a second move still
   expect expect_figures_hold(any_office(seed), seed) > 0
 }
 
-// Elections begins in a blackout, while Revenue moves until it meets a blocking fault.
-const two_holds_json = `
-  {
-    "start": "2027-03-01",
-    "weeks": 10,
-    "technicians": {"hours_per_day": 6},
-    "applications": [
-      {"name": "Payments", "expected_faults": 1, "blocking_percent": 100, "daily_hit_percent": 30,
-       "fix_hours": 1, "fix_days": 3}
-    ],
-    "departments": [
-      {"name": "Elections", "desktops": 8, "counters": 5, "applications": [],
-       "blackouts": [{"from": "2027-03-01", "to": "2027-03-10"}]},
-      {"name": "Revenue", "desktops": 12, "counters": 9, "applications": ["Payments"]}
-    ],
-    "plans": [{"name": "Steady", "wave_size": 20}]
-  }
-  `
-
 test "the office is held only on days when nothing moved" with scenarios {
   expected = """
     Steady: run 1 of seed 1
@@ -1388,23 +1246,6 @@ test "play shows a pause for open faults, and a fault that's never fixed" with s
     """
   expect_output(office, "play office.json --plan Wary --run 1", expected)
 }
-
-// None of the minutes is a default, and a blocked desktop loses as many as it can.
-const own_minutes_json = `
-  {
-    "start": "2027-03-01",
-    "weeks": 10,
-    "technicians": {"hours_per_day": 4, "move_minutes": 40, "ticket_minutes": 100,
-                    "rollback_minutes": 300},
-    "staff_minutes_lost": {"moving": 0, "slowed": 20, "blocked": 1440},
-    "applications": [
-      {"name": "Casework", "expected_faults": 2, "blocking_percent": 50, "daily_hit_percent": 15,
-       "fix_hours": 2, "fix_days": 2}
-    ],
-    "departments": [{"name": "Benefits", "desktops": 12, "applications": ["Casework"]}],
-    "plans": [{"name": "Quick", "wave_size": 12}]
-  }
-  `
 
 test "play uses the file's own minutes for technicians and staff" with scenarios {
   expected = """
