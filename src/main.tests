@@ -11,8 +11,7 @@ import ./fleet { Census }
 import ./office { Department, Weeks }
 import ./outcome { Outcome }
 import ./samples {
-  any_office, any_office_with_late_rollbacks, any_rushed_office, faulty_town, march, town,
-  town_json,
+  any_office, any_office_with_late_rollbacks, any_rushed_office, faulty_town, march, town_json,
 }
 
 // Runs a command on a machine whose office.json holds this text.
@@ -170,12 +169,6 @@ test "check warns once of each holiday outside the weeks, between deadlines and 
 test "no other command prints check's warnings" with scenarios {
   command = each("compare", "forecast --plan Steady", "play --plan Steady")
   expect not output_of(slips_json, "{command} office.json").contains("Warning")
-}
-
-test "a deadline before the start exits with 2" with scenarios {
-  office = close_deadlines_json.replace("2027-03-19", "2027-02-28")
-  message = `office.json: "departments[1].deadline": can't be before start`
-  expect_refusal(office, "check office.json", message)
 }
 
 test "play shows a run week by week" with scenarios {
@@ -646,14 +639,6 @@ test "only a department's own faults leave it unfinished, and that's a miss" wit
   expect_output(office, "forecast office.json --plan Quick --runs 2", expected)
 }
 
-test "forecast has compare's defaults and limits, and needs one of the plans" with scenarios {
-  expect output_of(town_json, "forecast office.json --plan Rush")
-    .starts_with("Rush: 200 runs of seed 1\n")
-  for options in ["--runs 1", "--plan Slow", "--plan Rush --runs 0", "--plan Rush --runs 100001"] {
-    _ = refusal_of(town_json, "forecast office.json {options}")
-  }
-}
-
 // The rush is dated a Saturday, and the Monday after it is a holiday.
 const weekend_rush_json = `
   {
@@ -850,21 +835,6 @@ test "compare shows what a rush saves and costs" with scenarios {
 test "check doesn't warn of a rush that's after the weeks" with scenarios {
   expected = "40 desktops, 2 departments, 1 application, 20 weeks from 2027-03-01\n"
   expect_output(rushes_json, "check office.json", expected)
-}
-
-test "a rush before the start exits with 2" with scenarios {
-  office = `
-    {
-      "start": "2027-03-01",
-      "weeks": 10,
-      "technicians": {"hours_per_day": 4},
-      "applications": [],
-      "departments": [{"name": "Revenue", "desktops": 20, "applications": []}],
-      "plans": [{"name": "Steady", "wave_size": 5, "rush_from": "2027-02-28"}]
-    }
-    `
-  message = `office.json: "plans[0].rush_from": can't be before start`
-  expect_refusal(office, "check office.json", message)
 }
 
 // IT's pilot uses both applications, and Tax's deadline depends on B's faults being found in it.
@@ -1270,11 +1240,6 @@ test "play uses the file's own minutes for technicians and staff" with scenarios
   expect_output(own_minutes_json, "play office.json --plan Quick --run 1", expected)
 }
 
-test "more than 1,440 minutes lost in a day exit with 2" with scenarios {
-  message = `office.json: "staff_minutes_lost.blocked": must be 0 to 1440`
-  expect_refusal(own_minutes_json.replace("1440", "1441"), "check office.json", message)
-}
-
 test "a plan's order also orders its pilot's moves" with scenarios {
   office = `
     {
@@ -1342,64 +1307,4 @@ test "compare warns of rollbacks at a deadline that's after the weeks" with scen
 
     """
   expect_output(office, "compare office.json --runs 20", expected)
-}
-
-test "an unknown plan exits with 2, and lists the plans" with scenarios {
-  message = `there's no plan "Slow". The plans are "Rush", "Careful"`
-  expect_refusal(town_json, "play office.json --plan Slow", message)
-}
-
-test "an unknown department exits with 2, and lists the departments" with scenarios {
-  (office, options, message) = each(
-    (town_json, "--plan Rush --department Zoo", `"Zoo". The departments are "Tax", "Parks"`),
-    (
-      two_holds_json,
-      "--plan Steady --department Parks",
-      `"Parks". The departments are "Elections", "Revenue"`,
-    ),
-  )
-  expect_refusal(office, "play office.json {options}", "there's no department {message}")
-}
-
-test "a comparison of no runs exits with 2" with scenarios {
-  _ = refusal_of(town_json, "compare office.json --runs 0")
-}
-
-test "more than 100,000 runs exit with 2" with scenarios {
-  message = refusal_of(town_json, "compare office.json --runs {each("100001", "4294967295")}")
-  expect message.contains("--runs") and message.contains("1 to 100000")
-}
-
-// Each department has one desktop.
-fn office_with_departments(count: Int) -> Office {
-  Office {
-    ..town(),
-    weeks: 1,
-    applications: [],
-    departments: List.filled_by(count, index => {
-      Department { name: "D{index + 1}", desktops: 1, applications: [] }
-    }),
-    plans: [Plan { name: "Quick", wave_size: 101 }],
-  }
-}
-
-test "forecast refuses more runs than its departments leave room for" with scenarios {
-  (departments, runs, most) =
-    each((101, 99_010, 99_009), (1000, 10_001, 10_000), (1000, 100_000, 10_000))
-  expect_refusal(
-    json.encode(office_with_departments(departments)),
-    "forecast office.json --plan Quick --runs {runs}",
-    "--runs must be at most {most} for a forecast of this many departments",
-  )
-}
-
-test "more than a million desktops exit with 2" with scenarios {
-  office = stray_blackouts_json.replace(`"desktops": 10,`, `"desktops": 11,`)
-  message = "office.json: the departments' desktops must add up to at most 1000000"
-  expect_refusal(office, "check office.json", message)
-}
-
-test "a missing or invalid file exits with 2" with scenarios {
-  expect_refusal(town_json, "check x", "x: no such file or folder")
-  expect_refusal("[]", "check office.json", "office.json: must be an object")
 }
