@@ -1,30 +1,25 @@
 import ./fleet { Census }
-import ./samples { march }
+import ./samples { march, quiet_day }
 
-fn day(date: Int, census: Census) -> Day {
+// A day that closes with these desktops, and loses ten minutes.
+fn day_with(date: Int, census: Census) -> Day {
   Day {
-    date: march(date),
-    pause: none,
-    holds: [],
-    is_limited_by_counters: false,
+    ..quiet_day(date),
     census,
     backlog: census.slowed + census.blocked,
     rollbacks: census.rolled_back,
     minutes_lost: 10,
-    short_counters: [],
-    discovered: [],
-    fixed: [],
   }
 }
 
 // Both desktops move on the first day, but one is rolled back and has to move again.
 fn setback() -> List<Day> {
   [
-    day(1, Census { moving: 2 }),
-    Day { ..day(2, Census { slowed: 1, blocked: 1 }), short_counters: ["Tax", "Parks"] },
-    Day { ..day(3, Census { slowed: 1, rolled_back: 1 }), pause: :backlog },
-    day(4, Census { migrated: 1, moving: 1 }),
-    day(5, Census { migrated: 1, slowed: 1 }),
+    day_with(1, Census { moving: 2 }),
+    Day { ..day_with(2, Census { slowed: 1, blocked: 1 }), short_counters: ["Tax", "Parks"] },
+    Day { ..day_with(3, Census { slowed: 1, rolled_back: 1 }), pause: :backlog },
+    day_with(4, Census { migrated: 1, moving: 1 }),
+    day_with(5, Census { migrated: 1, slowed: 1 }),
   ]
 }
 
@@ -47,7 +42,7 @@ test "a run's days add up to its outcome" {
 
 test "a run that hasn't settled is unfinished if it ends with a desktop waiting, blocked or rolled back" {
   expect outcome_of(setback()[..each(2, 3)]).finish is none
-  expect outcome_of([day(1, Census { moving: 1, waiting: 1 })]).finish is none
+  expect outcome_of([day_with(1, Census { moving: 1, waiting: 1 })]).finish is none
 }
 
 test "a run that hasn't settled is unfinished if faults are left" {
@@ -67,12 +62,12 @@ test "calm days have to come in a row" {
     Census { migrated: 1, rolled_back: 1 },
     Census { migrated: 1, moving: 1 },
   )
-  days = setback() + [day(8, interruption), day(9, Census { migrated: 2 })]
+  days = setback() + [day_with(8, interruption), day_with(9, Census { migrated: 2 })]
   expect outcome_of(days, has_faults_left: true, settle_days: 2).finish is none
 }
 
 test "a run that has settled stays finished, and what happens later counts in its other figures" {
-  days = setback() + [day(8, Census { blocked: 2 }), day(9, Census { rolled_back: 2 })]
+  days = setback() + [day_with(8, Census { blocked: 2 }), day_with(9, Census { rolled_back: 2 })]
   outcome = outcome_of(days, settle_days: 1)
   expect (outcome.finish, outcome.rollbacks, outcome.minutes_lost) == (march(4), 3, 70)
 }

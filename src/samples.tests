@@ -1,7 +1,9 @@
-// Small offices for the other tests.
+// Small offices, days and runs for the other tests.
 import random { Rng }
 import time { Date }
 import ./comparison { Trial }
+import ./day { Day }
+import ./fleet { Census }
 import ./help_desk { Fault }
 import ./judge { JudgedRun }
 import ./office {
@@ -49,6 +51,23 @@ pub fn crash() -> Fault {
 
 pub fn glitch() -> Fault {
   Fault { id: 1, application: "Mail", is_blocking: false, fix_minutes: 60, fix_days: 0 }
+}
+
+// A day in March on which nothing happens, and one desktop is waiting.
+pub fn quiet_day(date: Int) -> Day {
+  Day {
+    date: march(date),
+    pause: none,
+    holds: [],
+    is_limited_by_counters: false,
+    census: Census { waiting: 1 },
+    backlog: 0,
+    rollbacks: 0,
+    minutes_lost: 0,
+    short_counters: [],
+    discovered: [],
+    fixed: [],
+  }
 }
 
 // The town, with about three faults in each application.

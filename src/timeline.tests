@@ -1,20 +1,4 @@
-import ./samples { crash, glitch, march }
-
-fn quiet_day(date: Int) -> Day {
-  Day {
-    date: march(date),
-    pause: none,
-    holds: [],
-    is_limited_by_counters: false,
-    census: Census { waiting: 1 },
-    backlog: 0,
-    rollbacks: 0,
-    minutes_lost: 0,
-    short_counters: [],
-    discovered: [],
-    fixed: [],
-  }
-}
+import ./samples { crash, glitch, quiet_day }
 
 test "a week's notes count its idle days, and name each short department once" {
   week = [

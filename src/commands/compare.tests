@@ -1,7 +1,6 @@
 // What `compare` prints.
 import server/scenarios
 import ../main { expect_output, output_of }
-import ../office { Plan }
 import ../samples { town_json }
 import ./offices { late_rollbacks_json, promises_json, rushes_json }
 

@@ -1,7 +1,6 @@
 // What `forecast` prints.
 import server/scenarios
 import ../main { expect_output }
-import ../office { Department }
 import ./offices { late_rollbacks_json, promises_json }
 
 test "forecast gives each department's dates, and the first run to miss a deadline" with scenarios {
