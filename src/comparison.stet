@@ -14,8 +14,8 @@ pub table Measure | superlative: Str {
   time_lost       | "Fewest hours lost"
 }
 
-// A plan with the best typical score, and the number of runs in which it was the best of the ranked
-// plans that finished, or tied for that.
+// A plan with the best typical score. `unbeaten_runs` counts the runs that it finished on time, and
+// that no other ranked plan finished on time with a better score.
 pub data Leader { plan: Text, unbeaten_runs: Int }
 
 pub type Runs = Int where 1 <= it <= 100_000

@@ -3,7 +3,7 @@
 import json
 import time { Date }
 import server/scenarios { CommandResult, run_command }
-import ./commands/offices { deadline_json }
+import ./commands/offices { final_friday_json }
 import ./fleet { Census }
 import ./office { Weeks }
 import ./outcome { Outcome }
@@ -52,20 +52,20 @@ test "the seed and the run choose the faults that play and compare meet" with sc
 
 test "a plan that looks cheap because the weeks end before its faults show is pointed out"
     with scenarios {
-  expect output_of(deadline_json, "compare office.json --runs 3").ends_with(
+  expect output_of(final_friday_json, "compare office.json --runs 3").ends_with(
     "\nFewest hours lost  Steady  best or tied in 3 of 3 runs\n"
       + "Last minute didn't finish in 3 of 3 runs, so it isn't ranked.\n"
   )
-  expect output_of(deadline_json, "play office.json --plan 'Last minute'")
+  expect output_of(final_friday_json, "play office.json --plan 'Last minute'")
     .ends_with("Finish            unfinished\nPeak backlog      0\nStaff hours lost  210\n")
 
-  longer = deadline_json.replace(`"weeks": 8`, `"weeks": 20`)
+  longer = final_friday_json.replace(`"weeks": 8`, `"weeks": 20`)
   expect output_of(longer, "compare office.json --runs 3")
     .ends_with("\nFewest hours lost  Steady  best or tied in 3 of 3 runs\n")
 }
 
 test "a run that settled with faults left is ranked, with a warning" with scenarios {
-  office = deadline_json.replace(`"weeks": 8`, `"weeks": 9, "settle_days": 5`)
+  office = final_friday_json.replace(`"weeks": 8`, `"weeks": 9, "settle_days": 5`)
   expect output_of(office, "compare office.json --runs 3").ends_with(
     "of 3 runs\nLast minute finished with faults left to fix in 3 of 3 runs, "
       + "so more weeks could change its figures.\n"

@@ -59,7 +59,8 @@ pub data Application {
   name: Name,
   expected_faults: ExpectedFaults,
   blocking_percent: Percent,
-  daily_hit_percent: Percent,  // The chance that one desktop meets one fault on one day.
+  // Each fault draws its own chance of being met by one desktop on one day. This is their median.
+  daily_hit_percent: Percent,
   fix_hours: Hours = 8.0,
   fix_days: Count = 5,
 }

@@ -137,7 +137,7 @@ test "names have to be distinct, and to exist" {
 }
 
 test "a plan has to fit the office" {
-  expect complaint(`"Careful"`, `"Rush"`) == `the plan "Rush" is listed twice`
+  expect complaint(`"Careful"`, `"Quick"`) == `the plan "Quick" is listed twice`
   expect complaint(`["Parks"]`, `["Zoo"]`) == `plan "Careful": there's no department "Zoo"`
   expect complaint(`"Tax": 2`, `"Zoo": 2`) == `plan "Careful": there's no department "Zoo"`
   expect complaint(`"Tax": 2`, `"Tax": 10`) == "accepted"

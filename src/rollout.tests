@@ -41,7 +41,7 @@ test "a pause holds back even the departments that the fault doesn't touch" {
 test "the help desk gets only the minutes that the day's moves leave" {
   var office = town_with_certain_crash()
   office.departments[1].desktops = 40
-  plan = Plan { name: "Rush", wave_size: 100 }
+  plan = Plan { name: "Quick", wave_size: 100 }
 
   // Tax's first 6 are blocked on day two. Day three's moves fill its 480 minutes. Day four has the
   // last 2 moves, and the 420 minutes that they leave are enough for 4 rollbacks and not for 5.

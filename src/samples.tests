@@ -28,7 +28,7 @@ pub const town_json = `
       {"name": "Parks", "desktops": 20, "applications": ["Mail"]}
     ],
     "plans": [
-      {"name": "Rush", "wave_size": 30},
+      {"name": "Quick", "wave_size": 30},
       {"name": "Careful", "pilot": {"desktops": {"Tax": 2}, "watch_days": 3},
        "wave_size": 12, "days_between_waves": 1, "order": ["Parks"]}
     ]

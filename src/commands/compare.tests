@@ -7,7 +7,7 @@ import ./offices { late_rollbacks_json, promises_json, rushes_json }
 test "compare sets the plans side by side" with scenarios {
   table_text = """
     Plan     Finish      Peak backlog  Hours lost  Rollbacks  Days paused  Days counters short
-    Rush     2027-03-02             0          30          0            0                    0
+    Quick    2027-03-02             0          30          0            0                    0
     Careful  2027-03-11             0          30          0            0                    0
     """
   expected = """
@@ -20,10 +20,10 @@ test "compare sets the plans side by side" with scenarios {
     A bad run (at most one in ten is worse, in each column)
     {table_text}
 
-    Soonest finish     Rush     best or tied in 3 of 3 runs
-    Smallest backlog   Rush     best or tied in 3 of 3 runs
+    Soonest finish     Quick    best or tied in 3 of 3 runs
+    Smallest backlog   Quick    best or tied in 3 of 3 runs
     Smallest backlog   Careful  best or tied in 3 of 3 runs
-    Fewest hours lost  Rush     best or tied in 3 of 3 runs
+    Fewest hours lost  Quick    best or tied in 3 of 3 runs
     Fewest hours lost  Careful  best or tied in 3 of 3 runs
 
     """

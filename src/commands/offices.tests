@@ -40,7 +40,7 @@ pub const close_deadlines_json = `
   `
 
 // Last minute moves Tax on the final Friday of week 8, so its faults would surface in week 9.
-pub const deadline_json = `
+pub const final_friday_json = `
   {
     "start": "2027-03-01",
     "weeks": 8,

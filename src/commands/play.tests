@@ -2,7 +2,7 @@
 import server/scenarios
 import ../main { expect_output, output_of }
 import ../samples { town_json }
-import ./offices { deadline_json, own_minutes_json, two_holds_json }
+import ./offices { final_friday_json, own_minutes_json, two_holds_json }
 
 test "play shows a run week by week" with scenarios {
   expected = """
@@ -26,7 +26,7 @@ test "play says when counters slowed a wave" with scenarios {
   // Tax can spare one desktop a day. On March 1 the hours run out too, and on March 16 it has no
   // other.
   expected = """
-    Rush: run 1 of seed 1
+    Quick: run 1 of seed 1
 
     Week of     On the new system         Moves  Rollbacks  Peak backlog  Hours lost  Notes
     2027-03-01  ███████████████·····  23     23          0             0          23  held 2d for blackout; limited 2d by counters
@@ -35,7 +35,7 @@ test "play says when counters slowed a wave" with scenarios {
 
     """
   office = town_json.replace(`"counters": 4`, `"counters": 9`)
-  expect output_of(office, "play office.json --plan Rush").starts_with(expected)
+  expect output_of(office, "play office.json --plan Quick").starts_with(expected)
 }
 
 const short_day_json = `
@@ -527,7 +527,7 @@ test "a department's rushed days are those on which its own desktops moved" with
 
 test "play warns a department only of the faults left in its own applications" with scenarios {
   (name, has_faults) = each(("IT", false), ("Tax", true))
-  office = deadline_json.replace(`"weeks": 8`, `"weeks": 9, "settle_days": 5`)
+  office = final_friday_json.replace(`"weeks": 8`, `"weeks": 9, "settle_days": 5`)
   output = output_of(office, "play office.json --plan 'Last minute' --department {name}")
   expect output.contains("Faults were left") == has_faults
 }

@@ -44,13 +44,13 @@ test "more than 1,440 minutes lost in a day exit with 2" with scenarios {
 }
 
 test "an unknown plan exits with 2, and lists the plans" with scenarios {
-  message = `there's no plan "Slow". The plans are "Rush", "Careful"`
+  message = `there's no plan "Slow". The plans are "Quick", "Careful"`
   expect_refusal(town_json, "play office.json --plan Slow", message)
 }
 
 test "an unknown department exits with 2, and lists the departments" with scenarios {
   (office, options, message) = each(
-    (town_json, "--plan Rush --department Zoo", `"Zoo". The departments are "Tax", "Parks"`),
+    (town_json, "--plan Quick --department Zoo", `"Zoo". The departments are "Tax", "Parks"`),
     (
       two_holds_json,
       "--plan Steady --department Parks",
@@ -70,9 +70,14 @@ test "more than 100,000 runs exit with 2" with scenarios {
 }
 
 test "forecast has compare's defaults and limits, and needs one of the plans" with scenarios {
-  expect output_of(town_json, "forecast office.json --plan Rush")
-    .starts_with("Rush: 200 runs of seed 1\n")
-  for options in ["--runs 1", "--plan Slow", "--plan Rush --runs 0", "--plan Rush --runs 100001"] {
+  expect output_of(town_json, "forecast office.json --plan Quick")
+    .starts_with("Quick: 200 runs of seed 1\n")
+  for options in [
+    "--runs 1",
+    "--plan Slow",
+    "--plan Quick --runs 0",
+    "--plan Quick --runs 100001",
+  ] {
     _ = refusal_of(town_json, "forecast office.json {options}")
   }
 }
