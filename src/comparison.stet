@@ -24,6 +24,11 @@ pub type Rank = Int where 1 <= it <= 100
 pub const typical: Rank = 50
 pub const bad: Rank = 90
 
+// How many runs the reports set aside as bad luck. A ranked plan may be late in that many, or
+// unfinished, and that many may come before a "Ready by" date. It's also as many as can be worse
+// than the `bad` run, so a ranked plan's bad finish is always a date.
+pub fn one_in_ten(runs: Int) -> Int { runs / 10 }
+
 pub fn try_plans(office: Office, seed: Int, runs: Runs) -> List<Trial> {
   office.plans.map(plan => {
     judged = parallel.filled_by(runs, index => judge.play(office, plan, seed, index + 1).office)
@@ -55,14 +60,14 @@ pub fn finish(outcomes: [Outcome], rank: Rank) -> Date? {
 // The office's outcome in each run.
 pub fn Trial.outcomes(self) -> List<Outcome> { @runs.map(run => run.outcome) }
 
-pub fn Trial.finished_runs(self) -> Int { @runs.count(run => run.outcome.finish is not none) }
+fn Trial.finished_runs(self) -> Int { @runs.count(run => run.outcome.finish is not none) }
 
 pub fn Trial.unfinished_runs(self) -> Int { @runs.size - @finished_runs() }
 
 pub fn Trial.late_runs(self) -> Int { @runs.count(run => run.is_late) }
 
-// Whether that's more than one of its runs in ten.
-pub fn Trial.is_too_many(self, runs: Int) -> Bool { runs * 100 > @runs.size * (100 - bad) }
+// Whether being late, or unfinished, in that many runs keeps the plan from being ranked.
+pub fn Trial.is_too_many(self, runs: Int) -> Bool { runs > one_in_ten(@runs.size) }
 
 // A plan that moves nobody loses no hours, so only those that finish nine times in ten are ranked.
 // They have to meet their deadlines as often.
@@ -93,8 +98,7 @@ pub fn leaders(trials: [Trial], measure: Measure) -> List<Leader> {
 }
 
 fn unbeaten_runs(trial: Trial, rivals: [Trial], measure: Measure) -> Int {
-  // A plan is never called the best in more runs than it finished, or than it finished on time.
-  claim result <= trial.finished_runs()
+  // A plan is never called the best in more runs than it finished on time.
   claim result <= trial.runs.count(run => run.outcome.finish is not none and not run.is_late)
 
   var count = 0

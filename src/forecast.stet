@@ -52,7 +52,8 @@ fn row(name: Str, outcomes: [Outcome]) -> List<Text> {
 // The latest of the runs' first moves in a wave that at most one run in ten precedes. A run with no
 // such move is later than any date.
 fn ready_by(outcomes: [Outcome]) -> Date? {
-  outcomes.filter_map(run => run.first_wave_move).sorted().get(outcomes.size / 10)
+  dates = outcomes.filter_map(run => run.first_wave_move).sorted()
+  dates.get(comparison.one_in_ten(outcomes.size))
 }
 
 fn deadline_line(deadline: Deadline, played: [DetailedRun]) -> Text {
