@@ -46,6 +46,18 @@ expect_text out 'Elections       2027-02-24  2027-03-04      2027-03-15         
 expect_text out 'Social care     2027-04-05  2027-04-20      2027-04-30         775'
 expect_text out 'Whole office    2027-02-24  2027-04-20      2027-04-30       4,788'
 
+# README.md's examples run as shown. Its indented lines are either commands or what those print.
+mkdir examples tmp
+cp "$county" examples
+ln -s "$PROGRAM" tmp/main
+sed -n 's/^    //p' "$(dirname "$0")/../README.md" | grep -vx 'stet build' > shown
+grep -E '^(tmp/main|sed) ' shown > commands
+expect_exit 0 sh -e commands
+if grep -vxF -f commands -f out shown; then
+  echo "README.md shows those lines, but its commands don't print them"
+  exit 1
+fi
+
 # Prints how many runs are late, for one office whose two applications are listed in this order.
 late_runs() {
   guesses='"expected_faults": 1, "blocking_percent": 100, "daily_hit_percent": 20'
