@@ -177,7 +177,7 @@ A careful plan can be the cheapest and still be late. Give it a `rush_from` date
 Rushed moves count as moves in a wave, for "Ready by" too. A date after the weeks has no effect, and no warning. In `play`, a week's notes begin with the number of days on which the rush moved a desktop, as in "rushed 2d". With `--department`, only that department's desktops count.
 
 ## Limits and exit codes
-The limits are 100,000 for `--runs`, 2,600 `weeks`, 1,000,000 desktops in all, and 1,000 `expected_faults` in an application. For `forecast`, departments times runs can be at most 10,000,000. Above that it plays nothing, and says how many runs the file allows. The exit code is 2 for a bad file or option, or one above its limit, and 3 if output was lost.
+The limits are 100,000 for `--runs`, 2,600 `weeks`, 1,000,000 desktops in all, and 1,000 `expected_faults` in an application. For `forecast`, departments times runs can be at most 10,000,000, even with the default number of runs. Above that it plays nothing, and says how many runs the file allows. The exit code is 2 for a bad file or option, or one above its limit, and 3 if output was lost.
 
 An office that's near several limits at once can still be slow or run out of memory: a million desktops that each meet 1,000 faults at 10% a day take 3 GB for one run. `forecast` keeps about 110 bytes for each department in each run, so it takes about 1.1 GB at its limit, or 2.4 GB with a million departments.
 
