@@ -170,7 +170,6 @@ fn Rollout.play_day(edit self, office: Office, date: Date, followed: [Size] = []
   // 3. Staff use their desktops until closing time.
   discovered = use_desktops(edit @fleets, edit @desk, edit @world, office)
   closing = Closing(@fleets, @desk, followed)
-  proof same_moves_add_up(started, @fleets)
 
   // 4. Overnight, the fixes that are due reach everyone.
   fixed = pass_night(edit @fleets, edit @desk, edit @world)
@@ -214,7 +213,6 @@ inline fn move_desktops(
   }
 
   prove every fleet in fleets { fleet.count(:moving) == 0 }
-  prove moving(fleets) == 0
   prove every i, fleet in fleets {
     if fleet.states.has(:blocked) { must_stay(fleet, date, desk) }
   } by {

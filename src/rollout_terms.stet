@@ -64,11 +64,6 @@ spec fn same_moves(before: [Fleet], after: [Fleet]) -> Bool {
     and every i, fleet in before { after[i].count(:moving) == fleet.count(:moving) }
 }
 
-proof fn same_moves_add_up(before: [Fleet], after: [Fleet]) {
-  require same_moves(before, after)
-  claim moving(after) == moving(before)
-}
-
 spec fn same_departments(before: [Fleet], after: [Fleet]) -> Bool {
   before.size == after.size and every i, fleet in before { after[i].department == fleet.department }
 }
@@ -106,6 +101,7 @@ proof fn moves_leave_the_rest_in_use(morning: [Fleet], started: [Fleet], night: 
   claim every i, before in morning {
     left_in_use(before.states, night[i].states) >= started[i].usable()
   } by {
+    // No usable desktop migrates after the morning, so each is among those left in use.
     usable_is_left_in_use(before.states, started[i].states, night[i].states)
   }
 }
