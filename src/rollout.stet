@@ -32,6 +32,7 @@ type Rollout {
   claim every fleet in @fleets { not fleet.states.has(:moving) }
   // Whoever is slowed or blocked has a ticket open for a fault that the help desk knows about.
   claim all_reported(@fleets, @desk)
+  claim every department in @schedule.order { department < @fleets.size }
 
 pub fn play(office: Office, plan: Plan, seed: Int, run: Int) -> Run {
   var days = List<Day>()
@@ -201,6 +202,7 @@ inline fn move_desktops(
 ) -> Morning {
   proved require all_reported(fleets, desk), every fleet in fleets { not fleet.states.has(:moving) }
   claim moving(fleets) == result.moves
+  claim if pause is not none { no_migrations(old fleets, fleets) }
 
   // A blocked desktop means a known blocking fault, so its department stays as it is.
   claim every i, before in old fleets {
@@ -219,6 +221,7 @@ inline fn move_desktops(
     blocked_must_stay(fleets, desk, i, date)
   }
 
+  is_pilot = schedule.is_in_pilot()
   was_due = delay.due_departments(fleets, schedule)
   most = technicians.minutes_per_day() / technicians.move_minutes
   moves = if pause is none { start_moves(edit fleets, edit schedule, desk, date, most) } else { 0 }
@@ -227,7 +230,7 @@ inline fn move_desktops(
   attempt = Attempt { date, fleets, schedule, desk, pause, was_due, moves, has_hours_left }
   Morning {
     date,
-    is_pilot: schedule.is_in_pilot(),
+    is_pilot,
     is_rush: schedule.plan.is_rushing(date),
     moves,
     delays: attempt.office_delays(),
@@ -244,6 +247,7 @@ fn start_moves(
   most: Size,
 ) -> Int {
   claim same_departments(old fleets, fleets) and schedule.plan == old schedule.plan
+  claim schedule.order == old schedule.order
   claim moving(fleets) == moving(old fleets) + result
   claim every i, before in old fleets {
     if must_stay(before, date, desk) { fleets[i].states == before.states }
